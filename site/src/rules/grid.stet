@@ -1,0 +1,79 @@
+// The page is a grid of cells, each about as wide as a paper fiber is long.
+
+pub const columns = 800
+pub const rows = 600
+pub const cell_count = columns * rows
+
+// Cells are numbered in rows from the top left.
+pub type CellId = Int where 0 <= it < cell_count
+
+pub type Column = Int where 0 <= it < columns
+pub type Row = Int where 0 <= it < rows
+
+// No tool covers more of the page than this.
+pub type Radius = Int where 0 <= it <= 64
+
+pub data Spot { x: Column, y: Row }
+
+// The spot on the page that's nearest to this column and row.
+pub fn Spot.nearest(x: Int, y: Int) -> Spot {
+  Spot { x: x.clamp(0, columns - 1), y: y.clamp(0, rows - 1) }
+}
+
+pub fn Spot.of_cell(cell: CellId) -> Spot {
+  claim result.cell() == cell
+
+  Spot { x: cell % columns, y: cell / columns }
+}
+
+pub fn Spot.cell(self) -> CellId { @y * columns + @x }
+
+pub fn Spot.distance_squared(self, cell: CellId) -> Int {
+  (across, down) = (cell % columns - @x, cell / columns - @y)
+  across * across + down * down
+}
+
+pub fn Spot.is_within(self, radius: Radius, cell: CellId) -> Bool {
+  @distance_squared(cell) <= radius * radius
+}
+
+proof fn disc_fits_square(center: Spot, radius: Radius, cell: CellId) {
+  claim if center.is_within(radius, cell) {
+    -radius <= cell % columns - center.x <= radius
+      and -radius <= cell / columns - center.y <= radius
+  }
+}
+
+// The cells of a disc. The part that hangs over an edge of the page is left out.
+pub fn Spot.cells_within(self, radius: Radius) -> List<CellId> {
+  claim every cell in result { @is_within(radius, cell) }
+  claim every cell in 0..cell_count {
+    if @is_within(radius, cell) { result.has(cell) }
+  }
+
+  prove every cell in 0..cell_count {
+    if @is_within(radius, cell) {
+      -radius <= cell % columns - @x <= radius and -radius <= cell / columns - @y <= radius
+    }
+  } by {
+    disc_fits_square(self, radius, cell)
+  }
+
+  var cells = List<CellId>()
+  for y in max(@y - radius, 0)..min(@y + radius + 1, rows) {
+    invariant every seen in 0..cell_count {
+      if seen < y * columns and @is_within(radius, seen) { cells.has(seen) }
+    }
+
+    for x in max(@x - radius, 0)..min(@x + radius + 1, columns) {
+      invariant every seen in 0..cell_count {
+        if seen < y * columns + x and @is_within(radius, seen) { cells.has(seen) }
+      }
+
+      cell = y * columns + x
+      if @is_within(radius, cell) { cells.push(cell) }
+    }
+  }
+
+  cells
+}
