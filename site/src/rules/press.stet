@@ -74,11 +74,12 @@ pub fn Press.level(self, heights: Heights) -> Int {
 }
 
 // `bite` is how many microns of the cell stand above the tool's underside.
-pub data Contact { cell: CellId, bite: Int }
+pub data Contact { cell: CellId, bite: Bite }
+pub type Bite = Int where it >= 1
 
 // The cells that the tool touches.
 pub fn Press.contacts(self, heights: Heights) -> List<Contact> {
-  claim every contact in result { contact.bite > 0 and @touches(heights, contact.cell) }
+  claim every contact in result { @touches(heights, contact.cell) }
   claim every cell in 0..cell_count {
     if @touches(heights, cell) {
       any contact in result { contact.cell == cell }

@@ -1,0 +1,130 @@
+// The paper, the tools and all the graphite. Other modules can only change a Desk through these
+// methods, so the rules here hold whatever they do.
+import ./grid { CellId, Spot, cell_count }
+import ./press { Contact, Flat, Height, Heights, Press, Pressure }
+
+// The units of graphite in a new pencil, which would blacken the whole page once.
+pub const supply = 120_000_000
+
+// The units of graphite on one cell. A cell that has `full_coat` can take no more.
+pub type Coat = u8
+pub const full_coat = 255
+
+pub const sharpest_flat = 1
+pub const bluntest_flat = 18
+
+// Paper springs back from this much pressure, and no more.
+pub const safe_pressure = 60
+
+// `flat` is how blunt the pencil is, and `wear` is what it has shed since it last got blunter.
+pub type Desk {
+  pub readonly heights: Heights,
+  pub readonly coats: List<Coat>,
+  pub readonly on_pencil: Size = supply,
+  pub readonly on_finger: Size = 0,
+  pub readonly on_putty: Size = 0,
+  pub readonly flat: Flat = 7,
+  wear: Size = 0,
+} where coats.size == cell_count
+  // Every unit of graphite is on the pencil, the paper, the finger or the putty.
+  claim @on_pencil + @coats.sum(coat => Int(coat)) + @on_finger + @on_putty == supply
+
+pub fn Desk.new(take heights: Heights) -> Desk {
+  Desk { heights, coats: List.filled(cell_count, 0) }
+}
+
+pub fn Desk.on_paper(self) -> Int {
+  claim result == @coats.sum(coat => Int(coat))
+
+  supply - @on_pencil - @on_finger - @on_putty
+}
+
+// ## The pencil
+
+pub fn Desk.pencil_press(self, center: Spot, pressure: Pressure) -> Press {
+  Press { center, flat: @flat, pressure }
+}
+
+// One dab of the pencil. A stroke is a row of these.
+pub fn Desk.shade(edit self, center: Spot, pressure: Pressure) {
+  spec tip = old @pencil_press(center, pressure)
+
+  // The tip marks only the cells that are high enough to touch it, and crushes no others.
+  claim every cell in 0..cell_count {
+    tip.touches(old @heights, cell)
+      or (@coats[cell] == (old @coats)[cell] and @heights[cell] == (old @heights)[cell])
+  }
+
+  // It marks every one of those that has room, unless it runs out.
+  claim every cell in 0..cell_count {
+    if tip.touches(old @heights, cell) and (old @coats)[cell] < full_coat and @on_pencil > 0 {
+      @coats[cell] > (old @coats)[cell]
+    }
+  }
+
+  // A light hand does no damage, and nothing that's been pressed down comes back up.
+  claim if pressure <= safe_pressure { @heights == old @heights }
+  claim every cell in 0..cell_count { @heights[cell] <= (old @heights)[cell] }
+  claim @flat >= old @flat and @on_finger == old @on_finger and @on_putty == old @on_putty
+
+  contacts = @pencil_press(center, pressure).contacts(@heights)
+  before = @on_pencil
+  @shed(contacts)
+  @wear_down(before - @on_pencil)
+  if pressure > safe_pressure { crush(edit @heights, contacts, pressure) }
+}
+
+// A fiber scrapes off more the further it stands into the tip, and less as it fills up.
+fn Desk.shed(edit self, contacts: [Contact]) {
+  spec before = old @coats
+
+  claim every cell in 0..cell_count {
+    @coats[cell] == before[cell] or any contact in contacts { contact.cell == cell }
+  }
+
+  claim every contact in contacts {
+    if before[contact.cell] < full_coat and @on_pencil > 0 {
+      @coats[contact.cell] > before[contact.cell]
+    }
+  }
+
+  for at, contact in contacts {
+    invariant every cell in 0..cell_count { @coats[cell] >= before[cell] }
+    invariant every done in contacts[..at] {
+      if before[done.cell] < full_coat and @on_pencil > 0 { @coats[done.cell] > before[done.cell] }
+    }
+
+    room = full_coat - Int(@coats[contact.cell])
+    scraped = min((contact.bite * room).ceil_div(520), room)
+    amount = min(scraped, @on_pencil)
+    @coats[contact.cell] += Coat(amount)
+    @on_pencil -= amount
+  }
+}
+
+// The point is a cone, so a wider flat takes more wear to widen further.
+fn Desk.wear_down(edit self, amount: Size) {
+  @wear = min(@wear + amount, supply)
+  wear_to_widen = 5000 * @flat * @flat
+  if @wear >= wear_to_widen and @flat < bluntest_flat {
+    @wear -= wear_to_widen
+    @flat += 1
+  }
+}
+
+// Rolling the pencil brings the sharp rim of its flat down on the paper. A sharpener would leave
+// graphite in its shavings, and this loses none.
+pub fn Desk.turn_pencil(edit self) {
+  claim identical(self, Desk { ..old self, flat: sharpest_flat, wear: 0 })
+
+  (@flat, @wear) = (sharpest_flat, 0)
+}
+
+// Each dab takes the fibers a quarter of the way down to the height that can bear the pressure.
+fn crush(edit heights: Heights, contacts: [Contact], pressure: Pressure) {
+  bearable = max(220 - (pressure - safe_pressure) * 4, 0)
+  for contact in contacts {
+    excess = Int(heights[contact.cell]) - bearable
+    if excess > 0 { heights[contact.cell] -= Height(excess.ceil_div(4)) }
+  }
+}
