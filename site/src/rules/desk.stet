@@ -1,6 +1,6 @@
 // The paper, the tools and all the graphite. Other modules can only change a Desk through these
 // methods, so the rules here hold whatever they do.
-import ./grid { CellId, Spot, cell_count }
+import ./grid { CellId, Nudge, Spot, cell_count }
 import ./press { Contact, Flat, Height, Heights, Press, Pressure }
 
 // The units of graphite in a new pencil, which would blacken the whole page once.
@@ -126,5 +126,91 @@ fn crush(edit heights: Heights, contacts: [Contact], pressure: Pressure) {
   for contact in contacts {
     excess = Int(heights[contact.cell]) - bearable
     if excess > 0 { heights[contact.cell] -= Height(excess.ceil_div(4)) }
+  }
+}
+
+// ## The finger
+
+pub const finger_radius = 26
+
+// Skin holds about as much graphite as this many cells do.
+pub const finger_cells = 2500
+
+// One dab of a finger that's moving the way of `nudge`.
+pub fn Desk.smudge(edit self, center: Spot, nudge: Nudge, pressure: Pressure) {
+  // A cell only gets darker if it's under the finger, and lower than a cell just behind it.
+  claim every cell in 0..cell_count {
+    if @coats[cell] > (old @coats)[cell] {
+      center.is_within(finger_radius, cell) and @heights[cell] < @heights[nudge.source(cell)]
+    }
+  }
+
+  claim @heights == old @heights and @on_pencil == old @on_pencil and @on_putty == old @on_putty
+
+  for cell in center.cells_within(finger_radius) {
+    // A fingertip is round, so it bears hardest in the middle. This runs up to about 500.
+    grip = (20 + pressure) * (finger_radius * finger_radius - center.distance_squared(cell)) / 160
+    source = nudge.source(cell)
+    if @heights[cell] < @heights[source] {
+      @push_downhill(source, cell, grip)
+      @soil(cell, grip)
+    } else {
+      @pick_up(cell, grip)
+    }
+  }
+}
+
+// Graphite runs like a thick liquid, so it stops once a hollow is darker by enough for its depth.
+fn Desk.push_downhill(edit self, from: CellId, to: CellId, grip: Int) {
+  if from == to { return }
+  drop = Int(@heights[from]) - Int(@heights[to])
+  head = Int(@coats[from]) - Int(@coats[to]) + drop * 2
+  movable = min(Int(@coats[from]), full_coat - Int(@coats[to]))
+  amount = (min(head, movable) * grip / 1000).clamp(0, movable)
+  @coats[from] -= Coat(amount)
+  @coats[to] += Coat(amount)
+}
+
+// A dirty finger leaves some of its graphite in a hollow that's cleaner than it is.
+fn Desk.soil(edit self, cell: CellId, grip: Int) {
+  coat = Int(@coats[cell])
+  movable = min(@on_finger, full_coat - coat)
+  amount = ((@on_finger / finger_cells - coat) * grip / 3000).clamp(0, movable)
+  @on_finger -= amount
+  @coats[cell] += Coat(amount)
+}
+
+fn Desk.pick_up(edit self, cell: CellId, grip: Int) {
+  coat = Int(@coats[cell])
+  amount = ((coat - @on_finger / finger_cells) * grip / 3000).clamp(0, coat)
+  @coats[cell] -= Coat(amount)
+  @on_finger += amount
+}
+
+// ## The putty
+
+pub fn putty_press(center: Spot, pressure: Pressure) -> Press {
+  Press { center, flat: 22, pressure }
+}
+
+// One dab of the putty. A light one cleans the ridges and leaves what's in the dents.
+pub fn Desk.lift(edit self, center: Spot, pressure: Pressure) {
+  // Erasing never restores a flattened dent, or changes the paper's shape in any other way.
+  claim @heights == old @heights
+
+  // It darkens nothing, and cleans only the cells that it touches.
+  claim every cell in 0..cell_count {
+    @coats[cell] == (old @coats)[cell]
+      or (@coats[cell] < (old @coats)[cell]
+        and putty_press(center, pressure).touches(@heights, cell))
+  }
+
+  claim @on_pencil == old @on_pencil and @on_finger == old @on_finger
+
+  for contact in putty_press(center, pressure).contacts(@heights) {
+    coat = Int(@coats[contact.cell])
+    amount = min((coat * (contact.bite + 12)).ceil_div(200), coat)
+    @coats[contact.cell] -= Coat(amount)
+    @on_putty += amount
   }
 }

@@ -62,3 +62,48 @@ test "a pencil that has blackened the page runs out, and marks no more" {
   expect desk.flat == bluntest_flat
   expect desk.on_pencil == 0 and desk.coats.sum(coat => Int(coat)) == supply
 }
+
+fn Desk.rub_across(edit self, dabs: u8) {
+  for dab in 0..dabs {
+    @smudge(middle, Nudge { across: if dab % 2 == 0 { 3 } else { -3 }, down: 0 }, 40)
+  }
+}
+
+test "a finger pushes graphite into the dent, and gets dirty" {
+  var desk = grooved_desk()
+  desk.scrub(30, 20)
+  shaded = desk.coat(bank)
+  desk.rub_across(20)
+  expect desk.coat(middle) > 60 and desk.coat(bank) < shaded - 60 and desk.on_finger > 0
+}
+
+test "a dirty finger marks a clean dent somewhere else" {
+  var desk = grooved_desk()
+  desk.on_pencil -= 250_000
+  desk.on_finger = 250_000
+  desk.rub_across(10)
+  expect desk.coat(middle) > 10 and desk.coat(bank) == 0 and desk.on_finger < 250_000
+}
+
+test "light putty cleans the paper and leaves the dent dark, and firm putty cleans both" {
+  var desk = grooved_desk()
+  desk.scrub(safe_pressure, 50)
+  for _ in 0..50 { desk.lift(middle, 30) }
+  expect desk.coat(bank) == 0 and desk.coat(middle) > 200
+
+  for _ in 0..50 { desk.lift(middle, 60) }
+  expect desk.on_paper() == 0 and desk.on_putty == supply - desk.on_pencil
+}
+
+test "a flattened dent doesn't show when it's erased and shaded again" {
+  var desk = grooved_desk()
+  for y in 260..340 by 4 {
+    for x in 360..440 by 4 { desk.shade(Spot { x, y }, 90) }
+  }
+
+  for _ in 0..50 { desk.lift(middle, 100) }
+  expect desk.coat(middle) == 0 and desk.coat(bank) == 0
+
+  desk.scrub(30, 5)
+  expect desk.relief() == 0 and desk.coat(middle) == desk.coat(bank) > 0
+}

@@ -15,6 +15,17 @@ pub type Radius = Int where 0 <= it <= 64
 
 pub data Spot { x: Column, y: Row }
 
+// A short move from one cell to a neighbor.
+pub data Nudge { across: Int, down: Int } where -3 <= across <= 3 and -3 <= down <= 3
+
+// The cell from which the nudge would arrive at this one. It stops at the page's edge.
+pub fn Nudge.source(self, cell: CellId) -> CellId {
+  claim -3 <= result % columns - cell % columns <= 3
+    and -3 <= result / columns - cell / columns <= 3
+
+  Spot.nearest(cell % columns - @across, cell / columns - @down).cell()
+}
+
 // The spot on the page that's nearest to this column and row.
 pub fn Spot.nearest(x: Int, y: Int) -> Spot {
   Spot { x: x.clamp(0, columns - 1), y: y.clamp(0, rows - 1) }
