@@ -1,0 +1,90 @@
+// The loop that runs once a frame: it passes input to the game, and has the painter draw it.
+import browser
+import gpu
+import graphics
+import shading { Camera2d, Vec2, vec2 }
+import ./controls { Input }
+import ./draw/pad { page_size }
+import ./draw/painter { Painter }
+import ./draw/room { Room }
+import ./play/game { Game }
+import ./play/hand { Pose }
+
+pub var has_gpu: Bool? = none
+
+// How many times a GPU has been found, since a painter only works with the one that it was made on.
+var gpus_found = 0
+
+// A browser may take its GPU away, as after a long sleep, and then have none for a while.
+task find_gpu {
+  loop {
+    @has_gpu = await gpu.start()
+    if @has_gpu == true {
+      @gpus_found += 1
+      await gpu.lost()
+      @has_gpu = none
+    }
+
+    await sleep(2s)
+  }
+}
+
+// The game outlasts any one GPU, so that the player's shading isn't lost with it.
+pub fn run(canvas: HTMLCanvasElement) {
+  var playing = Game()
+  loop {
+    _ = await Window.next_frame()
+    _ = controls.take_inputs()
+    if @has_gpu == true { await run_on_this_gpu(canvas, edit playing) }
+  }
+}
+
+fn run_on_this_gpu(canvas: HTMLCanvasElement, edit playing: Game) {
+  this_gpu = @gpus_found
+  var artist = Painter(playing)
+  loop {
+    now = await Window.next_frame()
+    if @has_gpu != true or @gpus_found != this_gpu { return }
+
+    graphics.resize_to_display(canvas)
+    placement = Placement.measure()
+    for input in controls.take_inputs() { apply(edit playing, input, placement) }
+    artist.catch_up(edit playing)
+    artist.draw(canvas, placement.room(canvas, F32(now / 1000.0)))
+  }
+}
+
+fn apply(edit playing: Game, input: Input, placement: Placement) {
+  match input {
+    :point(at, is_down) => playing.move_hand(Pose {
+      tool: controls.tool,
+      at: placement.to_cells(at),
+      pressure: controls.pressure,
+      is_down,
+    })
+  }
+}
+
+// Where the page is in the window. The style sheet decides that, by placing an empty element.
+data Placement { corner: Vec2, cells_per_pixel: F32 }
+
+fn Placement.measure() -> Placement {
+  rect = document.element("div#page").get_bounding_client_rect()
+  Placement {
+    corner: vec2(F32(rect.left), F32(rect.top)),
+    cells_per_pixel: page_size.x / F32(max(rect.width, 1.0)),
+  }
+}
+
+fn Placement.to_cells(self, in_window: Vec2) -> Vec2 { (in_window - @corner) * @cells_per_pixel }
+
+// The canvas fills the window.
+fn Placement.room(self, canvas: HTMLCanvasElement, time: F32) -> Room {
+  size =
+    vec2(F32(max(canvas.client_width, 1)), F32(max(canvas.client_height, 1))) * @cells_per_pixel
+  Room {
+    camera: Camera2d { top_left: @to_cells(Vec2.zero()), size },
+    pixel: size.x / F32(max(canvas.width, 1)),
+    time,
+  }
+}

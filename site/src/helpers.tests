@@ -1,0 +1,52 @@
+// Steps for the page's tests. Their places are in the page's cells.
+import test_tabs { BrowserTab, TestColor, css, open_blank_tab, wait }
+
+pub fn open_desk() -> BrowserTab {
+  tab = open_blank_tab()
+  tab.add_gpu()
+  tab.resize(1000, 640)
+  tab.set_frame_rate(10)
+  tab.visit("/")
+  wait(300ms)
+  tab.set_gpu_drawing(false)
+  tab
+}
+
+// Drawing is slow on a GPU that's made of software, so it's only turned on for a moment.
+pub fn draw_frame(tab: BrowserTab) {
+  tab.set_gpu_drawing(true)
+  wait(200ms)
+}
+
+fn in_window(tab: BrowserTab, x: F64, y: F64) -> (F64, F64) {
+  page = tab.bounding_box(css("#page"))
+  (page.x + x * page.width / 800.0, page.y + y * page.height / 600.0)
+}
+
+pub fn point(tab: BrowserTab, x: F64, y: F64) {
+  (left, top) = in_window(tab, x, y)
+  tab.point_at(css("#desk"), left, top)
+}
+
+pub fn color(tab: BrowserTab, x: F64, y: F64) -> TestColor {
+  (left, top) = in_window(tab, x, y)
+  tab.color_at(css("#desk"), left, top)
+}
+
+// The mean green of a few pixels in a column, which evens out the paper's grain.
+pub fn brightness(tab: BrowserTab, x: F64, y: F64) -> Int {
+  [-4.0, -2.0, 0.0, 2.0, 4.0].sum(offset => Int(color(tab, x, y + offset).g)) / 5
+}
+
+// Drags back and forth between two columns, on the way from one row to another.
+pub fn scrub(tab: BrowserTab, left: F64, top: F64, right: F64, bottom: F64, strokes: Int) {
+  tab.set_gpu_drawing(false)
+  point(tab, left, top)
+  tab.pointer_down()
+  for k in 1..=strokes {
+    point(tab, if k % 2 == 0 { left } else { right }, top + (bottom - top) * F64(k) / F64(strokes))
+  }
+
+  tab.pointer_up()
+  wait(100ms)
+}

@@ -1,0 +1,75 @@
+// Turns the movements of a hand into dabs of its tool.
+import shading { Vec2, direction, random, vec2 }
+import ../rules/desk { Desk }
+import ../rules/grid { Nudge, columns, rows }
+import ../rules/press { Pressure }
+import ../writing/paper { spot_at }
+import ./region { Region }
+
+pub type Tool = pencil | finger | putty
+
+// What a hand is doing at one moment. `at` is in cells, and may be off the page.
+pub data Pose { tool: Tool = :pencil, at: Vec2, pressure: Pressure = 30, is_down: Bool = false }
+
+// No dab changes a cell that's further than this from its center.
+const longest_reach = 30
+
+// `until_dab` is how much further the tool has to travel before its next dab. `changed` covers all
+// the dabs since it was last taken.
+pub type Hand {
+  pub readonly pose: Pose = Pose { at: vec2(400, 300) },
+  until_dab: F32 = 0.0,
+  dabs: u16 = 0,
+  changed: Region? = none,
+}
+
+pub fn Hand.new() -> Hand { Hand {} }
+
+pub fn Hand.take_changes(edit self) -> Region? { @changed.take() }
+
+pub fn is_on_page(at: Vec2) -> Bool { 0 <= at.x < F32(columns) and 0 <= at.y < F32(rows) }
+
+// Dabs are spaced by distance, so a stroke leaves the same mark however quickly it's made.
+pub fn Hand.move(edit self, edit on: Desk, to: Pose) {
+  from = replace(edit @pose, to)
+  if not to.is_down { return }
+  if not from.is_down or from.tool != to.tool {
+    @dab(edit on, to.at, vec2(1, 0))
+    @until_dab = @spacing(on)
+    return
+  }
+
+  span = to.at - from.at
+  heading = span.normalize_or_zero()
+  while @until_dab < span.length() {
+    @dab(edit on, from.at + heading * @until_dab, heading)
+    @until_dab += @spacing(on)
+  }
+
+  @until_dab -= span.length()
+}
+
+// Each cell in a stroke's path gets about the same number of dabs, whatever the tool's size.
+fn Hand.spacing(self, on: Desk) -> F32 {
+  if @pose.tool is :pencil { F32(1 + on.flat / 5) } else { 5.0 }
+}
+
+fn Hand.dab(edit self, edit on: Desk, at: Vec2, heading: Vec2) {
+  if not is_on_page(at) { return }
+  center = spot_at(at)
+  @dabs = @dabs +% 1
+  match @pose.tool {
+    :pencil => on.shade(center, @pose.pressure)
+    :finger => on.smudge(center, @nudge_along(heading), @pose.pressure)
+    :putty => on.lift(center, @pose.pressure)
+  }
+
+  touched = Region.around(center, longest_reach)
+  @changed = @changed?.joined(touched) else touched
+}
+
+// The ridges of a fingerprint push a little differently at each dab, which blends the grain.
+fn Hand.nudge_along(self, heading: Vec2) -> Nudge {
+  push = heading * 1.6 + direction(random(Int(@dabs)) * 6.283) * 1.6
+  Nudge { across: push.x.round().to_int_clamped(-3, 3), down: push.y.round().to_int_clamped(-3, 3) }
+}
