@@ -1,7 +1,7 @@
 // Turns the movements of a hand into dabs of its tool.
 import shading { Vec2, direction, random, vec2 }
 import ../rules/desk { Desk }
-import ../rules/grid { Nudge, columns, rows }
+import ../rules/grid { Heading, Nudge, columns, rows }
 import ../rules/press { Pressure }
 import ../writing/paper { spot_at }
 import ./region { Region }
@@ -59,13 +59,18 @@ fn Hand.dab(edit self, edit on: Desk, at: Vec2, heading: Vec2) {
   center = spot_at(at)
   @dabs = @dabs +% 1
   match @pose.tool {
-    :pencil => on.shade(center, @pose.pressure)
+    :pencil => on.shade(center, rounded(heading), @pose.pressure)
     :finger => on.smudge(center, @nudge_along(heading), @pose.pressure)
     :putty => on.lift(center, @pose.pressure)
   }
 
   touched = Region.around(center, longest_reach)
   @changed = @changed?.joined(touched) else touched
+}
+
+fn rounded(heading: Vec2) -> Heading {
+  scaled = (heading * 16).map(shading.round)
+  Heading { across: scaled.x.to_int_clamped(-16, 16), down: scaled.y.to_int_clamped(-16, 16) }
 }
 
 // The ridges of a fingerprint push a little differently at each dab, which blends the grain.

@@ -1,6 +1,6 @@
 // The paper, the tools and all the graphite. Other modules can only change a Desk through these
 // methods, so the rules here hold whatever they do.
-import ./grid { CellId, Nudge, Spot, cell_count }
+import ./grid { CellId, Heading, Nudge, Spot, cell_count }
 import ./press { Contact, Flat, Height, Heights, Press, Pressure }
 
 // The units of graphite in a new pencil, which would blacken the whole page once.
@@ -11,7 +11,7 @@ pub type Coat = u8
 pub const full_coat = 255
 
 pub const sharpest_flat = 1
-pub const bluntest_flat = 18
+pub const bluntest_flat = 16
 
 // Paper springs back from this much pressure, and no more.
 pub const safe_pressure = 60
@@ -46,7 +46,7 @@ pub fn Desk.pencil_press(self, center: Spot, pressure: Pressure) -> Press {
 }
 
 // One dab of the pencil. A stroke is a row of these.
-pub fn Desk.shade(edit self, center: Spot, pressure: Pressure) {
+pub fn Desk.shade(edit self, center: Spot, heading: Heading, pressure: Pressure) {
   spec tip = old @pencil_press(center, pressure)
 
   // The tip marks only the cells that are high enough to touch it, and crushes no others.
@@ -69,13 +69,18 @@ pub fn Desk.shade(edit self, center: Spot, pressure: Pressure) {
 
   contacts = @pencil_press(center, pressure).contacts(@heights)
   before = @on_pencil
-  @shed(contacts)
+  @shed(contacts, center, heading)
   @wear_down(before - @on_pencil)
   if pressure > safe_pressure { crush(edit @heights, contacts, pressure) }
 }
 
+// A lead has soft and gritty veins, which draw streaks along a stroke. Each lane of the tip has one
+// of these, and others come to the surface as it wears.
+type Softness = Int where 1 <= it <= 20
+const veins: [Softness; 16] = [3, 12, 18, 5, 2, 9, 7, 20, 11, 3, 1, 6, 15, 4, 10, 2]
+
 // A fiber scrapes off more the further it stands into the tip, and less as it fills up.
-fn Desk.shed(edit self, contacts: [Contact]) {
+fn Desk.shed(edit self, contacts: [Contact], center: Spot, heading: Heading) {
   spec before = old @coats
 
   claim every cell in 0..cell_count {
@@ -95,7 +100,8 @@ fn Desk.shed(edit self, contacts: [Contact]) {
     }
 
     room = full_coat - Int(@coats[contact.cell])
-    scraped = min((contact.bite * room).ceil_div(520), room)
+    softness = veins[(center.lane(heading, contact.cell).floor_div(2) + @flat * 5).floor_mod(16)]
+    scraped = min((contact.bite * softness * room).ceil_div(7000), room)
     amount = min(scraped, @on_pencil)
     @coats[contact.cell] += Coat(amount)
     @on_pencil -= amount

@@ -1,6 +1,7 @@
 import ./grid { columns, rows }
 
 const middle = Spot { x: 400, y: 300 }
+const rightward = Heading { across: 16, down: 0 }
 const bank = Spot { x: 395, y: 300 }
 
 // Smooth paper with one dent down the middle, which is 5 cells wide and 50 microns deep.
@@ -13,21 +14,28 @@ fn Desk.coat(self, spot: Spot) -> Int { @coats[spot.cell()] }
 fn Desk.relief(self) -> Int { Int(@heights[bank.cell()]) - Int(@heights[middle.cell()]) }
 
 fn Desk.scrub(edit self, pressure: Pressure, dabs: u8) {
-  for _ in 0..dabs { @shade(middle, pressure) }
+  for _ in 0..dabs { @shade(middle, rightward, pressure) }
 }
 
 test "light shading darkens the paper and leaves the dent white" {
   var desk = grooved_desk()
   desk.scrub(30, 1)
-  expect desk.coat(bank) == 15 and desk.coat(middle) == 0
+  expect desk.coat(bank) == 6 and desk.coat(middle) == 0
 
-  desk.scrub(30, 100)
+  desk.scrub(30, 200)
   expect desk.coat(bank) == 255 and desk.coat(middle) == 0 and desk.relief() == 50
+}
+
+test "a stroke is streaked along its length" {
+  var desk = Desk(List.filled(cell_count, 220))
+  for x in 380..420 { desk.shade(Spot { x, y: 300 }, rightward, 10) }
+  expect desk.coat(Spot { x: 398, y: 298 }) == desk.coat(Spot { x: 403, y: 298 })
+  expect desk.coat(Spot { x: 400, y: 298 }) > 2 * desk.coat(Spot { x: 400, y: 302 })
 }
 
 test "firm shading fills the dent, but doesn't harm it" {
   var desk = grooved_desk()
-  desk.scrub(safe_pressure, 50)
+  desk.scrub(safe_pressure, 100)
   expect desk.coat(middle) > 200 and desk.relief() == 50
 }
 
@@ -44,7 +52,7 @@ test "the tip wears flat as it sheds, and turning it gives a sharp edge" {
 
   // Going from 1 to 5 takes 5,000 * (1 + 4 + 9 + 16) units.
   for x in 0..800 {
-    desk.shade(Spot { x, y: 100 }, 30)
+    desk.shade(Spot { x, y: 100 }, rightward, 30)
     expect (desk.flat >= 5) == (desk.on_paper() >= 150_000)
   }
 
@@ -53,9 +61,9 @@ test "the tip wears flat as it sheds, and turning it gives a sharp edge" {
 
 test "a pencil that has blackened the page runs out, and marks no more" {
   var desk = grooved_desk()
-  for _ in 0..3 {
+  for _ in 0..8 {
     for y in 0..rows by 8 {
-      for x in 0..columns by 8 { desk.shade(Spot { x, y }, 100) }
+      for x in 0..columns by 8 { desk.shade(Spot { x, y }, rightward, 100) }
     }
   }
 
@@ -87,7 +95,7 @@ test "a dirty finger marks a clean dent somewhere else" {
 
 test "light putty cleans the paper and leaves the dent dark, and firm putty cleans both" {
   var desk = grooved_desk()
-  desk.scrub(safe_pressure, 50)
+  desk.scrub(safe_pressure, 100)
   for _ in 0..50 { desk.lift(middle, 30) }
   expect desk.coat(bank) == 0 and desk.coat(middle) > 200
 
@@ -98,7 +106,7 @@ test "light putty cleans the paper and leaves the dent dark, and firm putty clea
 test "a flattened dent doesn't show when it's erased and shaded again" {
   var desk = grooved_desk()
   for y in 260..340 by 4 {
-    for x in 360..440 by 4 { desk.shade(Spot { x, y }, 90) }
+    for x in 360..440 by 4 { desk.shade(Spot { x, y }, rightward, 90) }
   }
 
   for _ in 0..50 { desk.lift(middle, 100) }

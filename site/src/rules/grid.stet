@@ -15,6 +15,14 @@ pub type Radius = Int where 0 <= it <= 64
 
 pub data Spot { x: Column, y: Row }
 
+// The way that a tool is traveling, in sixteenths of a cell.
+pub data Heading { across: Int, down: Int } where -16 <= across <= 16 and -16 <= down <= 16
+
+// How many cells this one is to the right of a line that runs through the spot.
+pub fn Spot.lane(self, heading: Heading, cell: CellId) -> Int {
+  ((cell / columns - @y) * heading.across - (cell % columns - @x) * heading.down).floor_div(16)
+}
+
 // A short move from one cell to a neighbor.
 pub data Nudge { across: Int, down: Int } where -3 <= across <= 3 and -3 <= down <= 3
 

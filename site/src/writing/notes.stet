@@ -18,9 +18,9 @@ pub fn Note.depth(self) -> F32 { depth_under(@sheets_above) }
 table depth_under(sheets: SheetsAbove) -> F32 {
   1    => 64
   2    => 48
-  3    => 36
-  4    => 27
-  else => 20
+  3    => 34
+  4    => 23
+  else => 15
 }
 
 // How far its dents reach to each side of the pen's line, in cells.

@@ -19,7 +19,7 @@ test "a note dents the page under its lines, and less from further above" {
   blank = dented_by([], 1)
   page = dented_by([line_note(1, 100), line_note(5, 200)], 1)
   expect 60 <= mean_dent(page, blank, 100) <= 68
-  expect 18 <= mean_dent(page, blank, 200) <= 22
+  expect 13 <= mean_dent(page, blank, 200) <= 17
   expect mean_dent(page, blank, 104) == 0 and mean_dent(page, blank, 196) == 0
 }
 
