@@ -2,6 +2,7 @@
 import gpu
 import graphics as g
 import shading { Quad, Rgb, Vec2, exp, mix, modulo, noise, rgb, rgba, saturate, smoothstep, vec2 }
+import ../play/clues
 import ../play/region { Region }
 import ../rules/desk { Desk }
 import ../rules/grid { columns, rows }
@@ -94,7 +95,7 @@ pub fn Sheet.color_at(self, at: Vec2, scene: Room) -> Rgb {
   ink = @ink.sample(at / page_size)
   ruled = paper_color.mix(rgb(0.3, 0.5, 0.62), rule_lines(at, scene.pixel) * 0.3)
   bare = (ruled * (1.0 - ink.a * 0.85) + ink.rgb() * 0.85) * (1.0 + mottle)
-  bare.mix(graphite_color(at, @height_at(at), relief), saturate((1.0 - exp(coat * -3.6)) * 1.02))
+  bare.mix(graphite_color(at, @height_at(at), relief), saturate(clues.tone(coat) * 1.02))
 }
 
 fn rule_lines(at: Vec2, pixel: F32) -> F32 {

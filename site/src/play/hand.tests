@@ -27,7 +27,7 @@ test "a tool that's lifted, or off the page, leaves no mark" {
 }
 
 test "the region that's reported holds every cell that changed" {
-  var on = Desk(paper.dented_by([], 3))
+  var on = Desk(paper.heights_of(paper.dents_of([]), 3))
   for y in 0..30 {
     _ = drag(edit on, [vec2(200, 200 + F32(y) * 7), vec2(600, 200 + F32(y) * 7)])
   }

@@ -3,8 +3,8 @@
 import ./grid { CellId, Heading, Nudge, Spot, cell_count }
 import ./press { Contact, Flat, Height, Heights, Press, Pressure }
 
-// The units of graphite in a new pencil, which would blacken the whole page once.
-pub const supply = 120_000_000
+// The units of graphite in a new pencil, which would blacken the whole page twice.
+pub const supply = 250_000_000
 
 // The units of graphite on one cell. A cell that has `full_coat` can take no more.
 pub type Coat = u8

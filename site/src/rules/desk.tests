@@ -59,16 +59,24 @@ test "the tip wears flat as it sheds, and turning it gives a sharp edge" {
   expect desk.flat > 5
 }
 
-test "a pencil that has blackened the page runs out, and marks no more" {
+test "a pencil runs out, and marks no more" {
   var desk = grooved_desk()
-  for _ in 0..8 {
+  for _ in 0..6 {
     for y in 0..rows by 8 {
       for x in 0..columns by 8 { desk.shade(Spot { x, y }, rightward, 100) }
+    }
+
+    for y in 0..rows by 30 {
+      for x in 0..columns by 30 { desk.lift(Spot { x, y }, 100) }
     }
   }
 
   expect desk.flat == bluntest_flat
-  expect desk.on_pencil == 0 and desk.coats.sum(coat => Int(coat)) == supply
+  expect desk.on_pencil == 0 and desk.coats.sum(coat => Int(coat)) + desk.on_putty == supply
+
+  left = desk.coat(middle)
+  desk.scrub(100, 1)
+  expect desk.coat(middle) == left < full_coat
 }
 
 fn Desk.rub_across(edit self, dabs: u8) {

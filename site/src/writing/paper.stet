@@ -14,10 +14,17 @@ pub fn spot_at(point: Vec2) -> Spot {
 
 pub fn point_of(cell: CellId) -> Vec2 { vec2(F32(cell % columns), F32(cell / columns)) }
 
-pub fn dented_by(written: [Note], seed: u16) -> Heights {
+// How far each cell has been pressed down, in microns.
+pub type Dents = List<F32> where it.size == cell_count
+
+pub fn dents_of(written: [Note]) -> Dents {
   var dents = List.filled(cell_count, F32(0))
   for note in written { press_in(edit dents, note) }
+  dents
+}
 
+// Each seed gives the paper a different grain.
+pub fn heights_of(dents: Dents, seed: u16) -> Heights {
   tooth = fibers(seed)
   List.filled_by(
     cell_count,

@@ -9,6 +9,8 @@ fn line_note(sheets_above: SheetsAbove, y: F32) -> Note {
   }
 }
 
+fn dented_by(written: [Note], seed: u16) -> Heights { heights_of(dents_of(written), seed) }
+
 // How much lower the row is than on the same page with no notes, on average.
 fn mean_dent(page: Heights, blank: Heights, y: Int) -> Int {
   cells = List.filled_by(600, x => y * columns + 100 + x)

@@ -1,0 +1,78 @@
+import shading { vec2 }
+import ../rules/press { Pressure }
+import ./clues { Finding }
+import ./hand { Tool }
+
+// Works from side to side down the page, and then looks at it.
+fn Game.work(edit self, tool: Tool, pressure: Pressure, right: F32 = 795, bottom: F32 = 595) {
+  var y: F32 = 70, is_at_left = true
+  while y < bottom {
+    @move_hand(Pose {
+      tool,
+      at: vec2(if is_at_left { 5 } else { right }, y),
+      pressure,
+      is_down: true,
+    })
+
+    (y, is_at_left) = (y + 7, not is_at_left)
+  }
+
+  @move_hand(Pose { at: vec2(0, 0) })
+  @examine()
+}
+
+fn Game.clues_that_are(self, finding: Finding) -> Text {
+  all = @evidence.flat_map(note => note.clues)
+  all.filter(clue => clue.finding == finding).map(clue => clue.text).join(" ")
+}
+
+test "nothing can be read on a new page" {
+  var playing = Game.of(stories.numbered(each(0..4)), 5)
+  playing.examine()
+  expect playing.evidence.all(note => note.is_all(:hidden))
+}
+
+test "only the words that have been shaded are read" {
+  var playing = Game()
+  playing.work(:pencil, 30, right: 225, bottom: 220)
+  expect playing.clues_that_are(:read) == "Meet me lighthouse,"
+  expect playing.clues_that_are(:lost) == ""
+}
+
+test "patient shading reveals every note of every story, with graphite to spare" {
+  var playing = Game.of(stories.numbered(each(0..4)), 9)
+  for _ in 0..3 { playing.work(:pencil, 22) }
+  expect playing.clues_that_are(:hidden) == "" and playing.clues_that_are(:lost) == ""
+  expect playing.desk.on_pencil > desk.supply / 2
+}
+
+test "firm shading drowns the faintest note, and putty and a lighter touch bring it back" {
+  var playing = Game()
+  playing.work(:pencil, 58)
+  expect playing.evidence[6].is_all(:hidden)
+
+  for _ in 0..2 { playing.work(:putty, 70) }
+  for _ in 0..3 { playing.work(:pencil, 22) }
+  expect playing.evidence[6].is_all(:read)
+}
+
+test "heavy pressure loses every note for good" {
+  var playing = Game()
+  playing.work(:pencil, 100)
+  expect playing.evidence.all(note => note.is_all(:lost))
+}
+
+test "somewhat too much pressure loses the faint notes and spares the deep ones" {
+  var playing = Game()
+  playing.work(:pencil, 67)
+  expect playing.evidence[6].is_all(:lost) and not playing.evidence[0].has_any(:lost)
+}
+
+test "a drowned note can be read in dark on white, once putty has cleaned the paper around it" {
+  var playing = Game()
+  playing.work(:pencil, 58)
+  expect playing.evidence[5].is_all(:hidden)
+
+  playing.work(:putty, 20)
+  expect playing.evidence[5].is_all(:read)
+}
