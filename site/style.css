@@ -1,12 +1,33 @@
 @import "stet/look";
 @palette { color: #d9a441; gray: warm }
 
+:root { --font-heading: Georgia, "Times New Roman", serif; --font-size: 15px; }
+
 html, body { margin: 0; height: 100%; overflow: hidden; background: #150d08; }
 
-main { position: fixed; inset: 0; display: grid; pointer-events: none; }
+main {
+  position: fixed;
+  inset: 0;
+  display: grid;
+  grid-template: "stage cards" minmax(0, 1fr) "toolbar cards" auto / minmax(0, 1fr) 21.5rem;
+  background: none;
+}
 
-#desk { position: absolute; inset: 0; width: 100%; height: 100%; touch-action: none; pointer-events: auto; }
+#desk { position: absolute; inset: 0; width: 100%; height: 100%; touch-action: none; cursor: crosshair; }
 
-/* The canvas draws the page wherever #page is, and its binding just above. */
-.stage { position: relative; container-type: size; display: grid; place-items: center; }
-#page { width: min(94cqw, 110cqh); aspect-ratio: 4 / 3; margin-top: 4cqh; display: grid; place-items: center; }
+/* The canvas draws the pad wherever #page is, so this leaves room for its binding and the tools. */
+.stage { grid-area: stage; position: relative; container-type: size; display: grid; place-items: center; pointer-events: none; }
+#page { width: min(83cqw, 113cqh); aspect-ratio: 4 / 3; margin: 4cqh 0 0 11cqw; display: grid; place-items: center; }
+
+aside { grid-area: cards; position: relative; display: flex; flex-direction: column; gap: 0.7rem; padding: 0.9rem 1rem 0.7rem 0.5rem; overflow: hidden auto; }
+aside > * { flex: none; }
+h1 { margin: 0; font: italic 1.65rem/1.1 var(--font-heading); color: #f3e3bd; text-shadow: 2px 3px 6px #000; }
+
+.toolbar { grid-area: toolbar; position: relative; }
+.toolbar, .ledger { border-radius: 0.6rem; background: #17100bdd; box-shadow: 3px 6px 14px #0008; }
+
+@media (max-aspect-ratio: 1 / 1) {
+  main { grid-template: "stage" min(84vw, 60vh) "toolbar" auto "cards" minmax(0, 1fr) / minmax(0, 1fr); }
+  #page { width: min(96cqw, 113cqh); margin-left: 0; }
+  aside { padding: 0.2rem 0.8rem 0.8rem; }
+}

@@ -1,10 +1,19 @@
 // The page's markup. The desk is one canvas that fills the window, and everything else lies on top.
 import browser
+import widgets/shortcuts
+import widgets/tooltips
+import ./cards { CaseCard, Ledger }
 import ./controls
 import ./frames
+import ./toolbar { Toolbar }
 
 view Page() {
-  <main>
+  var keys = shortcuts.Listener()
+
+  <main
+    class="dark"
+    on.keydown={if @keys.press(event, toolbar.commands) is some(chosen) { toolbar.perform(chosen) }}
+  >
     <canvas
       id="desk"
       role="img"
@@ -14,11 +23,19 @@ view Page() {
       on.pointermove={controls.pointer_move(event)}
       on.pointerup={controls.pointer_up(event)}
       on.pointercancel={controls.pointer_up(event)}
+      on.wheel={controls.wheel(event)}
     ></canvas>
     <div class="stage">
       <div id="page">
         if frames.has_gpu == false { <p class="alert">"This page needs WebGPU."</p> }
       </div>
     </div>
+    <Toolbar/>
+    <aside>
+      <h1>"Yesterday's Notepad"</h1>
+      <CaseCard/>
+      <Ledger/>
+    </aside>
+    <tooltips.Tooltips/>
   </main>
 }

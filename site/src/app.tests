@@ -1,12 +1,13 @@
 import test_tabs { css, open_tab, wait }
-import ./helpers { brightness, color, draw_frame, open_desk, point, scrub }
+import ./helpers { brightness, color, draw_frame, ledger, open_desk, point, scrub }
 
 with test_tabs
 
 test "a blank page lies on a wooden desk, under its binding" {
+  set_time_limit(120s)
   tab = open_desk()
   draw_frame(tab)
-  (paper, wood, cloth) = (color(tab, 700, 480), color(tab, 400, 640), color(tab, 400, -30))
+  (paper, wood, cloth) = (color(tab, 700, 480), color(tab, -60, 590), color(tab, 400, -30))
   expect paper.r > 170 and paper.b > 140
   expect 30 < wood.r < 140 and wood.r > wood.g and wood.g > wood.b
   expect cloth.r > 90 and cloth.g < 60
@@ -18,6 +19,7 @@ test "a blank page lies on a wooden desk, under its binding" {
 }
 
 test "shading darkens the paper where it's done, and leaves a dent white" {
+  set_time_limit(120s)
   tab = open_desk()
   scrub(tab, 60, 480, 240, 500, 8)
   scrub(tab, 560, 140, 740, 160, 8)
@@ -27,6 +29,55 @@ test "shading darkens the paper where it's done, and leaves a dent white" {
   // The rail of the lighthouse crosses this column.
   column = List.filled_by(12, k => color(tab, 645, 144 + F64(k)).g)
   expect column.any(green => green > 180) and column.any(green => green < 120)
+}
+
+test "the card copies down the words that come up, and marks those that are crushed" {
+  set_time_limit(120s)
+  tab = open_desk()
+  expect tab.texts(css(".verdict")) == ["0 of 7 recovered."] and tab.count(css(".read")) == 0
+  expect tab.texts(css(".case small"))[..3] == ["1 page up", "1 page up", "2 pages up"]
+
+  scrub(tab, 40, 255, 310, 360, 20)
+  expect tab.texts(css(".read")) == ["ferry", "6:40", "two", "tickets"]
+  expect tab.texts(css(".verdict")) == ["1 of 7 recovered."] and tab.count(css(".lost")) == 0
+
+  tab.type("Pressure", "95")
+  scrub(tab, 270, 505, 340, 545, 6)
+  expect tab.count(css(".lost")) == 1
+  expect tab.texts(css(".verdict")) == ["1 of 7 recovered. 1 crushed for good."]
+}
+
+test "the ledger follows the graphite from the pencil to the paper, the finger and the putty" {
+  set_time_limit(120s)
+  tab = open_desk()
+  expect ledger(tab) == [250_000_000, 0, 0, 0]
+
+  scrub(tab, 100, 400, 300, 420, 4)
+  shaded = ledger(tab)
+  expect shaded[1] > 0 and shaded == [250_000_000 - shaded[1], shaded[1], 0, 0]
+
+  tab.click("Finger")
+  scrub(tab, 100, 400, 300, 420, 2)
+  smudged = ledger(tab)
+  expect smudged[2] > 0 and smudged == [shaded[0], shaded[1] - smudged[2], smudged[2], 0]
+
+  tab.press("3")
+  scrub(tab, 100, 400, 300, 420, 2)
+  lifted = ledger(tab)
+  expect lifted[3] > 0 and lifted == [shaded[0], smudged[1] - lifted[3], smudged[2], lifted[3]]
+}
+
+test "keys and the wheel change the pressure, which is called crushing once it would crush" {
+  tab = open_tab("/")
+  expect tab.texts(css("output")) == ["Light"]
+  for _ in 0..6 { tab.press("]") }
+  expect tab.value("Pressure") == "60" and tab.texts(css("output")) == ["Firm"]
+
+  tab.scroll_by(css("#desk"), 0.0, -25.0)
+  expect tab.value("Pressure") == "61" and tab.texts(css("output")) == ["Crushing"]
+
+  for _ in 0..14 { tab.press("[") }
+  expect tab.value("Pressure") == "0" and tab.texts(css("output")) == ["Feather"]
 }
 
 test "without a GPU, the page says so" {

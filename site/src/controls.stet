@@ -4,17 +4,33 @@ import ./play/hand { Tool }
 import ./rules/press { Pressure }
 
 // `at` is in the window's pixels.
-pub type Input = point(at: Vec2, is_down: Bool)
+pub type Input = point(at: Vec2, is_down: Bool) | turn_pencil
 
 pub var tool = Tool.pencil
 pub var pressure: Pressure = 30
 
 var inputs: List<Input> = []
+var wheel_carry = 0.0
 
 // The pointer that's holding the tool down. Any other finger on the screen is ignored meanwhile.
 var holder: Int? = none
 
 pub fn take_inputs() -> List<Input> { replace(edit @inputs, []) }
+
+pub fn send(input: Input) { @inputs.push(input) }
+
+pub fn choose(chosen: Tool) { @tool = chosen }
+
+pub fn set_pressure(wanted: Int) { @pressure = wanted.clamp(0, 100) }
+
+// A trackpad sends many small turns, so what's too little for a step is carried over.
+pub fn wheel(event: PointerEvent) {
+  if event.ctrl { return }
+  @wheel_carry -= event.dy / 25.0
+  steps = @wheel_carry.to_int_clamped(-10, 10)
+  @wheel_carry = (@wheel_carry - F64(steps)).clamp(-1.0, 1.0)
+  set_pressure(@pressure + steps)
+}
 
 pub fn pointer_down(event: PointerEvent) {
   if @holder is none and event.button == 0 { @holder = event.id }
@@ -28,5 +44,11 @@ pub fn pointer_up(event: PointerEvent) {
 
 pub fn pointer_move(event: PointerEvent) {
   if @holder is some(id) and id != event.id { return }
-  @inputs.push(:point(vec2(F32(event.client_x), F32(event.client_y)), @holder is not none))
+
+  // A stylus reports its own pressure. Squaring that gives most of its range to a light touch.
+  if event.pen and @holder is not none {
+    set_pressure((event.pressure.powi(2) * 100.0).to_int_clamped())
+  }
+
+  send(:point(vec2(F32(event.client_x), F32(event.client_y)), @holder is not none))
 }

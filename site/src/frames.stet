@@ -9,6 +9,10 @@ import ./draw/painter { Painter }
 import ./draw/room { Room }
 import ./play/game { Game }
 import ./play/hand { Pose }
+import ./report
+
+// The panels are brought up to date this many milliseconds apart.
+const report_interval = 150.0
 
 pub var has_gpu: Bool? = none
 
@@ -41,7 +45,7 @@ pub fn run(canvas: HTMLCanvasElement) {
 
 fn run_on_this_gpu(canvas: HTMLCanvasElement, edit playing: Game) {
   this_gpu = @gpus_found
-  var artist = Painter(playing)
+  var artist = Painter(playing), next_report = 0.0
   loop {
     now = await Window.next_frame()
     if @has_gpu != true or @gpus_found != this_gpu { return }
@@ -49,6 +53,12 @@ fn run_on_this_gpu(canvas: HTMLCanvasElement, edit playing: Game) {
     graphics.resize_to_display(canvas)
     placement = Placement.measure()
     for input in controls.take_inputs() { apply(edit playing, input, placement) }
+    if now >= next_report {
+      next_report = now + report_interval
+      playing.examine()
+      report.publish(playing)
+    }
+
     artist.catch_up(edit playing)
     artist.draw(canvas, placement.room(canvas, F32(now / 1000.0)))
   }
@@ -56,6 +66,7 @@ fn run_on_this_gpu(canvas: HTMLCanvasElement, edit playing: Game) {
 
 fn apply(edit playing: Game, input: Input, placement: Placement) {
   match input {
+    :turn_pencil => playing.turn_pencil()
     :point(at, is_down) => playing.move_hand(Pose {
       tool: controls.tool,
       at: placement.to_cells(at),

@@ -4,7 +4,7 @@ import test_tabs { BrowserTab, TestColor, css, open_blank_tab, wait }
 pub fn open_desk() -> BrowserTab {
   tab = open_blank_tab()
   tab.add_gpu()
-  tab.resize(1000, 640)
+  tab.resize(1100, 640)
   tab.set_frame_rate(10)
   tab.visit("/")
   wait(300ms)
@@ -48,5 +48,11 @@ pub fn scrub(tab: BrowserTab, left: F64, top: F64, right: F64, bottom: F64, stro
   }
 
   tab.pointer_up()
-  wait(100ms)
+  wait(300ms)
+}
+
+// The units of graphite that the ledger shows on the pencil, the paper, the finger and the putty.
+pub fn ledger(tab: BrowserTab) -> List<Int> {
+  tab.texts(css(".ledger dd"))
+    .map(text => text.replace(",", "").to_int() else panic("not a number"))
 }

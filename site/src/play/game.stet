@@ -25,6 +25,8 @@ pub fn Game.of(take story: Story, grain: u16) -> Game {
 
 pub fn Game.move_hand(edit self, pose: Pose) { @hand.move(edit @desk, pose) }
 
+pub fn Game.turn_pencil(edit self) { @desk.turn_pencil() }
+
 // Looks over the page for clues that have come up, or been crushed.
 pub fn Game.examine(edit self) {
   for edit note in @evidence {

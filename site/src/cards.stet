@@ -1,0 +1,66 @@
+// The cards that lie beside the pad.
+import ./report { Entry, Word }
+import ./rules/desk
+
+pub view CaseCard() {
+  case = report.findings else return
+
+  <section class="case" aria-label="Recovered notes">
+    <h2>{case.title}</h2>
+    <p class="setting">{case.setting}</p>
+    <ol>
+      for k, entry in case.entries key k { <EntryRow entry={entry}/> }
+    </ol>
+    <p class="verdict" role="status">{case.verdict}</p>
+  </section>
+}
+
+view EntryRow(entry: Entry) {
+  <li class={entry.kind.name}>
+    <span class="transcript">
+      for k, word in entry.words key k { <Transcribed word={word}/> " " }
+    </span>
+    <small>"{entry.sheets_above.with_noun("page", "pages")} up"</small>
+  </li>
+}
+
+// A word that hasn't been read is a blank of about its length.
+view Transcribed(word: Word) {
+  match word.finding {
+    :read => <span class="read">{word.text}</span>
+    :hidden => <span
+      class="blank"
+      role="img"
+      aria-label="unread"
+      style.width="{min(word.text.size, 14)}ch"
+    ></span>
+    :lost => <span
+      class="blank lost"
+      role="img"
+      aria-label="crushed"
+      style.width="{min(word.text.size, 14)}ch"
+    ></span>
+  }
+}
+
+pub view Ledger() {
+  <section class="ledger" aria-label="Where the graphite is">
+    <h2>"Where the graphite is"</h2>
+    <div class="shares">
+      for holding in report.holdings {
+        <span
+          class="on-{holding.holder.name}"
+          style.width="{F64(holding.units) * 100.0 / F64(desk.supply)}%"
+        ></span>
+      }
+    </div>
+    <dl>
+      for holding in report.holdings {
+        <div>
+          <dt><span class="on-{holding.holder.name}"></span>{holding.holder.label}</dt>
+          <dd>{holding.units.with_commas()}</dd>
+        </div>
+      }
+    </dl>
+  </section>
+}

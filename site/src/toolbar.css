@@ -1,0 +1,12 @@
+.toolbar { display: flex; flex-wrap: wrap; gap: 0.4rem 0.9rem; align-items: center; justify-content: center; justify-self: center; margin: 0 0.5rem 0.7rem; padding: 0.45rem 0.7rem; }
+.actions { display: flex; gap: 0.1rem; }
+
+.pressure { display: flex; gap: 0.6rem; align-items: center; }
+.pressure output { width: 4.2em; font-size: 0.85rem; }
+.crushing output { color: #ff8a7a; font-weight: 700; }
+
+/* The track turns red where the paper starts to give. */
+.pressure input { appearance: none; width: 8rem; height: 0.4rem; min-height: 0; padding: 0; border: 0; border-radius: 1rem; background: linear-gradient(90deg, #efe6cf, #6f6a62 var(--safe), #c8402f var(--safe)); }
+.pressure input::-webkit-slider-runnable-track { background: none; }
+.pressure input::-webkit-slider-thumb { appearance: none; width: 1.1rem; height: 1.1rem; border: 2px solid #1a120c; border-radius: 50%; background: #e0a52e; }
+.pressure input::-moz-range-thumb { border: 2px solid #1a120c; border-radius: 50%; background: #e0a52e; }

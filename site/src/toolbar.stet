@@ -1,0 +1,93 @@
+// The buttons under the pad, and the keys that do the same things.
+import icons { Icon }
+import widgets/shortcuts { Command }
+import ./controls
+import ./play/hand { Tool }
+import ./rules/desk
+import ./rules/press { Pressure }
+
+pub type Action = choose(Tool) | lighter | heavier | turn_pencil
+
+pub const commands: List<Command<Action>> = [
+  Command { id: :choose(:pencil), label: "Pencil", keys: "1" },
+  Command { id: :choose(:finger), label: "Finger", keys: "2" },
+  Command { id: :choose(:putty), label: "Putty", keys: "3" },
+  Command { id: :lighter, label: "Press lighter", keys: "[" },
+  Command { id: :heavier, label: "Press harder", keys: "]" },
+  Command { id: :turn_pencil, label: "Turn the pencil", keys: "t" },
+]
+
+pub fn perform(chosen: Action) {
+  match chosen {
+    :choose(tool) => controls.choose(tool)
+    :lighter => controls.set_pressure(controls.pressure - 5)
+    :heavier => controls.set_pressure(controls.pressure + 5)
+    :turn_pencil => controls.send(:turn_pencil)
+  }
+}
+
+table feel(pressure: Pressure) -> Str {
+  0..=19                  => "Feather"
+  20..=39                 => "Light"
+  40..=desk.safe_pressure => "Firm"
+  else                    => "Crushing"
+}
+
+pub view Toolbar() {
+  <div class="toolbar">
+    <div class="segmented" role="group" aria-label="Tool">
+      <ToolButton tool={:pencil} tip="Shades the highest fibers" keys="1">
+        <Icon name={icons.pencil}/>"Pencil"
+      </ToolButton>
+      <ToolButton tool={:finger} tip="Pushes graphite into the hollows" keys="2">
+        <Icon name={icons.pointer}/>"Finger"
+      </ToolButton>
+      <ToolButton tool={:putty} tip="Lifts graphite, from the ridges first" keys="3">
+        <Icon name={icons.eraser}/>"Putty"
+      </ToolButton>
+    </div>
+    <PressureSlider/>
+    <div class="actions">
+      <button
+        class="ghost icon"
+        aria-label="Turn the pencil"
+        data-tip="Turn the pencil to a sharp edge"
+        data-tip-keys="T"
+        on.click={perform(:turn_pencil)}
+      >
+        <Icon name={icons.rotate_cw}/>
+      </button>
+    </div>
+  </div>
+}
+
+view ToolButton(tool: Tool, tip: Str, keys: Str, children: view()) {
+  <button
+    aria-pressed={controls.tool == tool}
+    data-tip={tip}
+    data-tip-keys={keys}
+    on.click={controls.choose(tool)}
+  >
+    children()
+  </button>
+}
+
+view PressureSlider() {
+  <div
+    class="pressure"
+    class.crushing={controls.pressure > desk.safe_pressure}
+    style.--safe="{desk.safe_pressure}%"
+  >
+    <input
+      type="range"
+      aria-label="Pressure"
+      min="0"
+      max="100"
+      data-tip="Pressure, which the wheel changes too"
+      data-tip-keys="[ ]"
+      value={Int(controls.pressure)}
+      on.input={controls.set_pressure(value)}
+    />
+    <output>{feel(controls.pressure)}</output>
+  </div>
+}
