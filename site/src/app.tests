@@ -1,5 +1,8 @@
 import test_tabs { css, open_tab, wait }
-import ./helpers { brightness, color, draw_frame, ledger, open_desk, point, scrub }
+import ./helpers {
+  brightness, color, draw_frame, is_blue, is_skin, is_yellow, ledger, open_desk, point, scrub,
+  settle,
+}
 
 with test_tabs
 
@@ -78,6 +81,45 @@ test "keys and the wheel change the pressure, which is called crushing once it w
 
   for _ in 0..14 { tab.press("[") }
   expect tab.value("Pressure") == "0" and tab.texts(css("output")) == ["Feather"]
+}
+
+test "the tool that's chosen follows the pointer, and the others lie beside the pad" {
+  set_time_limit(120s)
+  tab = open_desk()
+  point(tab, 400, 200)
+  settle(tab)
+  expect is_yellow(color(tab, 505, 308)) and not is_yellow(color(tab, -57, 320))
+  expect color(tab, 404, 204).g < 110 and is_blue(color(tab, -72, 76))
+
+  tab.click("Putty")
+  settle(tab)
+  expect is_yellow(color(tab, -57, 320)) and not is_yellow(color(tab, 505, 308))
+  expect is_blue(color(tab, 400, 200)) and not is_blue(color(tab, -72, 76))
+  expect not is_skin(color(tab, 430, 262))
+
+  tab.click("Finger")
+  settle(tab)
+  expect is_skin(color(tab, 430, 262)) and is_blue(color(tab, -72, 76))
+}
+
+test "the finger and the putty show the graphite that they've taken" {
+  set_time_limit(120s)
+  tab = open_desk()
+  tab.type("Pressure", "60")
+  scrub(tab, 100, 380, 700, 440, 6)
+  tab.click("Finger")
+  point(tab, 400, 100)
+  settle(tab)
+  (clean_finger, clean_putty) = (brightness(tab, 389, 104), brightness(tab, -72, 76))
+
+  scrub(tab, 100, 400, 700, 420, 2)
+  tab.click("Putty")
+  scrub(tab, 100, 380, 700, 440, 3)
+  tab.click("Finger")
+  point(tab, 400, 100)
+  settle(tab)
+  expect brightness(tab, 389, 104) < clean_finger - 20
+  expect brightness(tab, -72, 76) < clean_putty - 10
 }
 
 test "without a GPU, the page says so" {

@@ -45,12 +45,17 @@ pub fn run(canvas: HTMLCanvasElement) {
 
 fn run_on_this_gpu(canvas: HTMLCanvasElement, edit playing: Game) {
   this_gpu = @gpus_found
-  var artist = Painter(playing), next_report = 0.0
+  var artist = Painter(playing), next_report = 0.0, last_frame = await Window.next_frame()
   loop {
     now = await Window.next_frame()
     if @has_gpu != true or @gpus_found != this_gpu { return }
 
+    // A hidden tab gets no frames, so the gap is limited.
+    seconds = F32(min(now - last_frame, 250.0) / 1000.0)
+    last_frame = now
+
     graphics.resize_to_display(canvas)
+    playing.hold(controls.tool, controls.pressure)
     placement = Placement.measure()
     for input in controls.take_inputs() { apply(edit playing, input, placement) }
     if now >= next_report {
@@ -59,8 +64,8 @@ fn run_on_this_gpu(canvas: HTMLCanvasElement, edit playing: Game) {
       report.publish(playing)
     }
 
-    artist.catch_up(edit playing)
-    artist.draw(canvas, placement.room(canvas, F32(now / 1000.0)))
+    artist.catch_up(edit playing, seconds)
+    artist.draw(canvas, playing.desk, placement.room(canvas, F32(now / 1000.0)))
   }
 }
 

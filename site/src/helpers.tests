@@ -18,6 +18,17 @@ pub fn draw_frame(tab: BrowserTab) {
   wait(200ms)
 }
 
+// Lets the tools glide to their places, and then draws.
+pub fn settle(tab: BrowserTab) {
+  tab.set_gpu_drawing(false)
+  wait(600ms)
+  draw_frame(tab)
+}
+
+pub fn is_yellow(seen: TestColor) -> Bool { seen.r > 150 and seen.g > 100 and seen.b < 80 }
+pub fn is_blue(seen: TestColor) -> Bool { Int(seen.b) > Int(seen.r) + 15 }
+pub fn is_skin(seen: TestColor) -> Bool { seen.r > 150 and seen.b > 80 and Int(seen.r) > Int(seen.g) + 35 }
+
 fn in_window(tab: BrowserTab, x: F64, y: F64) -> (F64, F64) {
   page = tab.bounding_box(css("#page"))
   (page.x + x * page.width / 800.0, page.y + y * page.height / 600.0)

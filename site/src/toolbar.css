@@ -6,7 +6,8 @@
 .crushing output { color: #ff8a7a; font-weight: 700; }
 
 /* The track turns red where the paper starts to give. */
-.pressure input { appearance: none; width: 8rem; height: 0.4rem; min-height: 0; padding: 0; border: 0; border-radius: 1rem; background: linear-gradient(90deg, #efe6cf, #6f6a62 var(--safe), #c8402f var(--safe)); }
-.pressure input::-webkit-slider-runnable-track { background: none; }
-.pressure input::-webkit-slider-thumb { appearance: none; width: 1.1rem; height: 1.1rem; border: 2px solid #1a120c; border-radius: 50%; background: #e0a52e; }
-.pressure input::-moz-range-thumb { border: 2px solid #1a120c; border-radius: 50%; background: #e0a52e; }
+.pressure input { appearance: none; width: 8rem; height: 1.8rem; min-height: 0; padding: 0; border: 0; background: linear-gradient(90deg, #efe6cf, #6f6a62 var(--safe), #c8402f var(--safe)) center / 100% 0.35rem no-repeat; }
+.pressure input::-webkit-slider-runnable-track { height: 1.1rem; background: none; }
+.pressure input::-moz-range-track { background: none; }
+.pressure input::-webkit-slider-thumb { appearance: none; width: 1.1rem; height: 1.1rem; margin: 0; border: 2px solid #1a120c; border-radius: 50%; background: #e0a52e; box-shadow: none; }
+.pressure input::-moz-range-thumb { border: 2px solid #1a120c; border-radius: 50%; background: #e0a52e; box-shadow: none; }

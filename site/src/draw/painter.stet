@@ -5,23 +5,40 @@ import gpu
 import graphics as g
 import shading { Quad, Rgba, Vec2, black }
 import ../play/game { Game }
+import ../rules/desk { Desk }
 import ./pad { page_size }
+import ./finger { Finger }
+import ./pencil { Pencil }
+import ./props { Prop }
+import ./putty { Putty }
 import ./room { Room }
 import ./shapes { box, coverage }
 import ./sheet { Sheet }
 
-pub type Painter { sheet: Sheet }
+// `roll` is how far the pencil is seen to have turned.
+pub type Painter {
+  sheet: Sheet,
+  pencil: Prop = Prop(:pencil),
+  finger: Prop = Prop(:finger),
+  putty: Prop = Prop(:putty),
+  roll: F32 = 0.0,
+}
 
 pub fn Painter.new(playing: Game) -> Painter {
   Painter { sheet: Sheet(playing.desk, playing.story.letterhead) }
 }
 
-// Brings the GPU's copy of the page up to date.
-pub fn Painter.catch_up(edit self, edit playing: Game) {
+// Brings the GPU's copy of the page up to date, and moves the tools.
+pub fn Painter.catch_up(edit self, edit playing: Game, seconds: F32) {
   if playing.take_changes() is some(changed) { @sheet.update(playing.desk, changed) }
+
+  @pencil.follow(playing.hand.pose, seconds)
+  @finger.follow(playing.hand.pose, seconds)
+  @putty.follow(playing.hand.pose, seconds)
+  @roll = min(@roll + seconds * 8.0, F32(playing.pencil_turns) * 2.0)
 }
 
-pub fn Painter.draw(self, canvas: HTMLCanvasElement, scene: Room) {
+pub fn Painter.draw(self, canvas: HTMLCanvasElement, on: Desk, scene: Room) {
   g.Frame.new(canvas).render_to_screen(black, (edit pass) => {
     pass.camera = scene.camera
     pass.fill(pixel => pad.base_color(pixel.position_2d(), scene))
@@ -31,7 +48,21 @@ pub fn Painter.draw(self, canvas: HTMLCanvasElement, scene: Room) {
     })
 
     draw_one(edit pass, pad.binding_quad(), at => pad.binding_color(at, scene))
+    @draw_tools(edit pass, on, scene)
   })
+}
+
+fn Painter.draw_tools(self, edit pass: g.RenderPass, on: Desk, scene: Room) {
+  lump = Putty.of(on, @putty.stance())
+  draw_one(edit pass, lump.quad(), at => lump.color_at(at, scene))
+
+  stick = Pencil.of(on, @pencil.stance(), @roll)
+  draw_one(edit pass, stick.quad(), at => stick.color_at(at, scene))
+
+  pointing = Finger.of(on, @finger.stance())
+  if pointing.stance.held > 0 {
+    draw_one(edit pass, pointing.quad(), at => pointing.color_at(at, scene))
+  }
 }
 
 // `color` is given a place in the scene, and returns a premultiplied color.

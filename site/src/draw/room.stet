@@ -9,7 +9,7 @@ pub data Room { camera: Camera2d, pixel: F32, time: F32 }
 pub const shadow_slant: Vec2 = Vec2 { x: 0.5, y: 0.75 }
 
 const lamp_color = rgb(1.0, 0.9, 0.74)
-const night_color = rgb(0.05, 0.065, 0.11)
+const night_color = rgb(0.035, 0.07, 0.14)
 
 pub fn Room.light(self, at: Vec2) -> Rgb {
   from_pool = (at - vec2(330, 230)) / vec2(900, 780)
@@ -19,9 +19,9 @@ pub fn Room.light(self, at: Vec2) -> Rgb {
 
 // Moonlight comes through a blind, and the tree outside stirs it.
 fn Room.window_light(self, at: Vec2) -> F32 {
-  slats = smoothstep(-0.3, 0.3, sin((at.y + at.x * 0.45) * 0.05))
+  slats = smoothstep(-0.5, -0.1, sin((at.y + at.x * 0.45) * 0.085))
   leaves = noise(at * 0.005 + vec2(@time * 0.11, sin(@time * 0.37) * 0.2))
-  slats * smoothstep(0.25, 0.7, leaves) * smoothstep(380, 800, (at - vec2(400, 280)).length()) * 3.5
+  slats * smoothstep(0.0, 0.7, leaves) * smoothstep(380, 800, (at - vec2(400, 280)).length()) * 3.5
 }
 
 // Walnut, in boards that run across the desk.

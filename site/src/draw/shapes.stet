@@ -6,9 +6,14 @@ pub fn box(at: Vec2, low: Vec2, high: Vec2, rounding: F32) -> F32 {
   outside.max(Vec2.zero()).length() + min(max(outside.x, outside.y), 0.0) - rounding
 }
 
+// How far along a line its nearest point is, from 0.0 to 1.0.
+pub fn progress(at: Vec2, from: Vec2, to: Vec2) -> F32 {
+  saturate((at - from).dot(to - from) / max((to - from).length_squared(), 0.001))
+}
+
 // A line with round ends, whose radius changes evenly along it.
 pub fn capsule(at: Vec2, from: Vec2, to: Vec2, from_radius: F32, to_radius: F32) -> F32 {
-  along = saturate((at - from).dot(to - from) / max((to - from).length_squared(), 0.001))
+  along = progress(at, from, to)
   (at - from.mix(to, along)).length() - mix(from_radius, to_radius, along)
 }
 

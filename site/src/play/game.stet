@@ -4,7 +4,8 @@ import ../writing/notes { Story }
 import ../writing/paper
 import ../writing/stories
 import ./clues { Evidence }
-import ./hand { Hand, Pose }
+import ./hand { Hand, Pose, Tool }
+import ../rules/press { Pressure }
 import ./region { Region }
 
 pub type Game {
@@ -12,6 +13,7 @@ pub type Game {
   pub readonly desk: Desk,
   pub readonly evidence: List<Evidence>,
   pub readonly hand: Hand = Hand(),
+  pub readonly pencil_turns: Size = 0,
 }
 
 pub fn Game.new() -> Game { Game.of(stories.numbered(0), 0) }
@@ -25,7 +27,15 @@ pub fn Game.of(take story: Story, grain: u16) -> Game {
 
 pub fn Game.move_hand(edit self, pose: Pose) { @hand.move(edit @desk, pose) }
 
-pub fn Game.turn_pencil(edit self) { @desk.turn_pencil() }
+// The hand takes up a tool where it is, without waiting for the pointer to move.
+pub fn Game.hold(edit self, tool: Tool, pressure: Pressure) {
+  @move_hand(Pose { ..@hand.pose, tool, pressure })
+}
+
+pub fn Game.turn_pencil(edit self) {
+  @desk.turn_pencil()
+  @pencil_turns += 1
+}
 
 // Looks over the page for clues that have come up, or been crushed.
 pub fn Game.examine(edit self) {

@@ -1,7 +1,5 @@
 import shading { vec2 }
-import ../rules/press { Pressure }
 import ./clues { Finding }
-import ./hand { Tool }
 
 // Works from side to side down the page, and then looks at it.
 fn Game.work(edit self, tool: Tool, pressure: Pressure, right: F32 = 795, bottom: F32 = 595) {
