@@ -24,7 +24,7 @@ aside > * { flex: none; }
 h1 { margin: 0; font: italic 1.65rem/1.1 var(--font-heading); color: #f3e3bd; text-shadow: 2px 3px 6px #000; }
 
 .toolbar { grid-area: toolbar; position: relative; }
-.toolbar, .ledger { border-radius: 0.6rem; background: #17100bdd; box-shadow: 3px 6px 14px #0008; }
+.toolbar, .loupe, .ledger { border-radius: 0.6rem; background: #17100bdd; box-shadow: 3px 6px 14px #0008; }
 
 @media (max-aspect-ratio: 1 / 1) {
   main { grid-template: "stage" min(84vw, 60vh) "toolbar" auto "cards" minmax(0, 1fr) / minmax(0, 1fr); }

@@ -2,7 +2,7 @@
 import browser
 import widgets/shortcuts
 import widgets/tooltips
-import ./cards { CaseCard, Ledger }
+import ./cards { CaseCard, Ledger, LoupeCard }
 import ./controls
 import ./frames
 import ./toolbar { Toolbar }
@@ -34,6 +34,7 @@ view Page() {
     <aside>
       <h1>"Yesterday's Notepad"</h1>
       <CaseCard/>
+      <LoupeCard/>
       <Ledger/>
     </aside>
     <tooltips.Tooltips/>

@@ -1,7 +1,7 @@
 import test_tabs { css, open_tab, wait }
 import ./helpers {
-  brightness, color, draw_frame, is_blue, is_skin, is_yellow, ledger, open_desk, point, scrub,
-  settle,
+  brightness, color, draw_frame, is_blue, is_orange, is_skin, is_yellow, ledger, loupe_color,
+  open_desk, point, scrub, settle,
 }
 
 with test_tabs
@@ -120,6 +120,41 @@ test "the finger and the putty show the graphite that they've taken" {
   settle(tab)
   expect brightness(tab, 389, 104) < clean_finger - 20
   expect brightness(tab, -72, 76) < clean_putty - 10
+}
+
+test "the loupe shows the tip sinking into the paper, and the hollow that crushing leaves" {
+  set_time_limit(120s)
+  tab = open_desk()
+  tab.type("Pressure", "55")
+  point(tab, 740, 330)
+  settle(tab)
+  expect loupe_color(tab, 0, 300).g < 80 and loupe_color(tab, 0, 248).g > 110
+  expect loupe_color(tab, 0, 190).b > 170
+
+  tab.pointer_down()
+  settle(tab)
+  expect loupe_color(tab, 0, 248).g < 80 and is_orange(loupe_color(tab, 0, 190))
+  expect loupe_color(tab, 30, 190).b > 170 and loupe_color(tab, 0, 140).b > 150
+
+  tab.pointer_up()
+  tab.type("Pressure", "100")
+  scrub(tab, 710, 330, 740, 330, 3)
+  settle(tab)
+  expect loupe_color(tab, -10, 150).r < 170 and loupe_color(tab, 40, 150).r > 190
+}
+
+test "the pencil wears down, and turning it gives a sharp edge" {
+  set_time_limit(120s)
+  tab = open_desk()
+  expect tab.texts(css(".loupe small")) == ["The pencil is wearing down"]
+
+  tab.type("Pressure", "60")
+  scrub(tab, 50, 300, 750, 400, 4)
+  expect tab.texts(css(".loupe small")) == ["The pencil is worn flat"]
+
+  tab.click("Turn the pencil")
+  wait(300ms)
+  expect tab.texts(css(".loupe small")) == ["The pencil is sharp"]
 }
 
 test "without a GPU, the page says so" {

@@ -23,6 +23,11 @@ h2 { margin: 0; font: 600 0.72rem/1.4 var(--font-sans); letter-spacing: 0.13em; 
 
 @keyframes found { from { background: #fff3a0; box-shadow: 0 0 0 3px #fff3a0; } }
 
+.loupe { overflow: hidden; }
+.loupe h2 { display: flex; justify-content: space-between; padding: 0.6rem 1rem 0.45rem; }
+.loupe small { font: 0.72rem/1.4 var(--font-sans); letter-spacing: 0; text-transform: none; color: var(--muted-foreground); }
+#loupe { display: block; width: 100%; height: clamp(5.5rem, 19vh, 12rem); }
+
 .ledger { padding: 0.7rem 1rem; }
 .shares { display: flex; height: 0.45rem; margin: 0.45rem 0; overflow: hidden; border-radius: 1rem; }
 .ledger dl { display: grid; grid-template-columns: 1fr 1fr; gap: 0.1rem 1rem; margin: 0; font-size: 0.72rem; }

@@ -1,6 +1,7 @@
 // The cards that lie beside the pad.
 import ./report { Entry, Word }
 import ./rules/desk
+import ./rules/press { Flat }
 
 pub view CaseCard() {
   case = report.findings else return
@@ -41,6 +42,26 @@ view Transcribed(word: Word) {
       style.width="{min(word.text.size, 14)}ch"
     ></span>
   }
+}
+
+table bluntness(flat: Flat) -> Str {
+  1..=3  => "sharp"
+  4..=11 => "wearing down"
+  else   => "worn flat"
+}
+
+pub view LoupeCard() {
+  <section class="loupe">
+    <h2>
+      "Under the tip"
+      if report.pencil_flat is some(flat) { <small>"The pencil is {bluntness(flat)}"</small> }
+    </h2>
+    <canvas
+      id="loupe"
+      role="img"
+      aria-label="A slice through the paper. The fibers that touch the tool are orange."
+    ></canvas>
+  </section>
 }
 
 pub view Ledger() {

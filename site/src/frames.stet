@@ -66,6 +66,9 @@ fn run_on_this_gpu(canvas: HTMLCanvasElement, edit playing: Game) {
 
     artist.catch_up(edit playing, seconds)
     artist.draw(canvas, playing.desk, placement.room(canvas, F32(now / 1000.0)))
+    loupe = document.element("canvas#loupe")
+    graphics.resize_to_display(loupe)
+    artist.draw_loupe(loupe, playing)
   }
 }
 

@@ -26,8 +26,12 @@ pub fn settle(tab: BrowserTab) {
 }
 
 pub fn is_yellow(seen: TestColor) -> Bool { seen.r > 150 and seen.g > 100 and seen.b < 80 }
+pub fn is_orange(seen: TestColor) -> Bool { seen.r > 240 and seen.g < 190 and seen.b < 90 }
 pub fn is_blue(seen: TestColor) -> Bool { Int(seen.b) > Int(seen.r) + 15 }
-pub fn is_skin(seen: TestColor) -> Bool { seen.r > 150 and seen.b > 80 and Int(seen.r) > Int(seen.g) + 35 }
+
+pub fn is_skin(seen: TestColor) -> Bool {
+  seen.r > 150 and seen.b > 80 and Int(seen.r) > Int(seen.g) + 35
+}
 
 fn in_window(tab: BrowserTab, x: F64, y: F64) -> (F64, F64) {
   page = tab.bounding_box(css("#page"))
@@ -42,6 +46,16 @@ pub fn point(tab: BrowserTab, x: F64, y: F64) {
 pub fn color(tab: BrowserTab, x: F64, y: F64) -> TestColor {
   (left, top) = in_window(tab, x, y)
   tab.color_at(css("#desk"), left, top)
+}
+
+// `cells` is measured from the middle of the tool, and `microns` from the back of the sheet.
+pub fn loupe_color(tab: BrowserTab, cells: F64, microns: F64) -> TestColor {
+  box = tab.bounding_box(css("#loupe"))
+  tab.color_at(
+    css("#loupe"),
+    box.width * (0.5 + cells / 110.0),
+    box.height * (330.0 - microns) / 290.0,
+  )
 }
 
 // The mean green of a few pixels in a column, which evens out the paper's grain.

@@ -1,6 +1,7 @@
 // What the panels show of the game. The game itself is far too large to keep in a var.
 import ./play/clues { Evidence, Finding }
 import ./play/game { Game }
+import ./rules/press { Flat }
 import ./writing/notes { Kind, SheetsAbove }
 
 pub data Word { text: Text, finding: Finding }
@@ -19,6 +20,7 @@ pub data Findings { title: Text, setting: Text, entries: List<Entry>, verdict: T
 
 pub var findings: Findings? = none
 pub var holdings: List<Holding> = []
+pub var pencil_flat: Flat? = none
 
 pub fn publish(playing: Game) {
   @findings = Findings {
@@ -29,6 +31,7 @@ pub fn publish(playing: Game) {
   }
 
   on = playing.desk
+  @pencil_flat = on.flat
   @holdings = [
     Holding { holder: :pencil, units: on.on_pencil },
     Holding { holder: :paper, units: on.on_paper() },

@@ -6,6 +6,7 @@ import graphics as g
 import shading { Quad, Rgba, Vec2, black }
 import ../play/game { Game }
 import ../rules/desk { Desk }
+import ./loupe { Loupe }
 import ./pad { page_size }
 import ./finger { Finger }
 import ./pencil { Pencil }
@@ -50,6 +51,12 @@ pub fn Painter.draw(self, canvas: HTMLCanvasElement, on: Desk, scene: Room) {
     draw_one(edit pass, pad.binding_quad(), at => pad.binding_color(at, scene))
     @draw_tools(edit pass, on, scene)
   })
+}
+
+pub fn Painter.draw_loupe(self, canvas: HTMLCanvasElement, playing: Game) {
+  // Only the tool that's in the hand is ever lifted.
+  lift = max(@pencil.stance().lift, max(@finger.stance().lift, @putty.stance().lift))
+  Loupe.of(playing.desk, playing.hand.pose, lift).draw(canvas, @sheet)
 }
 
 fn Painter.draw_tools(self, edit pass: g.RenderPass, on: Desk, scene: Room) {

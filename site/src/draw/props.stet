@@ -20,7 +20,7 @@ table home(tool: Tool) -> Vec2 {
   :putty  => vec2(-72, 76)
 }
 
-const hover_height: F32 = 14
+pub const hover_height: F32 = 14
 
 // `grip` is where the hand last had it.
 pub type Prop { tool: Tool, grip: Vec2 = Vec2.zero(), held: F32 = 0.0, lift: F32 = 0.0 }
