@@ -20,7 +20,6 @@ main {
 #page { width: min(83cqw, 113cqh); aspect-ratio: 4 / 3; margin: 4cqh 0 0 11cqw; display: grid; place-items: center; }
 
 aside { grid-area: cards; position: relative; display: flex; flex-direction: column; gap: 0.7rem; padding: 0.9rem 1rem 0.7rem 0.5rem; overflow: hidden auto; }
-aside > * { flex: none; }
 h1 { margin: 0; font: italic 1.65rem/1.1 var(--font-heading); color: #f3e3bd; text-shadow: 2px 3px 6px #000; }
 
 .toolbar { grid-area: toolbar; position: relative; }

@@ -1,5 +1,6 @@
 // The page's markup. The desk is one canvas that fills the window, and everything else lies on top.
 import browser
+import widgets/dialog
 import widgets/shortcuts
 import widgets/tooltips
 import ./cards { CaseCard, Ledger, LoupeCard }
@@ -38,5 +39,6 @@ view Page() {
       <Ledger/>
     </aside>
     <tooltips.Tooltips/>
+    <dialog.ConfirmDialog/>
   </main>
 }

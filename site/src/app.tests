@@ -157,6 +157,39 @@ test "the pencil wears down, and turning it gives a sharp edge" {
   expect tab.texts(css(".loupe small")) == ["The pencil is sharp"]
 }
 
+test "tearing off a page asks first, and then it flies away and leaves the next story" {
+  set_time_limit(120s)
+  tab = open_desk()
+  tab.type("Pressure", "60")
+  scrub(tab, 600, 480, 700, 560, 8)
+  tab.click("Next page")
+  tab.click("Cancel")
+  wait(300ms)
+  expect tab.texts(css(".case h2")) == ["HOTEL MERIDIAN"]
+
+  tab.click("Next page")
+  tab.click("Tear it off")
+  point(tab, 790, 10)
+  wait(200ms)
+  draw_frame(tab)
+  expect brightness(tab, 670, 500) > 170 and brightness(tab, 508, 632) < 110
+
+  settle(tab)
+  expect color(tab, -60, 590).r < 140
+  expect tab.texts(css(".case h2")) == ["THINGS TO DO"] and ledger(tab) == [250_000_000, 0, 0, 0]
+}
+
+test "losing the GPU loses none of the shading" {
+  set_time_limit(120s)
+  tab = open_desk()
+  scrub(tab, 600, 480, 700, 500, 8)
+  tab.lose_gpu(missing_for: 1s)
+  wait(5s)
+  point(tab, 790, 10)
+  settle(tab)
+  expect brightness(tab, 650, 490) < 130 and brightness(tab, 650, 560) > 170
+}
+
 test "without a GPU, the page says so" {
   tab = open_tab("/")
   wait(100ms)

@@ -10,7 +10,7 @@ h2 { margin: 0; font: 600 0.72rem/1.4 var(--font-sans); letter-spacing: 0.13em; 
 }
 .case h2 { color: #7c1f1a; padding-bottom: 0.35rem; border-bottom: 1px solid #7c1f1a88; }
 .case p { margin: 0.45rem 0 0; font: italic 0.88rem/1.3 var(--font-heading); }
-.case .verdict { font-weight: 700; min-height: 2.6em; }
+.case .verdict { font-weight: 700; }
 .case ol { margin: 0.4rem 0 0; padding: 0; list-style: none; }
 .case li { display: flex; gap: 0.5rem; justify-content: space-between; align-items: baseline; margin: 0; padding: 0.22rem 0; border-bottom: 1px solid #4a6a8040; }
 .case small { flex: none; font-size: 0.66rem; color: #5c5040; }
@@ -23,10 +23,11 @@ h2 { margin: 0; font: 600 0.72rem/1.4 var(--font-sans); letter-spacing: 0.13em; 
 
 @keyframes found { from { background: #fff3a0; box-shadow: 0 0 0 3px #fff3a0; } }
 
-.loupe { overflow: hidden; }
+/* The loupe gives up its height first, so that a short window still shows every card. */
+.loupe { flex: 0 1 14rem; min-height: 6.2rem; display: flex; flex-direction: column; overflow: hidden; }
 .loupe h2 { display: flex; justify-content: space-between; padding: 0.6rem 1rem 0.45rem; }
 .loupe small { font: 0.72rem/1.4 var(--font-sans); letter-spacing: 0; text-transform: none; color: var(--muted-foreground); }
-#loupe { display: block; width: 100%; height: clamp(5.5rem, 19vh, 12rem); }
+#loupe { flex: 1 1 0; width: 100%; min-height: 0; }
 
 .ledger { padding: 0.7rem 1rem; }
 .shares { display: flex; height: 0.45rem; margin: 0.45rem 0; overflow: hidden; border-radius: 1rem; }

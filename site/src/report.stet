@@ -20,6 +20,7 @@ pub data Findings { title: Text, setting: Text, entries: List<Entry>, verdict: T
 
 pub var findings: Findings? = none
 pub var holdings: List<Holding> = []
+pub var is_under_way = false
 pub var pencil_flat: Flat? = none
 
 pub fn publish(playing: Game) {
@@ -30,6 +31,7 @@ pub fn publish(playing: Game) {
     verdict: verdict_on(playing),
   }
 
+  @is_under_way = playing.is_under_way()
   on = playing.desk
   @pencil_flat = on.flat
   @holdings = [

@@ -1,12 +1,14 @@
 // The buttons under the pad, and the keys that do the same things.
 import icons { Icon }
+import widgets/dialog
 import widgets/shortcuts { Command }
-import ./controls
+import ./controls { Input }
+import ./report
 import ./play/hand { Tool }
 import ./rules/desk
 import ./rules/press { Pressure }
 
-pub type Action = choose(Tool) | lighter | heavier | turn_pencil
+pub type Action = choose(Tool) | lighter | heavier | turn_pencil | next_story
 
 pub const commands: List<Command<Action>> = [
   Command { id: :choose(:pencil), label: "Pencil", keys: "1" },
@@ -15,6 +17,7 @@ pub const commands: List<Command<Action>> = [
   Command { id: :lighter, label: "Press lighter", keys: "[" },
   Command { id: :heavier, label: "Press harder", keys: "]" },
   Command { id: :turn_pencil, label: "Turn the pencil", keys: "t" },
+  Command { id: :next_story, label: "Tear off the page", keys: "n" },
 ]
 
 pub fn perform(chosen: Action) {
@@ -23,7 +26,21 @@ pub fn perform(chosen: Action) {
     :lighter => controls.set_pressure(controls.pressure - 5)
     :heavier => controls.set_pressure(controls.pressure + 5)
     :turn_pencil => controls.send(:turn_pencil)
+    :next_story => tear_off(:next_story)
   }
+}
+
+action tear_off(then: Input) {
+  skip if running
+
+  if report.is_under_way {
+    detail = "There are notes on it that haven't been read."
+    if not await dialog.confirm("Tear off this page?", detail: detail, accept: "Tear it off") {
+      return
+    }
+  }
+
+  controls.send(then)
 }
 
 table feel(pressure: Pressure) -> Str {
@@ -56,6 +73,14 @@ pub view Toolbar() {
         on.click={perform(:turn_pencil)}
       >
         <Icon name={icons.rotate_cw}/>
+      </button>
+      <button
+        class="ghost"
+        data-tip="Tear off this page, for another story"
+        data-tip-keys="N"
+        on.click={perform(:next_story)}
+      >
+        <Icon name={icons.sticky_note}/>"Next page"
       </button>
     </div>
   </div>

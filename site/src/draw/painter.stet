@@ -6,6 +6,7 @@ import graphics as g
 import shading { Quad, Rgba, Vec2, black }
 import ../play/game { Game }
 import ../rules/desk { Desk }
+import ./leaving { Flight }
 import ./loupe { Loupe }
 import ./pad { page_size }
 import ./finger { Finger }
@@ -19,6 +20,8 @@ import ./sheet { Sheet }
 // `roll` is how far the pencil is seen to have turned.
 pub type Painter {
   sheet: Sheet,
+  page_number: Size,
+  leaving: (Sheet, Flight)? = none,
   pencil: Prop = Prop(:pencil),
   finger: Prop = Prop(:finger),
   putty: Prop = Prop(:putty),
@@ -26,11 +29,18 @@ pub type Painter {
 }
 
 pub fn Painter.new(playing: Game) -> Painter {
-  Painter { sheet: Sheet(playing.desk, playing.story.letterhead) }
+  Painter { sheet: Sheet(playing.desk, playing.story.letterhead), page_number: playing.page_number }
 }
 
 // Brings the GPU's copy of the page up to date, and moves the tools.
 pub fn Painter.catch_up(edit self, edit playing: Game, seconds: F32) {
+  if edit @leaving is some((_, flight)) { flight.advance(seconds) }
+  if @leaving is some((_, flight)) and flight.is_over() { @leaving = none }
+  if playing.page_number != @page_number {
+    @page_number = playing.page_number
+    @leaving = (replace(edit @sheet, Sheet(playing.desk, playing.story.letterhead)), Flight {})
+  }
+
   if playing.take_changes() is some(changed) { @sheet.update(playing.desk, changed) }
 
   @pencil.follow(playing.hand.pose, seconds)
@@ -49,6 +59,14 @@ pub fn Painter.draw(self, canvas: HTMLCanvasElement, on: Desk, scene: Room) {
     })
 
     draw_one(edit pass, pad.binding_quad(), at => pad.binding_color(at, scene))
+    if @leaving is some((torn, flight)) {
+      draw_one(
+        edit pass,
+        flight.quad(),
+        at => flight.color_at(at, torn.color_at(flight.on_page(at), scene), scene),
+      )
+    }
+
     @draw_tools(edit pass, on, scene)
   })
 }

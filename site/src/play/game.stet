@@ -8,12 +8,16 @@ import ./hand { Hand, Pose, Tool }
 import ../rules/press { Pressure }
 import ./region { Region }
 
+// `page_number` counts the pages that have been torn off, and `story_number` the stories among
+// them.
 pub type Game {
   pub readonly story: Story,
   pub readonly desk: Desk,
   pub readonly evidence: List<Evidence>,
   pub readonly hand: Hand = Hand(),
   pub readonly pencil_turns: Size = 0,
+  pub readonly page_number: Size = 0,
+  story_number: Size = 0,
 }
 
 pub fn Game.new() -> Game { Game.of(stories.numbered(0), 0) }
@@ -23,6 +27,28 @@ pub fn Game.of(take story: Story, grain: u16) -> Game {
   heights = paper.heights_of(dents, grain)
   evidence = story.notes.map(note => Evidence.of(note, dents, heights))
   Game { story, desk: Desk(heights), evidence }
+}
+
+pub fn Game.next_story(edit self) {
+  @story_number += 1
+  @turn_to(stories.numbered(@story_number))
+}
+
+// Each page comes with a new pencil, a clean finger and fresh putty.
+fn Game.turn_to(edit self, take story: Story) {
+  page_number = @page_number + 1
+  self = Game {
+    ..Game.of(story, u16.wrap(page_number)),
+    hand: @hand,
+    pencil_turns: @pencil_turns,
+    page_number,
+    story_number: @story_number,
+  }
+}
+
+// Whether tearing off the page would throw away some of the player's work.
+pub fn Game.is_under_way(self) -> Bool {
+  @desk.on_pencil < desk.supply and @evidence.any(note => note.has_any(:hidden))
 }
 
 pub fn Game.move_hand(edit self, pose: Pose) { @hand.move(edit @desk, pose) }

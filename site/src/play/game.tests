@@ -54,6 +54,18 @@ test "firm shading drowns the faintest note, and putty and a lighter touch bring
   expect playing.evidence[6].is_all(:read)
 }
 
+test "the next page has the next story, and none of the last one's graphite or damage" {
+  var playing = Game()
+  expect not playing.is_under_way()
+  playing.work(:pencil, 100, bottom: 200)
+  expect playing.is_under_way()
+
+  playing.next_story()
+  playing.examine()
+  expect playing.story.letterhead == "THINGS TO DO" and playing.desk.on_pencil == desk.supply
+  expect playing.evidence.all(note => note.is_all(:hidden))
+}
+
 test "heavy pressure loses every note for good" {
   var playing = Game()
   playing.work(:pencil, 100)
