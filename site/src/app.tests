@@ -88,12 +88,12 @@ test "the tool that's chosen follows the pointer, and the others lie beside the 
   tab = open_desk()
   point(tab, 400, 200)
   settle(tab)
-  expect is_yellow(color(tab, 505, 308)) and not is_yellow(color(tab, -57, 320))
+  expect is_yellow(color(tab, 505, 308)) and not is_yellow(color(tab, -45, 320))
   expect color(tab, 404, 204).g < 110 and is_blue(color(tab, -72, 76))
 
   tab.click("Putty")
   settle(tab)
-  expect is_yellow(color(tab, -57, 320)) and not is_yellow(color(tab, 505, 308))
+  expect is_yellow(color(tab, -45, 320)) and not is_yellow(color(tab, 505, 308))
   expect is_blue(color(tab, 400, 200)) and not is_blue(color(tab, -72, 76))
   expect not is_skin(color(tab, 430, 262))
 
@@ -177,6 +177,32 @@ test "tearing off a page asks first, and then it flies away and leaves the next 
   settle(tab)
   expect color(tab, -60, 590).r < 140
   expect tab.texts(css(".case h2")) == ["THINGS TO DO"] and ledger(tab) == [250_000_000, 0, 0, 0]
+}
+
+test "the pen writes in ink, and its line comes up white on the sheet below" {
+  set_time_limit(120s)
+  tab = open_desk()
+  tab.click("Pen")
+  wait(1500ms)
+  expect tab.texts(css(".case h2")) == ["A FRESH SHEET"]
+
+  // The ink is drawn on the sheet just once, so the GPU has to be drawing then.
+  point(tab, 300, 200)
+  tab.set_gpu_drawing(true)
+  tab.pointer_down()
+  point(tab, 300, 400)
+  tab.pointer_up()
+  draw_frame(tab)
+  expect is_blue(color(tab, 300, 300)) and not is_blue(color(tab, 310, 300))
+  expect is_blue(color(tab, 391, 486))
+
+  tab.set_gpu_drawing(false)
+  tab.click("Pencil")
+  wait(1500ms)
+  scrub(tab, 240, 290, 360, 310, 8)
+  draw_frame(tab)
+  expect tab.texts(css(".case h2")) == ["THE SHEET BELOW"]
+  expect brightness(tab, 300, 300) > 200 and brightness(tab, 290, 300) < 140
 }
 
 test "losing the GPU loses none of the shading" {

@@ -4,7 +4,7 @@ import ./play/hand { Tool }
 import ./rules/press { Pressure }
 
 // `at` is in the window's pixels.
-pub type Input = point(at: Vec2, is_down: Bool) | turn_pencil | next_story
+pub type Input = point(at: Vec2, is_down: Bool) | turn_pencil | tear_off
 
 pub var tool = Tool.pencil
 pub var pressure: Pressure = 30

@@ -74,7 +74,7 @@ fn run_on_this_gpu(canvas: HTMLCanvasElement, edit playing: Game) {
 
 fn apply(edit playing: Game, input: Input, placement: Placement) {
   match input {
-    :next_story => playing.next_story()
+    :tear_off => playing.tear_off()
     :turn_pencil => playing.turn_pencil()
     :point(at, is_down) => playing.move_hand(Pose {
       tool: controls.tool,

@@ -2,35 +2,37 @@
 import icons { Icon }
 import widgets/dialog
 import widgets/shortcuts { Command }
-import ./controls { Input }
+import ./controls
 import ./report
 import ./play/hand { Tool }
 import ./rules/desk
 import ./rules/press { Pressure }
 
-pub type Action = choose(Tool) | lighter | heavier | turn_pencil | next_story
+pub type Action = choose(Tool) | lighter | heavier | turn_pencil | tear_off
 
 pub const commands: List<Command<Action>> = [
   Command { id: :choose(:pencil), label: "Pencil", keys: "1" },
   Command { id: :choose(:finger), label: "Finger", keys: "2" },
   Command { id: :choose(:putty), label: "Putty", keys: "3" },
+  Command { id: :choose(:pen), label: "Pen, on a fresh sheet", keys: "4" },
   Command { id: :lighter, label: "Press lighter", keys: "[" },
   Command { id: :heavier, label: "Press harder", keys: "]" },
   Command { id: :turn_pencil, label: "Turn the pencil", keys: "t" },
-  Command { id: :next_story, label: "Tear off the page", keys: "n" },
+  Command { id: :tear_off, label: "Tear off the page", keys: "n" },
 ]
 
 pub fn perform(chosen: Action) {
   match chosen {
+    :choose(:pen) => leave_page(for_pen: true)
     :choose(tool) => controls.choose(tool)
     :lighter => controls.set_pressure(controls.pressure - 5)
     :heavier => controls.set_pressure(controls.pressure + 5)
     :turn_pencil => controls.send(:turn_pencil)
-    :next_story => tear_off(:next_story)
+    :tear_off => leave_page()
   }
 }
 
-action tear_off(then: Input) {
+action leave_page(for_pen: Bool = false) {
   skip if running
 
   if report.is_under_way {
@@ -40,7 +42,13 @@ action tear_off(then: Input) {
     }
   }
 
-  controls.send(then)
+  if for_pen {
+    controls.choose(:pen)
+  } else if controls.tool is :pen {
+    controls.choose(:pencil)
+  } else {
+    controls.send(:tear_off)
+  }
 }
 
 table feel(pressure: Pressure) -> Str {
@@ -62,6 +70,9 @@ pub view Toolbar() {
       <ToolButton tool={:putty} tip="Lifts graphite, from the ridges first" keys="3">
         <Icon name={icons.eraser}/>"Putty"
       </ToolButton>
+      <ToolButton tool={:pen} tip="Write a note of your own, on a fresh sheet" keys="4">
+        <Icon name={icons.pen_line}/>"Pen"
+      </ToolButton>
     </div>
     <PressureSlider/>
     <div class="actions">
@@ -78,7 +89,7 @@ pub view Toolbar() {
         class="ghost"
         data-tip="Tear off this page, for another story"
         data-tip-keys="N"
-        on.click={perform(:next_story)}
+        on.click={perform(:tear_off)}
       >
         <Icon name={icons.sticky_note}/>"Next page"
       </button>
@@ -91,7 +102,7 @@ view ToolButton(tool: Tool, tip: Str, keys: Str, children: view()) {
     aria-pressed={controls.tool == tool}
     data-tip={tip}
     data-tip-keys={keys}
-    on.click={controls.choose(tool)}
+    on.click={perform(:choose(tool))}
   >
     children()
   </button>

@@ -17,7 +17,9 @@ pub fn Finger.of(on: Desk, stance: Stance) -> Finger {
   }
 }
 
-pub fn Finger.quad(self) -> Quad { @stance.quad(1400, 230) }
+pub fn Finger.quad(self) -> Quad {
+  Quad.stroke(@stance.tip, @stance.tip + @stance.axis * 1400, 230)
+}
 
 data Bone { from: Vec2, to: Vec2, from_radius: F32, to_radius: F32 }
 

@@ -26,6 +26,7 @@ pub fn Loupe.of(on: Desk, pose: Pose, lift: F32) -> Loupe {
   center = spot_at(pose.at)
   touch = match pose.tool {
     :pencil => on.pencil_press(center, pose.pressure)
+    :pen => Press { center, flat: 1, pressure: 40 }
     :putty => desk.putty_press(center, pose.pressure)
     :finger => Press { center, flat: desk.finger_radius - bevel, pressure: 0 }
   }
@@ -77,6 +78,7 @@ fn Loupe.tool_color(self, at: Vec2) -> Rgb {
   base = match @tool {
     :pencil => rgb(0.045, 0.045, 0.055)
     :finger => rgb(0.66, 0.35, 0.24)
+    :pen => rgb(0.5, 0.5, 0.52)
     :putty => rgb(0.16, 0.32, 0.52)
   }
 

@@ -10,6 +10,7 @@ import ./leaving { Flight }
 import ./loupe { Loupe }
 import ./pad { page_size }
 import ./finger { Finger }
+import ./pen { Pen }
 import ./pencil { Pencil }
 import ./props { Prop }
 import ./putty { Putty }
@@ -17,7 +18,8 @@ import ./room { Room }
 import ./shapes { box, coverage }
 import ./sheet { Sheet }
 
-// `roll` is how far the pencil is seen to have turned.
+// `roll` is how far the pencil is seen to have turned, and `inked` is how many of the draft's lines
+// are on the sheet already.
 pub type Painter {
   sheet: Sheet,
   page_number: Size,
@@ -25,7 +27,9 @@ pub type Painter {
   pencil: Prop = Prop(:pencil),
   finger: Prop = Prop(:finger),
   putty: Prop = Prop(:putty),
+  pen: Prop = Prop(:pen),
   roll: F32 = 0.0,
+  inked: Size = 0,
 }
 
 pub fn Painter.new(playing: Game) -> Painter {
@@ -37,15 +41,20 @@ pub fn Painter.catch_up(edit self, edit playing: Game, seconds: F32) {
   if edit @leaving is some((_, flight)) { flight.advance(seconds) }
   if @leaving is some((_, flight)) and flight.is_over() { @leaving = none }
   if playing.page_number != @page_number {
-    @page_number = playing.page_number
+    (@page_number, @inked) = (playing.page_number, 0)
     @leaving = (replace(edit @sheet, Sheet(playing.desk, playing.story.letterhead)), Flight {})
   }
 
   if playing.take_changes() is some(changed) { @sheet.update(playing.desk, changed) }
+  if playing.draft is some(writing) and writing.lines.size > @inked {
+    @sheet.add_ink(writing.lines[@inked..], pen.ink_color, 1.5)
+    @inked = writing.lines.size
+  }
 
   @pencil.follow(playing.hand.pose, seconds)
   @finger.follow(playing.hand.pose, seconds)
   @putty.follow(playing.hand.pose, seconds)
+  @pen.follow(playing.hand.pose, seconds)
   @roll = min(@roll + seconds * 8.0, F32(playing.pencil_turns) * 2.0)
 }
 
@@ -73,13 +82,16 @@ pub fn Painter.draw(self, canvas: HTMLCanvasElement, on: Desk, scene: Room) {
 
 pub fn Painter.draw_loupe(self, canvas: HTMLCanvasElement, playing: Game) {
   // Only the tool that's in the hand is ever lifted.
-  lift = max(@pencil.stance().lift, max(@finger.stance().lift, @putty.stance().lift))
+  lift = [@pencil, @finger, @putty, @pen].sum(prop => prop.stance().lift)
   Loupe.of(playing.desk, playing.hand.pose, lift).draw(canvas, @sheet)
 }
 
 fn Painter.draw_tools(self, edit pass: g.RenderPass, on: Desk, scene: Room) {
   lump = Putty.of(on, @putty.stance())
   draw_one(edit pass, lump.quad(), at => lump.color_at(at, scene))
+
+  ballpoint = Pen { stance: @pen.stance() }
+  draw_one(edit pass, ballpoint.quad(), at => ballpoint.color_at(at, scene))
 
   stick = Pencil.of(on, @pencil.stance(), @roll)
   draw_one(edit pass, stick.quad(), at => stick.color_at(at, scene))

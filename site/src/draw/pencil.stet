@@ -5,7 +5,7 @@ import shading {
 }
 import ../rules/desk { Desk }
 import ./props { Stance }
-import ./room { Room, shadow_slant }
+import ./room { Room }
 import ./shapes { capsule, coverage, over_shadow }
 
 const radius: F32 = 13
@@ -19,7 +19,7 @@ pub fn Pencil.of(on: Desk, stance: Stance, roll: F32) -> Pencil {
   Pencil { stance, length: mix(130, 390, left), point_radius: 0.6 + F32(on.flat) * 0.3, roll }
 }
 
-pub fn Pencil.quad(self) -> Quad { @stance.quad(@length, 40.0 + @stance.held * 120.0) }
+pub fn Pencil.quad(self) -> Quad { @stance.rod_quad(@length) }
 
 pub fn Pencil.color_at(self, at: Vec2, scene: Room) -> Rgba {
   local = @stance.local(at)
@@ -30,7 +30,11 @@ pub fn Pencil.color_at(self, at: Vec2, scene: Room) -> Rgba {
   )
 
   surface = @surface(local, clamp(local.y / half_width, -1, 1), scene.pixel)
-  over_shadow(surface * scene.light(at), coverage(outside, scene.pixel), @shadow(at))
+  over_shadow(
+    surface * scene.light(at),
+    coverage(outside, scene.pixel),
+    @stance.rod_shadow(at, @length, radius),
+  )
 }
 
 // `across` runs from -1.0 on its shaded side to 1.0 on the side that's toward the lamp.
@@ -55,18 +59,4 @@ fn Pencil.surface(self, local: Vec2, across: F32, pixel: F32) -> Rgb {
   lead
     .mix(cedar, coverage(23.0 - @point_radius * 1.6 - local.x, pixel))
     .mix(paint, coverage(scallop - local.x, pixel))
-}
-
-// In the hand its far end is raised, so the shadow parts from it and blurs.
-fn Pencil.shadow(self, at: Vec2) -> F32 {
-  from = @stance.tip + shadow_slant * (@stance.lift + 2.0)
-  to = @stance.tip
-    + @stance.axis * (@length - radius)
-    + vec2(-0.3, 0.8) * (@stance.held * @length * 0.26)
-    + shadow_slant * (@stance.lift + 12.0)
-  along = shapes.progress(at, from, to)
-  half_width = mix(@point_radius, radius, saturate(along * @length / cone_length))
-  blur = 3.0 + @stance.lift * 0.25 + along * @stance.held * 20.0
-  coverage(capsule(at, from, to, half_width, half_width), blur)
-    * (0.6 - along * @stance.held * 0.28)
 }

@@ -94,7 +94,7 @@ pub fn Sheet.color_at(self, at: Vec2, scene: Room) -> Rgb {
 
   ink = @ink.sample(at / page_size)
   ruled = paper_color.mix(rgb(0.3, 0.5, 0.62), rule_lines(at, scene.pixel) * 0.3)
-  bare = (ruled * (1.0 - ink.a * 0.85) + ink.rgb() * 0.85) * (1.0 + mottle)
+  bare = (ruled * (1.0 - ink.a * 0.96) + ink.rgb() * 0.96) * (1.0 + mottle)
   bare.mix(graphite_color(at, @height_at(at), relief), saturate(clues.tone(coat) * 1.02))
 }
 

@@ -4,12 +4,13 @@ import ../writing/notes { Story }
 import ../writing/paper
 import ../writing/stories
 import ./clues { Evidence }
+import ./draft { Draft }
 import ./hand { Hand, Pose, Tool }
 import ../rules/press { Pressure }
 import ./region { Region }
 
 // `page_number` counts the pages that have been torn off, and `story_number` the stories among
-// them.
+// them. There's a draft for as long as the hand holds the pen.
 pub type Game {
   pub readonly story: Story,
   pub readonly desk: Desk,
@@ -17,6 +18,7 @@ pub type Game {
   pub readonly hand: Hand = Hand(),
   pub readonly pencil_turns: Size = 0,
   pub readonly page_number: Size = 0,
+  pub readonly draft: Draft? = none,
   story_number: Size = 0,
 }
 
@@ -29,9 +31,14 @@ pub fn Game.of(take story: Story, grain: u16) -> Game {
   Game { story, desk: Desk(heights), evidence }
 }
 
-pub fn Game.next_story(edit self) {
-  @story_number += 1
-  @turn_to(stories.numbered(@story_number))
+// The page below has the dents of what the player wrote, or else those of the next story.
+pub fn Game.tear_off(edit self) {
+  if @draft.take() is some(written) and not written.lines.is_empty() {
+    @turn_to(written.story())
+  } else {
+    @story_number += 1
+    @turn_to(stories.numbered(@story_number))
+  }
 }
 
 // Each page comes with a new pencil, a clean finger and fresh putty.
@@ -51,7 +58,18 @@ pub fn Game.is_under_way(self) -> Bool {
   @desk.on_pencil < desk.supply and @evidence.any(note => note.has_any(:hidden))
 }
 
-pub fn Game.move_hand(edit self, pose: Pose) { @hand.move(edit @desk, pose) }
+// Taking up the pen starts a fresh sheet, and putting it down tears that sheet away.
+pub fn Game.move_hand(edit self, pose: Pose) {
+  if pose.tool is :pen and @draft is none {
+    @turn_to(draft.blank_sheet())
+    @draft = Draft()
+  } else if pose.tool is not :pen and @draft is not none {
+    @tear_off()
+  }
+
+  if edit @draft is some(writing) { writing.follow(pose) }
+  @hand.move(edit @desk, pose)
+}
 
 // The hand takes up a tool where it is, without waiting for the pointer to move.
 pub fn Game.hold(edit self, tool: Tool, pressure: Pressure) {

@@ -60,10 +60,42 @@ test "the next page has the next story, and none of the last one's graphite or d
   playing.work(:pencil, 100, bottom: 200)
   expect playing.is_under_way()
 
-  playing.next_story()
+  playing.tear_off()
   playing.examine()
   expect playing.story.letterhead == "THINGS TO DO" and playing.desk.on_pencil == desk.supply
   expect playing.evidence.all(note => note.is_all(:hidden))
+}
+
+fn Game.write(edit self, path: [shading.Vec2]) {
+  for at in path { @move_hand(Pose { tool: :pen, at, is_down: true }) }
+  @move_hand(Pose { ..@hand.pose, is_down: false })
+}
+
+fn Game.height_at(self, x: Int, y: Int) -> Int { @desk.heights[y * 800 + x] }
+
+test "what the pen writes dents the sheet below, and can be shaded up again" {
+  var playing = Game()
+  playing.write([vec2(100, 100), vec2(300, 100)])
+  playing.write([vec2(500, 100), vec2(900, 100), vec2(700, 150)])
+  expect playing.height_at(200, 100) > 195 and playing.desk.on_paper() == 0
+
+  playing.hold(:pencil, 30)
+  expect playing.draft is none and playing.height_at(200, 100) < 180
+
+  // The pen was lifted here, and then it was off the page.
+  expect playing.height_at(400, 100) > 195 and playing.height_at(600, 125) > 195
+
+  playing.work(:pencil, 30, bottom: 200)
+  expect playing.clues_that_are(:read) == "your own hand"
+}
+
+test "putting the pen down without writing goes on to the next story" {
+  var playing = Game()
+  playing.hold(:pen, 30)
+  expect playing.evidence.is_empty()
+
+  playing.hold(:finger, 30)
+  expect playing.story.letterhead == "THINGS TO DO"
 }
 
 test "heavy pressure loses every note for good" {

@@ -6,7 +6,7 @@ import ../rules/press { Pressure }
 import ../writing/paper { spot_at }
 import ./region { Region }
 
-pub type Tool = pencil | finger | putty
+pub type Tool = pencil | finger | putty | pen
 
 // What a hand is doing at one moment. `at` is in cells, and may be off the page.
 pub data Pose { tool: Tool = :pencil, at: Vec2, pressure: Pressure = 30, is_down: Bool = false }
@@ -32,7 +32,7 @@ pub fn is_on_page(at: Vec2) -> Bool { 0 <= at.x < F32(columns) and 0 <= at.y < F
 // Dabs are spaced by distance, so a stroke leaves the same mark however quickly it's made.
 pub fn Hand.move(edit self, edit on: Desk, to: Pose) {
   from = replace(edit @pose, to)
-  if not to.is_down { return }
+  if not to.is_down or to.tool is :pen { return }
   if not from.is_down or from.tool != to.tool {
     @dab(edit on, to.at, vec2(1, 0))
     @until_dab = @spacing(on)
@@ -62,6 +62,7 @@ fn Hand.dab(edit self, edit on: Desk, at: Vec2, heading: Vec2) {
     :pencil => on.shade(center, rounded(heading), @pose.pressure)
     :finger => on.smudge(center, @nudge_along(heading), @pose.pressure)
     :putty => on.lift(center, @pose.pressure)
+    :pen => never
   }
 
   touched = Region.around(center, longest_reach)

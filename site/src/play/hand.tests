@@ -35,8 +35,11 @@ test "the region that's reported holds every cell that changed" {
   expect on.flat == desk.bluntest_flat
 
   before = on.coats
-  region = drag(edit on, [vec2(380, 310), vec2(420, 290), vec2(380, 280)], tool: each(Tool.all))
-    else panic("no dabs")
+  region = drag(
+    edit on,
+    [vec2(380, 310), vec2(420, 290), vec2(380, 280)],
+    tool: each(Tool.pencil, Tool.finger, Tool.putty),
+  ) else panic("no dabs")
   expect on.coats != before
   for cell in 0..cell_count {
     spot = Spot.of_cell(cell)
