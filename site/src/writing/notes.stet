@@ -1,5 +1,6 @@
 // What was written on the pages that have been torn off.
 import ./handwriting { Figure }
+import ./strokes { Bounds }
 
 // How many sheets above this page a note was written. The sheets between soften its dents.
 pub type SheetsAbove = Int where 1 <= it <= 5
@@ -11,6 +12,8 @@ pub data Note { kind: Kind, sheets_above: SheetsAbove, figures: List<Figure> }
 // One pad's worth of notes. `setting` is told at the start, and `ending` once they've all been
 // read.
 pub data Story { letterhead: Text, setting: Text, ending: Text, notes: List<Note> }
+
+pub fn Note.bounds(self) -> Bounds { Bounds.around(@figures.flat_map(figure => figure.strokes)) }
 
 // How deep its dents are, in microns.
 pub fn Note.depth(self) -> F32 { depth_under(@sheets_above) }

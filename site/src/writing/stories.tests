@@ -1,11 +1,5 @@
-import ./strokes { Bounds }
-
-fn bounds_of(note: Note) -> Bounds {
-  Bounds.around(note.figures.flat_map(figure => figure.strokes))
-}
-
 test "every note is on the page, below the letterhead, and clear of the others" {
-  boxes = numbered(each(0..4)).notes.map(bounds_of)
+  boxes = numbered(each(0..4)).notes.map(note => note.bounds())
   for k, box in boxes {
     expect box.low.x > 20 and box.low.y > 70 and box.high.x < 780 and box.high.y < 585
     for other in boxes[..k] {

@@ -1,0 +1,60 @@
+import ../rules/desk
+import ../writing/stories
+
+// Returns the seconds that it took to run out of chores.
+fn finish_page(edit playing: Game) -> Int {
+  var helper = Ghost(playing), seconds = 0
+  while not helper.chores.is_empty() {
+    helper.work(edit playing, 1)
+    seconds += 1
+  }
+
+  seconds
+}
+
+test "the ghost reads every story in a few minutes, with all three tools, and crushes nothing" {
+  set_time_limit(120s)
+  var playing = Game.of(stories.numbered(each(0..4)), each(0, 77))
+  before = playing.desk.heights
+  expect 40 < finish_page(edit playing) < 200
+  expect playing.evidence.all(note => note.is_all(:read))
+  expect playing.desk.on_finger > 0 and playing.desk.on_putty > 0
+  expect playing.desk.heights == before
+}
+
+test "the ghost rescues a page that has been shaded too firmly" {
+  set_time_limit(120s)
+  var playing = Game()
+  for k in 0..40 {
+    at = vec2(if k % 2 == 0 { 250 } else { 650 }, 480 + F32(k) * 2.5)
+    playing.move_hand(Pose { at, pressure: desk.safe_pressure, is_down: true })
+  }
+
+  _ = finish_page(edit playing)
+  expect playing.evidence.all(note => note.is_all(:read))
+}
+
+test "the ghost tears off a page that's finished, and starts on the next" {
+  set_time_limit(120s)
+  var playing = Game()
+  _ = finish_page(edit playing)
+
+  var helper = Ghost(playing)
+  helper.work(edit playing, 8)
+  expect playing.page_number == 0
+
+  helper.work(edit playing, 5)
+  expect playing.story.letterhead == "THINGS TO DO" and playing.desk.on_paper() > 0
+}
+
+test "the ghost takes the pen away, and shades up what the player wrote" {
+  var playing = Game()
+  for at in [vec2(200, 200), vec2(260, 300), vec2(320, 200)] {
+    playing.move_hand(Pose { tool: :pen, at, is_down: true })
+  }
+
+  var helper = Ghost(playing)
+  helper.work(edit playing, 8)
+  playing.examine()
+  expect playing.story.letterhead == "THE SHEET BELOW" and playing.evidence[0].is_all(:read)
+}
