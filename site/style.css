@@ -13,11 +13,14 @@ main {
   background: none;
 }
 
-#desk { position: absolute; inset: 0; width: 100%; height: 100%; touch-action: none; cursor: crosshair; }
+#desk { position: absolute; inset: 0; width: 100%; height: 100%; touch-action: none; cursor: pointer; }
+#desk.in-hand { cursor: none; }
 
 /* The canvas draws the pad wherever #page is, so this leaves room for its binding and the tools. */
 .stage { grid-area: stage; position: relative; container-type: size; display: grid; place-items: center; pointer-events: none; }
-#page { width: min(83cqw, 113cqh); aspect-ratio: 4 / 3; margin: 4cqh 0 0 11cqw; display: grid; place-items: center; }
+#page { position: relative; width: min(83cqw, 113cqh); aspect-ratio: 4 / 3; margin: 4cqh 0 0 11cqw; display: grid; place-items: center; }
+
+.invitation { position: absolute; bottom: 100%; margin: 0; height: 5.2%; translate: 0 -42%; display: grid; place-items: center; font: italic clamp(0.7rem, 1.9cqw, 1.3rem)/1 var(--font-heading); color: #fbe9bd; }
 
 aside { grid-area: cards; position: relative; display: flex; flex-direction: column; gap: 0.7rem; padding: 0.9rem 1rem 0.7rem 0.5rem; overflow: hidden auto; }
 h1 { margin: 0; font: italic 1.65rem/1.1 var(--font-heading); color: #f3e3bd; text-shadow: 2px 3px 6px #000; }

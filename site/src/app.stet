@@ -17,6 +17,7 @@ view Page() {
   >
     <canvas
       id="desk"
+      class.in-hand={not controls.is_watching}
       role="img"
       aria-label="A notepad on a desk at night. Drag across it to shade it, and the dents of earlier notes show white."
       on.mount={await frames.run(element)}
@@ -28,7 +29,11 @@ view Page() {
     ></canvas>
     <div class="stage">
       <div id="page">
-        if frames.has_gpu == false { <p class="alert">"This page needs WebGPU."</p> }
+        if frames.has_gpu == false {
+          <p class="alert">"This page needs WebGPU."</p>
+        } else if controls.is_watching {
+          <p class="invitation">"Drag on the page to take over. Shade lightly."</p>
+        }
       </div>
     </div>
     <Toolbar/>

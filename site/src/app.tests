@@ -205,6 +205,32 @@ test "the pen writes in ink, and its line comes up white on the sheet below" {
   expect brightness(tab, 300, 300) > 200 and brightness(tab, 290, 300) < 140
 }
 
+test "the ghost is shading when the page opens, and stops when the player presses" {
+  set_time_limit(120s)
+  tab = open_desk(with_ghost: true)
+  draw_frame(tab)
+  expect tab.is_visible("Drag on the page to take over. Shade lightly.")
+  expect brightness(tab, 100, 160) < 175 and brightness(tab, 650, 300) > 190
+  expect tab.texts(css(".read"))[0] == "Meet"
+
+  // One dab, and no line from where the ghost was.
+  tab.set_gpu_drawing(false)
+  point(tab, 700, 550)
+  before = ledger(tab)[1]
+  tab.pointer_down()
+  tab.pointer_up()
+  wait(500ms)
+  taken_over = ledger(tab)[1]
+  expect taken_over - before < 150_000
+  wait(2s)
+  expect ledger(tab)[1] == taken_over and tab.attribute("Watch", "aria-pressed") == "false"
+  expect not tab.is_visible("Drag on the page to take over. Shade lightly.")
+
+  tab.click("Watch")
+  wait(3s)
+  expect ledger(tab)[1] > taken_over + 150_000
+}
+
 test "losing the GPU loses none of the shading" {
   set_time_limit(120s)
   tab = open_desk()

@@ -1,6 +1,6 @@
 // What the player has chosen and done. Handlers leave it here, and the next frame takes it.
 import shading { Vec2, vec2 }
-import ./play/hand { Tool }
+import ./play/hand { Pose, Tool }
 import ./rules/press { Pressure }
 
 // `at` is in the window's pixels.
@@ -8,6 +8,9 @@ pub type Input = point(at: Vec2, is_down: Bool) | turn_pencil | tear_off
 
 pub var tool = Tool.pencil
 pub var pressure: Pressure = 30
+
+// Whether the ghost has the tools. It starts with them, unless the player would rather keep still.
+pub var is_watching = not Window.matches_media("(prefers-reduced-motion: reduce)")
 
 var inputs: List<Input> = []
 var wheel_carry = 0.0
@@ -19,9 +22,14 @@ pub fn take_inputs() -> List<Input> { replace(edit @inputs, []) }
 
 pub fn send(input: Input) { @inputs.push(input) }
 
-pub fn choose(chosen: Tool) { @tool = chosen }
+pub fn toggle_watching() { @is_watching = not @is_watching }
 
-pub fn set_pressure(wanted: Int) { @pressure = wanted.clamp(0, 100) }
+// Shows what the ghost is holding, and leaves that for the player to take over.
+pub fn mirror(pose: Pose) { (@tool, @pressure) = (pose.tool, pose.pressure) }
+
+pub fn choose(chosen: Tool) { (@tool, @is_watching) = (chosen, false) }
+
+pub fn set_pressure(wanted: Int) { (@pressure, @is_watching) = (wanted.clamp(0, 100), false) }
 
 // A trackpad sends many small turns, so what's too little for a step is carried over.
 pub fn wheel(event: PointerEvent) {
@@ -33,17 +41,18 @@ pub fn wheel(event: PointerEvent) {
 }
 
 pub fn pointer_down(event: PointerEvent) {
-  if @holder is none and event.button == 0 { @holder = event.id }
+  if @holder is none and event.button == 0 { (@holder, @is_watching) = (event.id, false) }
   pointer_move(event)
 }
 
 pub fn pointer_up(event: PointerEvent) {
-  if @holder == event.id { @holder = none }
+  if @holder != event.id { return }
+  @holder = none
   pointer_move(event)
 }
 
 pub fn pointer_move(event: PointerEvent) {
-  if @holder is some(id) and id != event.id { return }
+  if @is_watching or (@holder is some(id) and id != event.id) { return }
 
   // A stylus reports its own pressure. Squaring that gives most of its range to a light touch.
   if event.pen and @holder is not none {

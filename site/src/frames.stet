@@ -2,14 +2,16 @@
 import browser
 import gpu
 import graphics
-import shading { Camera2d, Vec2, vec2 }
-import ./controls { Input }
-import ./draw/pad { page_size }
+import ./controls
 import ./draw/painter { Painter }
-import ./draw/room { Room }
+import ./placement { Placement }
 import ./play/game { Game }
+import ./play/ghost { Ghost }
 import ./play/hand { Pose }
 import ./report
+
+// The ghost has been at work for this many seconds when the page opens.
+const head_start: F32 = 5.2
 
 // The panels are brought up to date this many milliseconds apart.
 const report_interval = 150.0
@@ -35,15 +37,20 @@ task find_gpu {
 
 // The game outlasts any one GPU, so that the player's shading isn't lost with it.
 pub fn run(canvas: HTMLCanvasElement) {
-  var playing = Game()
+  var playing = Game(), helper: Ghost? = none
+  if controls.is_watching {
+    take_turn(edit playing, edit helper, head_start, Placement.measure())
+  }
+
   loop {
     _ = await Window.next_frame()
     _ = controls.take_inputs()
-    if @has_gpu == true { await run_on_this_gpu(canvas, edit playing) }
+    playing.lift_hand()
+    if @has_gpu == true { await run_on_this_gpu(canvas, edit playing, edit helper) }
   }
 }
 
-fn run_on_this_gpu(canvas: HTMLCanvasElement, edit playing: Game) {
+fn run_on_this_gpu(canvas: HTMLCanvasElement, edit playing: Game, edit helper: Ghost?) {
   this_gpu = @gpus_found
   var artist = Painter(playing), next_report = 0.0, last_frame = await Window.next_frame()
   loop {
@@ -53,58 +60,43 @@ fn run_on_this_gpu(canvas: HTMLCanvasElement, edit playing: Game) {
     // A hidden tab gets no frames, so the gap is limited.
     seconds = F32(min(now - last_frame, 250.0) / 1000.0)
     last_frame = now
-
-    graphics.resize_to_display(canvas)
-    playing.hold(controls.tool, controls.pressure)
-    placement = Placement.measure()
-    for input in controls.take_inputs() { apply(edit playing, input, placement) }
+    place = Placement.measure()
+    take_turn(edit playing, edit helper, seconds, place)
     if now >= next_report {
       next_report = now + report_interval
       playing.examine()
       report.publish(playing)
     }
 
-    artist.catch_up(edit playing, seconds)
-    artist.draw(canvas, playing.desk, placement.room(canvas, F32(now / 1000.0)))
     loupe = document.element("canvas#loupe")
+    graphics.resize_to_display(canvas)
     graphics.resize_to_display(loupe)
+    artist.catch_up(edit playing, seconds)
+    artist.draw(canvas, playing.desk, place.room(canvas, F32(now / 1000.0)))
     artist.draw_loupe(loupe, playing)
   }
 }
 
-fn apply(edit playing: Game, input: Input, placement: Placement) {
-  match input {
-    :tear_off => playing.tear_off()
-    :turn_pencil => playing.turn_pencil()
-    :point(at, is_down) => playing.move_hand(Pose {
-      tool: controls.tool,
-      at: placement.to_cells(at),
-      pressure: controls.pressure,
-      is_down,
-    })
+// The tools are in the player's hand or the ghost's, and leave the paper when they're passed over.
+fn take_turn(edit playing: Game, edit helper: Ghost?, seconds: F32, place: Placement) {
+  if controls.is_watching != (helper is not none) {
+    playing.lift_hand()
+    helper = if controls.is_watching { Ghost(playing) } else { none }
   }
-}
 
-// Where the page is in the window. The style sheet decides that, by placing an empty element.
-data Placement { corner: Vec2, cells_per_pixel: F32 }
-
-fn Placement.measure() -> Placement {
-  rect = document.element("div#page").get_bounding_client_rect()
-  Placement {
-    corner: vec2(F32(rect.left), F32(rect.top)),
-    cells_per_pixel: page_size.x / F32(max(rect.width, 1.0)),
+  if edit helper is some(unseen) {
+    unseen.work(edit playing, seconds)
+    controls.mirror(playing.hand.pose)
+  } else {
+    playing.hold(controls.tool, controls.pressure)
   }
-}
 
-fn Placement.to_cells(self, in_window: Vec2) -> Vec2 { (in_window - @corner) * @cells_per_pixel }
-
-// The canvas fills the window.
-fn Placement.room(self, canvas: HTMLCanvasElement, time: F32) -> Room {
-  size =
-    vec2(F32(max(canvas.client_width, 1)), F32(max(canvas.client_height, 1))) * @cells_per_pixel
-  Room {
-    camera: Camera2d { top_left: @to_cells(Vec2.zero()), size },
-    pixel: size.x / F32(max(canvas.width, 1)),
-    time,
+  for input in controls.take_inputs() {
+    match input {
+      :tear_off => playing.tear_off()
+      :turn_pencil => playing.turn_pencil()
+      :point(at, is_down) =>
+        playing.move_hand(Pose { ..playing.hand.pose, at: place.to_cells(at), is_down })
+    }
   }
 }

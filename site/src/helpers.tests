@@ -1,9 +1,11 @@
 // Steps for the page's tests. Their places are in the page's cells.
 import test_tabs { BrowserTab, TestColor, css, open_blank_tab, wait }
 
-pub fn open_desk() -> BrowserTab {
+// A player who asks for reduced motion gets an untouched page, with no ghost.
+pub fn open_desk(with_ghost: Bool = false) -> BrowserTab {
   tab = open_blank_tab()
   tab.add_gpu()
+  tab.set_reduced_motion(not with_ghost)
   tab.resize(1100, 640)
   tab.set_frame_rate(10)
   tab.visit("/")

@@ -8,7 +8,7 @@ import ./play/hand { Tool }
 import ./rules/desk
 import ./rules/press { Pressure }
 
-pub type Action = choose(Tool) | lighter | heavier | turn_pencil | tear_off
+pub type Action = choose(Tool) | lighter | heavier | turn_pencil | tear_off | toggle_watching
 
 pub const commands: List<Command<Action>> = [
   Command { id: :choose(:pencil), label: "Pencil", keys: "1" },
@@ -19,6 +19,7 @@ pub const commands: List<Command<Action>> = [
   Command { id: :heavier, label: "Press harder", keys: "]" },
   Command { id: :turn_pencil, label: "Turn the pencil", keys: "t" },
   Command { id: :tear_off, label: "Tear off the page", keys: "n" },
+  Command { id: :toggle_watching, label: "Watch, or stop watching", keys: "w" },
 ]
 
 pub fn perform(chosen: Action) {
@@ -28,6 +29,7 @@ pub fn perform(chosen: Action) {
     :lighter => controls.set_pressure(controls.pressure - 5)
     :heavier => controls.set_pressure(controls.pressure + 5)
     :turn_pencil => controls.send(:turn_pencil)
+    :toggle_watching => controls.toggle_watching()
     :tear_off => leave_page()
   }
 }
@@ -35,7 +37,7 @@ pub fn perform(chosen: Action) {
 action leave_page(for_pen: Bool = false) {
   skip if running
 
-  if report.is_under_way {
+  if report.is_under_way and not controls.is_watching {
     detail = "There are notes on it that haven't been read."
     if not await dialog.confirm("Tear off this page?", detail: detail, accept: "Tear it off") {
       return
@@ -84,6 +86,16 @@ pub view Toolbar() {
         on.click={perform(:turn_pencil)}
       >
         <Icon name={icons.rotate_cw}/>
+      </button>
+      <button
+        class="ghost icon"
+        aria-label="Watch"
+        aria-pressed={controls.is_watching}
+        data-tip="Watch an unseen hand do the work"
+        data-tip-keys="W"
+        on.click={perform(:toggle_watching)}
+      >
+        <Icon name={icons.ghost}/>
       </button>
       <button
         class="ghost"

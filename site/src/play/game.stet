@@ -76,6 +76,8 @@ pub fn Game.hold(edit self, tool: Tool, pressure: Pressure) {
   @move_hand(Pose { ..@hand.pose, tool, pressure })
 }
 
+pub fn Game.lift_hand(edit self) { @move_hand(Pose { ..@hand.pose, is_down: false }) }
+
 pub fn Game.turn_pencil(edit self) {
   @desk.turn_pencil()
   @pencil_turns += 1

@@ -68,7 +68,7 @@ test "the next page has the next story, and none of the last one's graphite or d
 
 fn Game.write(edit self, path: [shading.Vec2]) {
   for at in path { @move_hand(Pose { tool: :pen, at, is_down: true }) }
-  @move_hand(Pose { ..@hand.pose, is_down: false })
+  @lift_hand()
 }
 
 fn Game.height_at(self, x: Int, y: Int) -> Int { @desk.heights[y * 800 + x] }
