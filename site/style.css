@@ -23,6 +23,7 @@ main {
 .invitation { position: absolute; bottom: 100%; margin: 0; height: 5.2%; translate: 0 -42%; display: grid; place-items: center; font: italic clamp(0.7rem, 1.9cqw, 1.3rem)/1 var(--font-heading); color: #fbe9bd; }
 
 aside { grid-area: cards; position: relative; display: flex; flex-direction: column; gap: 0.7rem; padding: 0.9rem 1rem 0.7rem 0.5rem; overflow: hidden auto; }
+aside > header { display: flex; justify-content: space-between; align-items: center; }
 h1 { margin: 0; font: italic 1.65rem/1.1 var(--font-heading); color: #f3e3bd; text-shadow: 2px 3px 6px #000; }
 
 .toolbar { grid-area: toolbar; position: relative; }

@@ -6,6 +6,7 @@ import widgets/tooltips
 import ./cards { CaseCard, Ledger, LoupeCard }
 import ./controls
 import ./frames
+import ./help { HelpButton }
 import ./toolbar { Toolbar }
 
 view Page() {
@@ -38,7 +39,7 @@ view Page() {
     </div>
     <Toolbar/>
     <aside>
-      <h1>"Yesterday's Notepad"</h1>
+      <header><h1>"Yesterday's Notepad"</h1><HelpButton/></header>
       <CaseCard/>
       <LoupeCard/>
       <Ledger/>

@@ -242,6 +242,14 @@ test "losing the GPU loses none of the shading" {
   expect brightness(tab, 650, 490) < 130 and brightness(tab, 650, 560) > 170
 }
 
+test "the help gives advice and the keys" {
+  tab = open_tab("/")
+  tab.click("How it works")
+  expect tab.has_text(css("dialog"), "leaves the dents white") and tab.is_visible("Press lighter")
+  tab.click("Back to the pad")
+  expect not tab.is_visible("Press lighter")
+}
+
 test "without a GPU, the page says so" {
   tab = open_tab("/")
   wait(100ms)
