@@ -71,7 +71,8 @@ test "the ledger follows the graphite from the pencil to the paper, the finger a
 }
 
 test "keys and the wheel change the pressure, which is called crushing once it would crush" {
-  tab = open_tab("/")
+  set_time_limit(120s)
+  tab = open_desk()
   expect tab.texts(css("output")) == ["Light"]
   for _ in 0..6 { tab.press("]") }
   expect tab.value("Pressure") == "60" and tab.texts(css("output")) == ["Firm"]
@@ -141,6 +142,38 @@ test "the loupe shows the tip sinking into the paper, and the hollow that crushi
   scrub(tab, 710, 330, 740, 330, 3)
   settle(tab)
   expect loupe_color(tab, -10, 150).r < 170 and loupe_color(tab, 40, 150).r > 190
+}
+
+test "erasing crushed paper leaves a scar" {
+  set_time_limit(120s)
+  tab = open_desk()
+  draw_frame(tab)
+  unharmed = brightness(tab, 300, 430)
+
+  tab.type("Pressure", "100")
+  scrub(tab, 250, 420, 350, 440, 4)
+  tab.click("Putty")
+  scrub(tab, 230, 415, 370, 445, 8)
+  draw_frame(tab)
+  expect unharmed - 40 < brightness(tab, 300, 430) < unharmed - 10
+}
+
+test "on a phone the pad and the tools fit, and a finger can shade" {
+  set_time_limit(120s)
+  tab = open_desk()
+  tab.resize(390, 800)
+  (page, tools) = (tab.bounding_box(css("#page")), tab.bounding_box(css(".toolbar")))
+  expect page.x >= 0.0 and page.width > 350.0 and page.x + page.width <= 390.0
+  expect tools.y > page.y + page.height and tools.x >= 0.0 and tools.x + tools.width <= 390.0
+
+  // A second finger that lands meanwhile is ignored, so nothing is drawn between the two.
+  tab.finger_down(css("#desk"), page.x + 40.0, page.y + 40.0)
+  tab.finger_down(css("#desk"), page.x + 40.0, page.y + 240.0, finger: 2)
+  tab.finger_move(css("#desk"), page.x + 140.0, page.y + 40.0)
+  tab.finger_up(finger: 2)
+  tab.finger_up()
+  wait(300ms)
+  expect 100_000 < ledger(tab)[1] < 250_000
 }
 
 test "the pencil wears down, and turning it gives a sharp edge" {

@@ -7,22 +7,30 @@ import ./toolbar
 pub view HelpButton() {
   var is_open = false
 
-  <button class="ghost icon" aria-label="How it works" data-tip="How it works" on.click={@is_open = true}>
+  <button
+    class="ghost icon"
+    aria-label="How it works"
+    data-tip="How it works"
+    on.click={@is_open = true}
+  >
     <Icon name={icons.circle_question_mark}/>
   </button>
   if @is_open {
     <dialog.Dialog aria-label="How it works" on.close={@is_open = false}>
       <Advice/>
       <shortcuts.Sheet commands={toolbar.commands}/>
-      <footer><button class="primary" on.click={@is_open = false}>"Back to the pad"</button></footer>
+      <footer>
+        <button class="primary" on.click={@is_open = false}>"Back to the pad"</button>
+      </footer>
     </dialog.Dialog>
   }
 }
 
 view Advice() {
   <h2>"How it works"</h2>
+  <p>"The pages above this one are gone, but their writing dented it."</p>
   <p>
-    "The pages above this one are gone, but their writing dented it. A light "
+    "A light "
     <b>"pencil"</b>
     " rides on the highest fibers and leaves the dents white. The oldest notes are the shallowest, and need the lightest hand."
   </p>

@@ -11,3 +11,9 @@
 .pressure input::-moz-range-track { background: none; }
 .pressure input::-webkit-slider-thumb { appearance: none; width: 1.1rem; height: 1.1rem; margin: 0; border: 2px solid #1a120c; border-radius: 50%; background: #e0a52e; box-shadow: none; }
 .pressure input::-moz-range-thumb { border: 2px solid #1a120c; border-radius: 50%; background: #e0a52e; box-shadow: none; }
+
+@media (max-width: 1180px) {
+  .toolbar { column-gap: 0.4rem; padding-inline: 0.45rem; }
+  .pressure input { width: 6.5rem; }
+  .roomy { display: none; }
+}

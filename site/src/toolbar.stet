@@ -99,11 +99,12 @@ pub view Toolbar() {
       </button>
       <button
         class="ghost"
+        aria-label="Next page"
         data-tip="Tear off this page, for another story"
         data-tip-keys="N"
         on.click={perform(:tear_off)}
       >
-        <Icon name={icons.sticky_note}/>"Next page"
+        <Icon name={icons.sticky_note}/><span class="roomy">"Next page"</span>
       </button>
     </div>
   </div>

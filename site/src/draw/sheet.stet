@@ -28,7 +28,7 @@ pub fn Sheet.new(on: Desk, letterhead: Str) -> Sheet {
       shading.transparent,
       (edit _) => {},
       format: :rgba8,
-      sampler: sampler,
+      sampler: g.Sampler { ..sampler, mipmaps: true },
     ),
   }
 
@@ -82,6 +82,16 @@ pub fn Sheet.add_ink(self, lines: [Stroke], color: Rgb, radius: F32) {
 
 fn Sheet.height_at(self, at: Vec2) -> F32 { @cells.sample((at + 0.5) / page_size).r * 255.0 }
 
+// From 0.0 to 1.0. A dent is narrow, so paper that's low all around a place has been crushed.
+fn Sheet.crushed_at(self, at: Vec2) -> F32 {
+  var highest = @height_at(at)
+  for corner in 0..4 {
+    highest = max(highest, @height_at(at + shading.direction(F32(corner) * 1.571 + 0.6) * 5.0))
+  }
+
+  smoothstep(206, 170, highest)
+}
+
 // The color of the page at one of its own places, before it's lit.
 pub fn Sheet.color_at(self, at: Vec2, scene: Room) -> Rgb {
   coat = @cells.sample((at + 0.5) / page_size).g
@@ -92,10 +102,14 @@ pub fn Sheet.color_at(self, at: Vec2, scene: Room) -> Rgb {
   relief = slope / (slope.abs() + 2.0)
   mottle = relief * 0.026 * smoothstep(0.35, 0.8, noise(at * 0.06)) + (noise(at * 0.7) - 0.5) * 0.06
 
-  ink = @ink.sample(at / page_size)
+  // Crushed paper stays dull and scarred, even when it's clean.
+  crushed = @crushed_at(at)
+  scar = crushed * (relief * 0.2 - 0.17)
+
+  ink = @ink.sample(at / page_size, mip_level: max(shading.log2(scene.pixel * 1.2), 0.0))
   ruled = paper_color.mix(rgb(0.3, 0.5, 0.62), rule_lines(at, scene.pixel) * 0.3)
-  bare = (ruled * (1.0 - ink.a * 0.96) + ink.rgb() * 0.96) * (1.0 + mottle)
-  bare.mix(graphite_color(at, @height_at(at), relief), saturate(clues.tone(coat) * 1.02))
+  bare = (ruled * (1.0 - ink.a * 0.96) + ink.rgb() * 0.96) * (1.0 + mottle + scar)
+  bare.mix(graphite_color(at, crushed, relief), saturate(clues.tone(coat) * 1.02))
 }
 
 fn rule_lines(at: Vec2, pixel: F32) -> F32 {
@@ -103,8 +117,7 @@ fn rule_lines(at: Vec2, pixel: F32) -> F32 {
 }
 
 // Graphite is a metallic gray, and shines where it has been pressed smooth.
-fn graphite_color(at: Vec2, height: F32, relief: F32) -> Rgb {
-  polish = smoothstep(205, 150, height)
+fn graphite_color(at: Vec2, polish: F32, relief: F32) -> Rgb {
   glare = exp((at - vec2(260, 150)).length_squared() / -160000.0)
   rgb(0.024, 0.025, 0.03)
     + rgb(0.9, 0.95, 1.1) * (0.25 + glare) * mix(0.012, 0.06, polish) * (1.0 + relief)

@@ -72,7 +72,7 @@ fn way_to_invert(note: Note) -> List<Chore> {
     },
     Chore {
       tool: :putty,
-      pressure: 22,
+      pressure: 27,
       path: Hatching { area, slant: 0.05, gap: 9 },
       for_note: none,
     },

@@ -127,8 +127,9 @@ pub fn Desk.turn_pencil(edit self) {
 }
 
 // Each dab takes the fibers a quarter of the way down to the height that can bear the pressure.
+// That is never so low that firm putty can't reach it.
 fn crush(edit heights: Heights, contacts: [Contact], pressure: Pressure) {
-  bearable = max(220 - (pressure - safe_pressure) * 4, 0)
+  bearable = 220 - (pressure - safe_pressure) * 3
   for contact in contacts {
     excess = Int(heights[contact.cell]) - bearable
     if excess > 0 { heights[contact.cell] -= Height(excess.ceil_div(4)) }
@@ -215,7 +216,7 @@ pub fn Desk.lift(edit self, center: Spot, pressure: Pressure) {
 
   for contact in putty_press(center, pressure).contacts(@heights) {
     coat = Int(@coats[contact.cell])
-    amount = min((coat * (contact.bite + 12)).ceil_div(200), coat)
+    amount = min((coat * (contact.bite + 6)).ceil_div(260), coat)
     @coats[contact.cell] -= Coat(amount)
     @on_putty += amount
   }
