@@ -55,7 +55,18 @@ pub fn Desk.shade(edit self, center: Spot, heading: Heading, pressure: Pressure)
       or (@coats[cell] == (old @coats)[cell] and @heights[cell] == (old @heights)[cell])
   }
 
-  // It marks every one of those that has room, unless it runs out.
+  // So the tip never dirties a dent that it's lying across, if that's deeper than it sinks.
+  claim every dent in 0..cell_count {
+    every ridge in 0..cell_count {
+      if center.is_within(old @flat, dent)
+          and center.is_within(old @flat, ridge)
+          and Int((old @heights)[ridge]) - Int((old @heights)[dent]) >= press.sink(pressure) {
+        @coats[dent] == (old @coats)[dent]
+      }
+    }
+  }
+
+  // It marks every cell that it touches and that has room, unless it runs out.
   claim every cell in 0..cell_count {
     if tip.touches(old @heights, cell) and (old @coats)[cell] < full_coat and @on_pencil > 0 {
       @coats[cell] > (old @coats)[cell]

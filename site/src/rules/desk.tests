@@ -123,3 +123,31 @@ test "a flattened dent doesn't show when it's erased and shaded again" {
   desk.scrub(30, 5)
   expect desk.relief() == 0 and desk.coat(middle) == desk.coat(bank) > 0
 }
+
+type Use = shade(Heading) | smudge(Nudge) | lift | turn
+
+// Dabs fall in one corner of the page, so that they overlap each other and its edges.
+type Near = Int where 0 <= it < 40
+data Dab { use: Use, x: Near, y: Near, pressure: Pressure }
+
+const corner_size = 80 * columns
+
+test "no run of dabs loses graphite or raises the paper" (dabs: List<Dab>) {
+  set_time_limit(120s)
+  var desk = Desk(List.filled_by(cell_count, cell => u8.wrap(cell * 37 + cell / columns * 11)))
+  for dab in dabs {
+    (before, center) =
+      (desk.heights[..corner_size].map(height => height), Spot { x: dab.x, y: dab.y })
+    match dab.use {
+      :shade(heading) => desk.shade(center, heading, dab.pressure)
+      :smudge(nudge) => desk.smudge(center, nudge, dab.pressure)
+      :lift => desk.lift(center, dab.pressure)
+      :turn => desk.turn_pencil()
+    }
+
+    for cell, height in before { expect desk.heights[cell] <= height }
+  }
+
+  expect desk.on_pencil + desk.coats.sum(coat => Int(coat)) + desk.on_finger + desk.on_putty
+    == supply
+}

@@ -18,9 +18,11 @@ pub const bevel_rise = 42
 
 pub data Press { center: Spot, flat: Flat, pressure: Pressure }
 
+const deepest_sink = 156
+
 // How many microns a tool sinks below the fibers that it rests on.
 pub fn sink(pressure: Pressure) -> Int {
-  claim 6 <= result <= 156
+  claim 6 <= result <= deepest_sink
 
   6 + pressure * (50 + pressure) / 100
 }
@@ -73,9 +75,21 @@ pub fn Press.level(self, heights: Heights) -> Int {
   highest - sink(@pressure)
 }
 
+// Pressing harder never makes a tool miss a cell that it touched before.
+pub proof fn more_pressure_touches_more(
+  light: Press,
+  pressure: Pressure,
+  heights: Heights,
+  cell: CellId,
+) {
+  claim if pressure >= light.pressure and light.touches(heights, cell) {
+    Press { ..light, pressure }.touches(heights, cell)
+  }
+}
+
 // `bite` is how many microns of the cell stand above the tool's underside.
 pub data Contact { cell: CellId, bite: Bite }
-pub type Bite = Int where it >= 1
+pub type Bite = Int where 1 <= it <= deepest_sink
 
 // The cells that the tool touches.
 pub fn Press.contacts(self, heights: Heights) -> List<Contact> {

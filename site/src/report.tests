@@ -1,0 +1,33 @@
+import shading { vec2 }
+import ./play/ghost { Ghost }
+import ./play/hand { Pose }
+
+test "the ending is told only once every note has been read" {
+  var playing = Game(), helper = Ghost(playing)
+  helper.work(edit playing, 10)
+  expect verdict_on(playing) == "1 of 7 recovered."
+
+  while playing.evidence.any(note => note.has_any(:hidden)) {
+    expect verdict_on(playing).ends_with("of 7 recovered.")
+    helper.work(edit playing, 1)
+  }
+
+  expect verdict_on(playing) == "So it wasn't a getaway. She said yes, and they caught the ferry."
+}
+
+test "the verdict says when the pencil is used up" {
+  set_time_limit(120s)
+  var playing = Game()
+  for stroke in 0..600 {
+    at = vec2(F32(stroke % 2) * 799, F32(stroke % 60) * 10)
+    playing.move_hand(Pose {
+      tool: if stroke / 60 % 2 == 0 { :pencil } else { :putty },
+      at,
+      pressure: 100,
+      is_down: true,
+    })
+  }
+
+  playing.examine()
+  expect verdict_on(playing) == "0 of 7 recovered. 7 crushed for good. The pencil is used up."
+}
