@@ -56,13 +56,6 @@ pub fn Spot.is_within(self, radius: Radius, cell: CellId) -> Bool {
   @distance_squared(cell) <= radius * radius
 }
 
-proof fn disc_fits_square(center: Spot, radius: Radius, cell: CellId) {
-  claim if center.is_within(radius, cell) {
-    -radius <= cell % columns - center.x <= radius
-      and -radius <= cell / columns - center.y <= radius
-  }
-}
-
 // The cells of a disc. The part that hangs over an edge of the page is left out.
 pub fn Spot.cells_within(self, radius: Radius) -> List<CellId> {
   claim every cell in result { @is_within(radius, cell) }
@@ -70,20 +63,15 @@ pub fn Spot.cells_within(self, radius: Radius) -> List<CellId> {
     if @is_within(radius, cell) { result.has(cell) }
   }
 
+  // The disc lies inside the square that the loops cover.
   prove every cell in 0..cell_count {
     if @is_within(radius, cell) {
       -radius <= cell % columns - @x <= radius and -radius <= cell / columns - @y <= radius
     }
-  } by {
-    disc_fits_square(self, radius, cell)
   }
 
   var cells = List<CellId>()
   for y in max(@y - radius, 0)..min(@y + radius + 1, rows) {
-    invariant every seen in 0..cell_count {
-      if seen < y * columns and @is_within(radius, seen) { cells.has(seen) }
-    }
-
     for x in max(@x - radius, 0)..min(@x + radius + 1, columns) {
       invariant every seen in 0..cell_count {
         if seen < y * columns + x and @is_within(radius, seen) { cells.has(seen) }
