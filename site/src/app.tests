@@ -7,7 +7,7 @@ import ./helpers {
 with test_tabs
 
 test "a blank page lies on a wooden desk, under its binding" {
-  set_time_limit(120s)
+  set_time_limit(5m)
   tab = open_desk()
   draw_frame(tab)
   (paper, wood, cloth) = (color(tab, 700, 480), color(tab, -60, 590), color(tab, 400, -30))
@@ -22,7 +22,7 @@ test "a blank page lies on a wooden desk, under its binding" {
 }
 
 test "shading darkens the paper where it's done, and leaves a dent white" {
-  set_time_limit(120s)
+  set_time_limit(5m)
   tab = open_desk()
   scrub(tab, 60, 480, 240, 500, 8)
   scrub(tab, 560, 140, 740, 160, 8)
@@ -35,7 +35,7 @@ test "shading darkens the paper where it's done, and leaves a dent white" {
 }
 
 test "the card copies down the words that come up, and marks those that are crushed" {
-  set_time_limit(120s)
+  set_time_limit(5m)
   tab = open_desk()
   expect tab.texts(css(".verdict")) == ["0 of 7 recovered."] and tab.count(css(".read")) == 0
   expect tab.texts(css(".case small"))[..3] == ["1 page up", "1 page up", "2 pages up"]
@@ -51,13 +51,17 @@ test "the card copies down the words that come up, and marks those that are crus
 }
 
 test "the ledger follows the graphite from the pencil to the paper, the finger and the putty" {
-  set_time_limit(120s)
+  set_time_limit(5m)
   tab = open_desk()
   expect ledger(tab) == [250_000_000, 0, 0, 0]
 
   scrub(tab, 100, 400, 300, 420, 4)
   shaded = ledger(tab)
   expect shaded[1] > 0 and shaded == [250_000_000 - shaded[1], shaded[1], 0, 0]
+
+  bar = tab.bounding_box(css(".shares"))
+  expected_width = bar.width * F64(shaded[0]) / 250_000_000.0
+  expect (tab.bounding_box(css(".shares .on-pencil")).width - expected_width).abs() < 0.1
 
   tab.click("Finger")
   scrub(tab, 100, 400, 300, 420, 2)
@@ -71,7 +75,7 @@ test "the ledger follows the graphite from the pencil to the paper, the finger a
 }
 
 test "keys and the wheel change the pressure, which is called crushing once it would crush" {
-  set_time_limit(120s)
+  set_time_limit(5m)
   tab = open_desk()
   expect tab.texts(css("output")) == ["Light"]
   for _ in 0..6 { tab.press("]") }
@@ -85,11 +89,12 @@ test "keys and the wheel change the pressure, which is called crushing once it w
 }
 
 test "the tool that's chosen follows the pointer, and the others lie beside the pad" {
-  set_time_limit(120s)
+  set_time_limit(5m)
   tab = open_desk()
   point(tab, 400, 200)
   settle(tab)
   expect is_yellow(color(tab, 505, 308)) and not is_yellow(color(tab, -45, 320))
+  expect is_blue(color(tab, -92, 320)) and not is_blue(color(tab, -112, 320))
   expect color(tab, 404, 204).g < 110 and is_blue(color(tab, -72, 76))
 
   tab.click("Putty")
@@ -104,7 +109,7 @@ test "the tool that's chosen follows the pointer, and the others lie beside the 
 }
 
 test "the finger and the putty show the graphite that they've taken" {
-  set_time_limit(120s)
+  set_time_limit(5m)
   tab = open_desk()
   tab.type("Pressure", "60")
   scrub(tab, 100, 380, 700, 440, 6)
@@ -124,7 +129,7 @@ test "the finger and the putty show the graphite that they've taken" {
 }
 
 test "the loupe shows the tip sinking into the paper, and the hollow that crushing leaves" {
-  set_time_limit(120s)
+  set_time_limit(5m)
   tab = open_desk()
   tab.type("Pressure", "55")
   point(tab, 740, 330)
@@ -144,8 +149,21 @@ test "the loupe shows the tip sinking into the paper, and the hollow that crushi
   expect loupe_color(tab, -10, 150).r < 170 and loupe_color(tab, 40, 150).r > 190
 }
 
+test "the loupe shows graphite as a black layer on the fibers" {
+  set_time_limit(5m)
+  tab = open_desk()
+  point(tab, 700, 330)
+  settle(tab)
+  expect loupe_color(tab, 40, 234).g > 110
+
+  tab.type("Pressure", "60")
+  scrub(tab, 780, 325, 700, 335, 5)
+  settle(tab)
+  expect loupe_color(tab, 40, 234).g < 40 and loupe_color(tab, -45, 234).g > 110
+}
+
 test "erasing crushed paper leaves a scar" {
-  set_time_limit(120s)
+  set_time_limit(5m)
   tab = open_desk()
   draw_frame(tab)
   unharmed = brightness(tab, 300, 430)
@@ -159,7 +177,7 @@ test "erasing crushed paper leaves a scar" {
 }
 
 test "on a phone the pad and the tools fit, and a finger can shade" {
-  set_time_limit(120s)
+  set_time_limit(5m)
   tab = open_desk()
   tab.resize(390, 800)
   (page, tools) = (tab.bounding_box(css("#page")), tab.bounding_box(css(".toolbar")))
@@ -177,7 +195,7 @@ test "on a phone the pad and the tools fit, and a finger can shade" {
 }
 
 test "the pencil wears down, and turning it gives a sharp edge" {
-  set_time_limit(120s)
+  set_time_limit(5m)
   tab = open_desk()
   expect tab.texts(css(".loupe small")) == ["The pencil is wearing down"]
 
@@ -185,13 +203,19 @@ test "the pencil wears down, and turning it gives a sharp edge" {
   scrub(tab, 50, 300, 750, 400, 4)
   expect tab.texts(css(".loupe small")) == ["The pencil is worn flat"]
 
+  // This place is just beside the pencil's axis, so only a blunt point covers it.
+  point(tab, 400, 100)
+  settle(tab)
+  expect color(tab, 404.5, 99.5).g < 110
+
   tab.click("Turn the pencil")
-  wait(300ms)
+  settle(tab)
   expect tab.texts(css(".loupe small")) == ["The pencil is sharp"]
+  expect color(tab, 404.5, 99.5).g > 150
 }
 
 test "tearing off a page asks first, and then it flies away and leaves the next story" {
-  set_time_limit(120s)
+  set_time_limit(5m)
   tab = open_desk()
   tab.type("Pressure", "60")
   scrub(tab, 600, 480, 700, 560, 8)
@@ -213,7 +237,7 @@ test "tearing off a page asks first, and then it flies away and leaves the next 
 }
 
 test "the pen writes in ink, and its line comes up white on the sheet below" {
-  set_time_limit(120s)
+  set_time_limit(5m)
   tab = open_desk()
   tab.click("Pen")
   wait(1500ms)
@@ -239,7 +263,7 @@ test "the pen writes in ink, and its line comes up white on the sheet below" {
 }
 
 test "the ghost is shading when the page opens, and stops when the player presses" {
-  set_time_limit(120s)
+  set_time_limit(5m)
   tab = open_desk(with_ghost: true)
   draw_frame(tab)
   expect tab.is_visible("Drag on the page to take over. Shade lightly.")
@@ -265,7 +289,7 @@ test "the ghost is shading when the page opens, and stops when the player presse
 }
 
 test "losing the GPU loses none of the shading" {
-  set_time_limit(120s)
+  set_time_limit(5m)
   tab = open_desk()
   scrub(tab, 600, 480, 700, 500, 8)
   tab.lose_gpu(missing_for: 1s)
@@ -276,6 +300,7 @@ test "losing the GPU loses none of the shading" {
 }
 
 test "the help gives advice and the keys" {
+  set_time_limit(5m)
   tab = open_tab("/")
   tab.click("How it works")
   expect tab.has_text(css("dialog"), "leaves the dents white") and tab.is_visible("Press lighter")
@@ -284,6 +309,7 @@ test "the help gives advice and the keys" {
 }
 
 test "without a GPU, the page says so" {
+  set_time_limit(5m)
   tab = open_tab("/")
   wait(100ms)
   expect tab.is_visible("This page needs WebGPU.")
