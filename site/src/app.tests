@@ -103,6 +103,11 @@ test "the tool that's chosen follows the pointer, and the others lie beside the 
   expect is_blue(color(tab, 400, 200)) and not is_blue(color(tab, -72, 76))
   expect not is_skin(color(tab, 430, 262))
 
+  point(tab, -45, 320)
+  draw_frame(tab)
+  expect is_blue(color(tab, -45, 320))
+
+  point(tab, 400, 200)
   tab.click("Finger")
   settle(tab)
   expect is_skin(color(tab, 430, 262)) and is_blue(color(tab, -72, 76))

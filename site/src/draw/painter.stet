@@ -5,11 +5,12 @@ import gpu
 import graphics as g
 import shading { Quad, Rgba, Vec2, black }
 import ../play/game { Game }
+import ../play/hand { Tool }
 import ../rules/desk { Desk }
+import ./finger { Finger }
 import ./leaving { Flight }
 import ./loupe { Loupe }
 import ./pad { page_size }
-import ./finger { Finger }
 import ./pen { Pen }
 import ./pencil { Pencil }
 import ./props { Prop }
@@ -24,10 +25,7 @@ pub type Painter {
   sheet: Sheet,
   page_number: Size,
   leaving: (Sheet, Flight)? = none,
-  pencil: Prop = Prop(:pencil),
-  finger: Prop = Prop(:finger),
-  putty: Prop = Prop(:putty),
-  pen: Prop = Prop(:pen),
+  tools: List<Prop> = Tool.all.map(tool => Prop(tool)),
   roll: F32 = 0.0,
   inked: Size = 0,
 }
@@ -51,10 +49,9 @@ pub fn Painter.catch_up(edit self, edit playing: Game, seconds: F32) {
     @inked = writing.lines.size
   }
 
-  @pencil.follow(playing.hand.pose, seconds)
-  @finger.follow(playing.hand.pose, seconds)
-  @putty.follow(playing.hand.pose, seconds)
-  @pen.follow(playing.hand.pose, seconds)
+  // The tool that's in the hand is drawn last, so that it passes over those on the desk.
+  for edit prop in @tools { prop.follow(playing.hand.pose, seconds) }
+  @tools.sort_by(prop => prop.tool == playing.hand.pose.tool)
   @roll = min(@roll + seconds * 8.0, F32(playing.pencil_turns) * 2.0)
 }
 
@@ -76,29 +73,35 @@ pub fn Painter.draw(self, canvas: HTMLCanvasElement, on: Desk, scene: Room) {
       )
     }
 
-    @draw_tools(edit pass, on, scene)
+    for prop in @tools { @draw_tool(edit pass, prop, on, scene) }
   })
 }
 
 pub fn Painter.draw_loupe(self, canvas: HTMLCanvasElement, playing: Game) {
   // Only the tool that's in the hand is ever lifted.
-  lift = [@pencil, @finger, @putty, @pen].sum(prop => prop.stance().lift)
+  lift = @tools.sum(prop => prop.stance().lift)
   Loupe.of(playing.desk, playing.hand.pose, lift).draw(canvas, @sheet)
 }
 
-fn Painter.draw_tools(self, edit pass: g.RenderPass, on: Desk, scene: Room) {
-  lump = Putty.of(on, @putty.stance())
-  draw_one(edit pass, lump.quad(), at => lump.color_at(at, scene))
-
-  ballpoint = Pen { stance: @pen.stance() }
-  draw_one(edit pass, ballpoint.quad(), at => ballpoint.color_at(at, scene))
-
-  stick = Pencil.of(on, @pencil.stance(), @roll)
-  draw_one(edit pass, stick.quad(), at => stick.color_at(at, scene))
-
-  pointing = Finger.of(on, @finger.stance())
-  if pointing.stance.held > 0 {
-    draw_one(edit pass, pointing.quad(), at => pointing.color_at(at, scene))
+fn Painter.draw_tool(self, edit pass: g.RenderPass, prop: Prop, on: Desk, scene: Room) {
+  stance = prop.stance()
+  match prop.tool {
+    :pencil => {
+      stick = Pencil.of(on, stance, @roll)
+      draw_one(edit pass, stick.quad(), at => stick.color_at(at, scene))
+    }
+    :finger => if stance.held > 0 {
+      pointing = Finger.of(on, stance)
+      draw_one(edit pass, pointing.quad(), at => pointing.color_at(at, scene))
+    }
+    :putty => {
+      lump = Putty.of(on, stance)
+      draw_one(edit pass, lump.quad(), at => lump.color_at(at, scene))
+    }
+    :pen => {
+      ballpoint = Pen { stance }
+      draw_one(edit pass, ballpoint.quad(), at => ballpoint.color_at(at, scene))
+    }
   }
 }
 

@@ -38,7 +38,12 @@ table home(tool: Tool) -> Vec2 {
 pub const hover_height: F32 = 14
 
 // `grip` is where the hand last had it.
-pub type Prop { tool: Tool, grip: Vec2 = Vec2.zero(), held: F32 = 0.0, lift: F32 = 0.0 }
+pub type Prop {
+  pub readonly tool: Tool,
+  grip: Vec2 = Vec2.zero(),
+  held: F32 = 0.0,
+  lift: F32 = 0.0,
+}
 
 pub fn Prop.new(tool: Tool) -> Prop { Prop { tool } }
 

@@ -1,12 +1,12 @@
 // One page of the pad, and the hand that's working on it.
 import ../rules/desk { Desk }
+import ../rules/press { Pressure }
 import ../writing/notes { Story }
 import ../writing/paper
 import ../writing/stories
 import ./clues { Evidence }
 import ./draft { Draft }
 import ./hand { Hand, Pose, Tool }
-import ../rules/press { Pressure }
 import ./region { Region }
 
 // `page_number` counts the pages that have been torn off, and `story_number` the stories among
