@@ -14,7 +14,8 @@ pub type Finding = hidden | read | lost
 // A short length of a line. `floor` is the height that its groove had when the page was new.
 data Patch { groove: List<CellId>, banks: List<CellId>, floor: Int }
 
-// A word or a drawing.
+// A word or a drawing. It has no patches if it left no line to find, as when a sheet is inked all
+// over, and then it stays hidden.
 pub type Clue {
   pub readonly text: Text,
   pub readonly finding: Finding = :hidden,
@@ -55,9 +56,11 @@ fn patches_of(figure: Figure, dents: Dents, heights: Heights) -> List<Patch> {
 
     // Where lines run close together, what's beside one may be in the next.
     banks = beside.filter(cell => dents[cell] < 1.0)
-    if not banks.is_empty() {
-      patches.push(Patch { floor: mean_height(groove, heights), groove, banks })
-    }
+    if banks.is_empty() { continue }
+
+    // A faint dent may be lost in the grain from the start, and that's no fault of the player's.
+    patch = Patch { floor: mean_height(groove, heights), groove, banks }
+    if not patch.is_flat(heights) { patches.push(patch) }
   }
 
   patches
@@ -74,24 +77,24 @@ fn mean_tone(cells: [CellId], coats: [Coat]) -> F32 {
   cells.sum(cell => tone(F32(coats[cell]) / F32(full_coat))) / F32(cells.size)
 }
 
-fn Patch.is_crushed(self, on: Desk) -> Bool {
-  mean_height(@banks, on.heights) <= @floor + faintest_relief
+fn Patch.is_flat(self, heights: Heights) -> Bool {
+  mean_height(@banks, heights) <= @floor + faintest_relief
 }
 
 // Dark on white is as good as white on dark.
 fn Patch.is_legible(self, on: Desk) -> Bool {
   contrast = mean_tone(@banks, on.coats) - mean_tone(@groove, on.coats)
-  contrast.abs() >= legible_contrast and not @is_crushed(on)
+  contrast.abs() >= legible_contrast and not @is_flat(on.heights)
 }
 
 // It takes three quarters of a clue to read it, so it's lost once more than a quarter is crushed.
 pub fn Clue.examine(edit self, on: Desk) {
   claim if old @finding != :hidden { @finding == old @finding }
 
-  if @finding != :hidden { return }
+  if @finding != :hidden or @patches.is_empty() { return }
   if @patches.count(patch => patch.is_legible(on)) * 4 >= @patches.size * 3 {
     @finding = :read
-  } else if @patches.count(patch => patch.is_crushed(on)) * 4 > @patches.size {
+  } else if @patches.count(patch => patch.is_flat(on.heights)) * 4 > @patches.size {
     @finding = :lost
   }
 }

@@ -89,6 +89,20 @@ test "what the pen writes dents the sheet below, and can be shaded up again" {
   expect playing.clues_that_are(:read) == "your own hand"
 }
 
+test "a sheet that's inked all over dents no line, so nothing is read or crushed" {
+  var playing = Game()
+  for row in 0..400 {
+    playing.write([vec2(0, F32(row) * 1.5), vec2(799, F32(row) * 1.5)])
+  }
+
+  playing.hold(:pencil, 30)
+  playing.examine()
+  expect playing.desk.on_paper() == 0 and playing.clues_that_are(:hidden) == "your own hand"
+
+  playing.work(:pencil, 30, bottom: 200)
+  expect playing.clues_that_are(:hidden) == "your own hand"
+}
+
 test "putting the pen down without writing goes on to the next story" {
   var playing = Game()
   playing.hold(:pen, 30)
