@@ -2,7 +2,7 @@
 import shading { exp }
 import ../rules/desk { Coat, Desk, full_coat }
 import ../rules/grid { CellId }
-import ../rules/press { Heights }
+import ../rules/press { Height, Heights }
 import ../writing/handwriting { Figure }
 import ../writing/notes { Kind, Note, SheetsAbove }
 import ../writing/paper { Dents, spot_at }
@@ -12,7 +12,8 @@ import ../writing/strokes
 pub type Finding = hidden | read | lost
 
 // A short length of a line. `floor` is the height that its groove had when the page was new.
-data Patch { groove: List<CellId>, banks: List<CellId>, floor: Int }
+data Patch { groove: Cells, banks: Cells, floor: Height }
+type Cells = List<CellId> where it.size > 0
 
 // A word or a drawing. It has no patches if it left no line to find, as when a sheet is inked all
 // over, and then it stays hidden.
@@ -28,13 +29,15 @@ pub data Evidence { kind: Kind, sheets_above: SheetsAbove, clues: List<Clue> }
 const stations_per_patch = 10
 const bank_offsets: [F32; 4] = [-6, -5, 5, 6]
 
-// A line can be made out if it differs from its banks by this much, where white to black is 1.0.
-const legible_contrast: F32 = 0.26
+// A line can be made out if it differs from its banks by this much, where white to black is 10,000.
+const legible_contrast = 2600
 
 // A dent that's no deeper than this, in microns, is lost in the paper's grain.
 const faintest_relief = 5
 
 pub fn Evidence.of(note: Note, dents: Dents, heights: Heights) -> Evidence {
+  claim every clue in result.clues { clue.finding == :hidden and clue.is_dented_in(heights) }
+
   clues = note.figures.map(figure => Clue {
     text: figure.text,
     patches: patches_of(figure, dents, heights),
@@ -44,6 +47,8 @@ pub fn Evidence.of(note: Note, dents: Dents, heights: Heights) -> Evidence {
 }
 
 fn patches_of(figure: Figure, dents: Dents, heights: Heights) -> List<Patch> {
+  claim every patch in result { not patch.is_flat(heights) }
+
   var patches = List<Patch>()
   stations = figure.strokes.flat_map(stroke => strokes.stations(stroke, 2.0))
   for length in stations.chunks(stations_per_patch) {
@@ -66,30 +71,48 @@ fn patches_of(figure: Figure, dents: Dents, heights: Heights) -> List<Patch> {
   patches
 }
 
-fn mean_height(cells: [CellId], heights: Heights) -> Int {
-  cells.sum(cell => Int(heights[cell])) / cells.size
+fn mean_height(cells: Cells, heights: Heights) -> Height {
+  claim any cell in cells { heights[cell] <= result }
+  claim any cell in cells { heights[cell] >= result }
+
+  Height(cells.sum(cell => Int(heights[cell])) / cells.size)
 }
 
 // How dark a coat looks, from 0.0 to 1.0. `share` is its share of a full coat.
 pub fn tone(share: F32) -> F32 { 1.0 - exp(share * -3.6) }
 
-fn mean_tone(cells: [CellId], coats: [Coat]) -> F32 {
-  cells.sum(cell => tone(F32(coats[cell]) / F32(full_coat))) / F32(cells.size)
+// The tone of each coat as a whole number, so that the proofs can follow what's done with it.
+type Tones = List<u16> where it.size == full_coat + 1
+
+const tones: Tones = List.filled_by(
+  full_coat + 1,
+  coat => u16((tone(F32(coat) / F32(full_coat)) * 10_000.0).to_int_clamped(0, 10_000)),
+)
+
+fn mean_tone(cells: Cells, on: Desk) -> Int {
+  claim any cell in cells { tones[on.coats[cell]] <= result }
+  claim any cell in cells { tones[on.coats[cell]] >= result }
+
+  cells.sum(cell => Int(tones[on.coats[cell]])) / cells.size
 }
 
 fn Patch.is_flat(self, heights: Heights) -> Bool {
-  mean_height(@banks, heights) <= @floor + faintest_relief
+  mean_height(@banks, heights) <= Int(@floor) + faintest_relief
 }
 
 // Dark on white is as good as white on dark.
 fn Patch.is_legible(self, on: Desk) -> Bool {
-  contrast = mean_tone(@banks, on.coats) - mean_tone(@groove, on.coats)
+  claim if result { @has_contrast(on) and not @is_leveled(on) }
+  claim if @is_plain(on) { result }
+
+  proof tones_follow_coats()
+  contrast = mean_tone(@banks, on) - mean_tone(@groove, on)
   contrast.abs() >= legible_contrast and not @is_flat(on.heights)
 }
 
 // It takes three quarters of a clue to read it, so it's lost once more than a quarter is crushed.
 pub fn Clue.examine(edit self, on: Desk) {
-  claim if old @finding != :hidden { @finding == old @finding }
+  claim @follows_from(old self, on)
 
   if @finding != :hidden or @patches.is_empty() { return }
   if @patches.count(patch => patch.is_legible(on)) * 4 >= @patches.size * 3 {
@@ -99,10 +122,133 @@ pub fn Clue.examine(edit self, on: Desk) {
   }
 }
 
+pub fn Evidence.examine(edit self, on: Desk) {
+  claim @follows_from(old self, on)
+
+  for edit clue in @clues { clue.examine(on) }
+}
+
 pub fn Evidence.is_all(self, finding: Finding) -> Bool {
   @clues.all(clue => clue.finding == finding)
 }
 
 pub fn Evidence.has_any(self, finding: Finding) -> Bool {
   @clues.any(clue => clue.finding == finding)
+}
+
+// ## What the card promises
+
+pub spec fn Evidence.follows_from(self, before: Evidence, on: Desk) -> Bool {
+  identical(self, Evidence { ..before, clues: @clues })
+    and @clues.size == before.clues.size
+    and every k, clue in @clues { clue.follows_from(before.clues[k], on) }
+}
+
+// Whether this is what an honest look at the page makes of the clue that it was before.
+pub spec fn Clue.follows_from(self, before: Clue, on: Desk) -> Bool {
+  identical(self, Clue { ..before, finding: @finding })
+    and if before.finding is :hidden { @is_fairly_judged(on) } else { @finding == before.finding }
+}
+
+spec fn Clue.is_fairly_judged(self, on: Desk) -> Bool {
+  shown = @patches.count(patch => patch.has_contrast(on) and not patch.is_leveled(on))
+  plain = @patches.count(patch => patch.is_plain(on))
+  flat = @patches.count(patch => patch.is_flat(on.heights))
+  leveled = @patches.count(patch => patch.is_leveled(on))
+  match @finding {
+    :read => shown > 0 and shown * 4 >= @patches.size * 3
+    :lost => flat * 4 > @patches.size
+    :hidden => (plain == 0 or plain * 4 < @patches.size * 3) and leveled * 4 <= @patches.size
+  }
+}
+
+// The least graphite that stands out against clean paper.
+const faintest_coat = 22
+
+spec fn Patch.has_contrast(self, on: Desk) -> Bool {
+  any inside in @groove {
+    any beside in @banks {
+      (Int(on.coats[beside]) - Int(on.coats[inside])).abs() >= faintest_coat
+    }
+  }
+}
+
+// It's a clean dent between shaded banks.
+spec fn Patch.is_plain(self, on: Desk) -> Bool {
+  (every cell in @groove { on.coats[cell] == 0 }) and every cell in @banks {
+    on.coats[cell] >= faintest_coat and on.heights[cell] > @floor + faintest_relief
+  }
+}
+
+spec fn Patch.is_leveled(self, on: Desk) -> Bool {
+  every cell in @banks { on.heights[cell] <= @floor + faintest_relief }
+}
+
+pub spec fn Clue.is_dented_in(self, heights: Heights) -> Bool {
+  every patch in @patches { not patch.is_flat(heights) }
+}
+
+pub spec fn Evidence.is_true_to(self, as_new: Heights, on: Desk) -> Bool {
+  every clue in @clues { clue.is_true_to(as_new, on) }
+}
+
+// A clue isn't read unless the pencil has been used, or lost unless the paper beside one of its
+// lines is lower than when it was new.
+spec fn Clue.is_true_to(self, as_new: Heights, on: Desk) -> Bool {
+  @is_dented_in(as_new) and match @finding {
+    :hidden => true
+    :read => on.on_pencil < desk.supply
+    :lost => any patch in @patches {
+      any cell in patch.banks { on.heights[cell] < as_new[cell] }
+    }
+  }
+}
+
+pub proof fn looking_invents_nothing(note: Evidence, before: Evidence, as_new: Heights, on: Desk) {
+  require before.is_true_to(as_new, on) and note.follows_from(before, on)
+
+  claim note.is_true_to(as_new, on)
+
+  prove every k, clue in note.clues { clue.is_true_to(as_new, on) } by {
+    clue_stays_true(clue, before.clues[k], as_new, on)
+  }
+}
+
+proof fn clue_stays_true(clue: Clue, before: Clue, as_new: Heights, on: Desk) {
+  require before.is_true_to(as_new, on) and clue.follows_from(before, on)
+
+  claim clue.is_true_to(as_new, on)
+
+  if before.finding is :hidden and clue.finding is :lost {
+    count_range(clue.patches, patch => patch.is_flat(on.heights))
+    if clue.patches.first_where(patch => patch.is_flat(on.heights)) is some(patch) {
+      flat_means_pressed(patch, as_new, on.heights)
+    }
+  }
+}
+
+proof fn flat_means_pressed(patch: Patch, as_new: Heights, now: Heights) {
+  require patch.is_flat(now) and not patch.is_flat(as_new)
+
+  claim any cell in patch.banks { now[cell] < as_new[cell] }
+
+  if every cell in patch.banks { as_new[cell] <= now[cell] } {
+    sum_le(patch.banks, cell => Int(as_new[cell]), cell => Int(now[cell]))
+  }
+}
+
+fn is_fair(scale: Tones) -> Bool {
+  scale[0] == 0 and every dark in 0..=full_coat {
+    (dark < faintest_coat or scale[dark] >= legible_contrast) and every light in 0..=full_coat {
+      dark - light >= faintest_coat or Int(scale[dark]) - Int(scale[light]) < legible_contrast
+    }
+  }
+}
+
+// The build works this out, for every pair of coats.
+const are_tones_fair: Bool = is_fair(tones)
+
+proof fn tones_follow_coats() {
+  claim is_fair(tones)
+  prove are_tones_fair
 }

@@ -1,6 +1,7 @@
 import shading { vec2 }
 import ../writing/paper
-import ../rules/grid { cell_count }
+import ../rules/grid { Heading, Spot, cell_count }
+import ../rules/press { Pressure }
 
 // A line along row 100 that's ten patches long, starting at column 100.
 const line = Note {
@@ -25,4 +26,38 @@ fn Clue.finding_on(take self, on: Desk) -> Finding {
 test "a dent that's lost in the grain of a new page isn't called crushed" {
   heights = dented(each(0, 5, 6))
   expect clue_on(heights).finding_on(Desk(heights)) == :hidden
+}
+
+// Goes over the line's first patches and their banks.
+fn shade_along(edit on: Desk, patches: Int, pressure: Pressure) {
+  for _ in 0..8 {
+    for x in 96..96 + patches * 20 by 2 {
+      on.shade(Spot.nearest(x, 100), Heading { across: 16, down: 0 }, pressure)
+    }
+  }
+}
+
+fn finding_after(depth: u8, patches: Int, pressure: Pressure) -> Finding {
+  var on = Desk(dented(depth))
+  shade_along(edit on, patches, pressure)
+  clue_on(dented(depth)).finding_on(on)
+}
+
+test finding_after {
+  60, 6, 30  => :hidden
+  60, 8, 30  => :read
+  10, 10, 60 => :hidden
+  60, 1, 100 => :hidden
+  60, 3, 100 => :lost
+}
+
+test "a word that has been read isn't lost, and one that's lost isn't read on any page" {
+  var shaded = Desk(dented(60)), crushed = Desk(dented(60))
+  shade_along(edit shaded, 10, 30)
+  shade_along(edit crushed, 10, 100)
+
+  var early = clue_on(dented(60)), late = clue_on(dented(60))
+  early.examine(shaded)
+  late.examine(crushed)
+  expect early.finding_on(crushed) == :read and late.finding_on(shaded) == :lost
 }

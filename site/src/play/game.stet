@@ -1,6 +1,6 @@
 // One page of the pad, and the hand that's working on it.
 import ../rules/desk { Desk }
-import ../rules/press { Pressure }
+import ../rules/press { Heights, Pressure }
 import ../writing/notes { Story }
 import ../writing/paper
 import ../writing/stories
@@ -10,7 +10,8 @@ import ./hand { Hand, Pose, Tool }
 import ./region { Region }
 
 // `page_number` counts the pages that have been torn off, and `story_number` the stories among
-// them. There's a draft for as long as the hand holds the pen.
+// them. There's a draft for as long as the hand holds the pen. `as_new` is the paper
+// before any tool had touched it.
 pub type Game {
   pub readonly story: Story,
   pub readonly desk: Desk,
@@ -20,15 +21,28 @@ pub type Game {
   pub readonly page_number: Size = 0,
   pub readonly draft: Draft? = none,
   story_number: Size = 0,
+  as_new: ProofOnly<Heights>,
 }
+  // No word is read on a page that has had no graphite, or called crushed where nothing has pressed
+  // the paper down.
+  claim every note in @evidence { note.is_true_to(@as_new, @desk) }
 
 pub fn Game.new() -> Game { Game.of(stories.numbered(0), 0) }
 
 pub fn Game.of(take story: Story, grain: u16) -> Game {
+  claim result.is_untouched() and result.as_new == result.desk.heights
+
   dents = paper.dents_of(story.notes)
   heights = paper.heights_of(dents, grain)
   evidence = story.notes.map(note => Evidence.of(note, dents, heights))
-  Game { story, desk: Desk(heights), evidence }
+  Game { story, as_new: proof_only(heights), desk: Desk(heights), evidence }
+}
+
+// The pencil is whole, and the card is blank.
+pub spec fn Game.is_untouched(self) -> Bool {
+  @desk.on_pencil == desk.supply and every note in @evidence {
+    every clue in note.clues { clue.finding == :hidden }
+  }
 }
 
 // The page below has the dents of what the player wrote, or else those of the next story.
@@ -85,8 +99,13 @@ pub fn Game.turn_pencil(edit self) {
 
 // Looks over the page for clues that have come up, or been crushed.
 pub fn Game.examine(edit self) {
-  for edit note in @evidence {
-    for edit clue in note.clues { clue.examine(@desk) }
+  claim identical(self, Game { ..old self, evidence: @evidence })
+  claim @evidence.size == old @evidence.size
+    and every k, note in @evidence { note.follows_from((old @evidence)[k], @desk) }
+
+  for edit note in @evidence { note.examine(@desk) }
+  prove every k, note in @evidence { note.is_true_to(@as_new, @desk) } by {
+    clues.looking_invents_nothing(note, (old @evidence)[k], @as_new, @desk)
   }
 }
 
