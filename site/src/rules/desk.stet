@@ -28,6 +28,14 @@ pub type Desk {
 } where coats.size == cell_count
   // Every unit of graphite is on the pencil, the paper, the finger or the putty.
   claim @on_pencil + @coats.sum(coat => Int(coat)) + @on_finger + @on_putty == supply
+  // The point gets blunter as soon as it has shed enough, up to a limit.
+  claim @flat == bluntest_flat or (@flat < bluntest_flat and @wear < wear_to_widen(@flat))
+  claim @wear + @on_pencil <= supply
+  // Nothing that's been pressed down comes back up, and no graphite goes back on the pencil.
+  claim every pub method {
+    @on_pencil <= old @on_pencil
+      and every cell in 0..cell_count { @heights[cell] <= (old @heights)[cell] }
+  }
 
 pub fn Desk.new(take heights: Heights) -> Desk {
   Desk { heights, coats: List.filled(cell_count, 0) }
@@ -73,9 +81,23 @@ pub fn Desk.shade(edit self, center: Spot, heading: Heading, pressure: Pressure)
     }
   }
 
-  // A light hand does no damage, and nothing that's been pressed down comes back up.
+  // A light hand does no damage, and a heavy one crushes all that it touches.
   claim if pressure <= safe_pressure { @heights == old @heights }
-  claim every cell in 0..cell_count { @heights[cell] <= (old @heights)[cell] }
+  claim every cell in 0..cell_count {
+    if pressure > safe_pressure and tip.touches(old @heights, cell) {
+      @heights[cell] == crushed((old @heights)[cell], pressure)
+    }
+  }
+
+  // No fiber can shelter another that's under the flat from a heavy hand.
+  claim every cell in 0..cell_count {
+    if pressure > safe_pressure and center.is_within(old @flat, cell) {
+      @heights[cell] == crushed((old @heights)[cell], pressure)
+    }
+  }
+
+  // The tip wears by just what it sheds.
+  claim @shed_since_sharp() == old @shed_since_sharp() + (old @on_pencil - @on_pencil)
   claim @flat >= old @flat and @on_finger == old @on_finger and @on_putty == old @on_putty
 
   contacts = @pencil_press(center, pressure).contacts(@heights)
@@ -83,6 +105,18 @@ pub fn Desk.shade(edit self, center: Spot, heading: Heading, pressure: Pressure)
   @shed(contacts, center, heading)
   @wear_down(before - @on_pencil)
   if pressure > safe_pressure { crush(edit @heights, contacts, pressure) }
+}
+
+// What a heavy dab leaves of a fiber: three quarters of its height above a level, which falls from
+// 217 microns at a pressure of 61 to 100 microns at a pressure of 100.
+pub spec fn crushed(height: Int, pressure: Int) -> Int {
+  level = 400 - 3 * pressure
+  if height <= level { height } else { level + (height - level) * 3 / 4 }
+}
+
+// The graphite that a sharp point has to shed to be worn this far.
+pub spec fn Desk.shed_since_sharp(self) -> Int {
+  range_list(sharpest_flat, @flat).sum(flat => 5000 * flat * flat) + @wear
 }
 
 // A lead has soft and gritty veins, which draw streaks along a stroke. Each lane of the tip has one
@@ -120,11 +154,16 @@ fn Desk.shed(edit self, contacts: [Contact], center: Spot, heading: Heading) {
 }
 
 // The point is a cone, so a wider flat takes more wear to widen further.
+fn wear_to_widen(flat: Flat) -> Int { 5000 * flat * flat }
+
 fn Desk.wear_down(edit self, amount: Size) {
-  @wear = min(@wear + amount, supply)
-  wear_to_widen = 5000 * @flat * @flat
-  if @wear >= wear_to_widen and @flat < bluntest_flat {
-    @wear -= wear_to_widen
+  proved require @wear + amount + @on_pencil <= supply
+
+  claim @shed_since_sharp() == old @shed_since_sharp() + amount
+
+  @wear += amount
+  while @wear >= wear_to_widen(@flat) and @flat < bluntest_flat {
+    @wear -= wear_to_widen(@flat)
     @flat += 1
   }
 }
@@ -140,11 +179,53 @@ pub fn Desk.turn_pencil(edit self) {
 // Each dab takes the fibers a quarter of the way down to the height that can bear the pressure.
 // That is never so low that firm putty can't reach it.
 fn crush(edit heights: Heights, contacts: [Contact], pressure: Pressure) {
+  proved require every later in 0..contacts.size {
+    every earlier in 0..later { contacts[earlier].cell < contacts[later].cell }
+  }
+
+  claim every contact in contacts {
+    heights[contact.cell] == crushed((old heights)[contact.cell], pressure)
+  }
+
+  claim every cell in 0..cell_count {
+    heights[cell] == (old heights)[cell] or any contact in contacts { contact.cell == cell }
+  }
+
   bearable = 220 - (pressure - safe_pressure) * 3
   for contact in contacts {
     excess = Int(heights[contact.cell]) - bearable
     if excess > 0 { heights[contact.cell] -= Height(excess.ceil_div(4)) }
   }
+}
+
+// Heavy pressure flattens a dent: after 16 dabs, all that's under the flat is level, apart from
+// what was lower still. This is here for its claim, and only a test calls it.
+pub fn Desk.bear_down(edit self, center: Spot, heading: Heading, pressure: Pressure) {
+  require pressure > safe_pressure
+
+  claim every cell in 0..cell_count {
+    if center.is_within(old @flat, cell) {
+      @heights[cell] == min(Int((old @heights)[cell]), 400 - 3 * pressure)
+    }
+  }
+
+  for dab in 0..16 {
+    invariant @flat >= old @flat
+    invariant every cell in 0..cell_count {
+      if center.is_within(old @flat, cell) {
+        min(Int((old @heights)[cell]), 400 - 3 * pressure) <= @heights[cell]
+          and @heights[cell]
+            <= min(Int((old @heights)[cell]), 400 - 3 * pressure + most_excess(dab))
+      }
+    }
+
+    @shade(center, heading, pressure)
+  }
+}
+
+// How far a fiber can still stand above its level, after this many heavy dabs.
+spec fn most_excess(dabs: Int) -> Int {
+  [155, 116, 87, 65, 48, 36, 27, 20, 15, 11, 8, 6, 4, 3, 2, 1].get(dabs) else 0
 }
 
 // ## The finger

@@ -45,6 +45,14 @@ test "heavy pressure flattens the dent" {
   expect desk.relief() == 0
 }
 
+test "the least pressure that crushes only smooths the paper, and the most leaves it 100 high" {
+  var smoothed = grooved_desk(), leveled = grooved_desk()
+  smoothed.bear_down(middle, rightward, safe_pressure + 1)
+  leveled.bear_down(middle, rightward, 100)
+  expect smoothed.heights[bank.cell()] == 217 and smoothed.heights[middle.cell()] == 170
+  expect leveled.heights[bank.cell()] == 100 and leveled.relief() == 0
+}
+
 test "the tip wears flat as it sheds, and turning it gives a sharp edge" {
   var desk = grooved_desk()
   desk.turn_pencil()

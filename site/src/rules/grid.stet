@@ -63,6 +63,11 @@ pub fn Spot.cells_within(self, radius: Radius) -> List<CellId> {
     if @is_within(radius, cell) { result.has(cell) }
   }
 
+  // They're in order, so none comes twice.
+  claim every later in 0..result.size {
+    every earlier in 0..later { result[earlier] < result[later] }
+  }
+
   // The disc lies inside the square that the loops cover.
   prove every cell in 0..cell_count {
     if @is_within(radius, cell) {

@@ -100,6 +100,10 @@ pub fn Press.contacts(self, heights: Heights) -> List<Contact> {
     }
   }
 
+  claim every later in 0..result.size {
+    every earlier in 0..later { result[earlier].cell < result[later].cell }
+  }
+
   level = @level(heights)
   var contacts = List<Contact>()
   for cell in @cells() {
