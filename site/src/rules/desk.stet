@@ -244,9 +244,48 @@ pub fn Desk.smudge(edit self, center: Spot, nudge: Nudge, pressure: Pressure) {
     }
   }
 
-  claim @heights == old @heights and @on_pencil == old @on_pencil and @on_putty == old @on_putty
+  // A cell only gets lighter if it's under the finger, or just behind a lower one that is.
+  claim every cell in 0..cell_count {
+    if @coats[cell] < (old @coats)[cell] {
+      center.is_within(finger_radius, cell) or any hollow in 0..cell_count {
+        center.is_within(finger_radius, hollow)
+          and nudge.source(hollow) == cell
+          and @heights[hollow] < @heights[cell]
+      }
+    }
+  }
 
-  for cell in center.cells_within(finger_radius) {
+  // However lightly it presses, it darkens each hollow that it has graphite to push into.
+  claim every cell in 0..cell_count {
+    if (old self).is_fed(center, nudge, cell) { @coats[cell] > (old @coats)[cell] }
+  }
+
+  claim @heights == old @heights and @on_pencil == old @on_pencil and @on_putty == old @on_putty
+  claim @flat == old @flat and @shed_since_sharp() == old @shed_since_sharp()
+
+  cells = center.cells_within(finger_radius)
+  for at, cell in cells {
+    invariant every hollow in 0..cell_count {
+      if (old self).is_fed(center, nudge, hollow) {
+        ridge = nudge.source(hollow)
+        if cells[..at].has(hollow) {
+          @coats[hollow] > (old @coats)[hollow]
+        } else {
+          @coats[hollow] == (old @coats)[hollow]
+            and @coats[ridge]
+              >= Int((old @coats)[ridge]) - if cells[..at].has(ridge) { 43 } else { 0 }
+        }
+      }
+    }
+
+    prove every hollow in 0..cell_count {
+      if nudge.source(hollow) == nudge.source(cell) {
+        hollow == cell or grid.is_on_edge(nudge.source(hollow))
+      }
+    } by {
+      grid.only_an_edge_is_the_source_of_two(nudge, hollow, cell)
+    }
+
     // A fingertip is round, so it bears hardest in the middle. This runs up to about 500.
     grip = (20 + pressure) * (finger_radius * finger_radius - center.distance_squared(cell)) / 160
     source = nudge.source(cell)
@@ -259,8 +298,27 @@ pub fn Desk.smudge(edit self, center: Spot, nudge: Nudge, pressure: Pressure) {
   }
 }
 
+// Whether the cell is near the middle of the finger, at the bottom of a slope whose top is darker
+// than it by 80 units. The page's edge is left out, since many cells may draw on one that's there.
+pub spec fn Desk.is_fed(self, center: Spot, nudge: Nudge, hollow: CellId) -> Bool {
+  ridge = nudge.source(hollow)
+  center.is_within(20, hollow)
+    and not grid.is_on_edge(ridge)
+    and @heights[hollow] < @heights[ridge]
+    and @coats[ridge] >= @coats[hollow] + 80
+    and every next in 0..cell_count {
+      nudge.source(next) != hollow or @heights[next] >= @heights[hollow]
+    }
+}
+
 // Graphite runs like a thick liquid, so it stops once a hollow is darker by enough for its depth.
 fn Desk.push_downhill(edit self, from: CellId, to: CellId, grip: Int) {
+  claim if grip >= 34
+      and @heights[to] < @heights[from]
+      and (old @coats)[from] >= (old @coats)[to] + 37 {
+    @coats[to] > (old @coats)[to]
+  }
+
   if from == to { return }
   drop = Int(@heights[from]) - Int(@heights[to])
   head = Int(@coats[from]) - Int(@coats[to]) + drop * 2
@@ -280,6 +338,8 @@ fn Desk.soil(edit self, cell: CellId, grip: Int) {
 }
 
 fn Desk.pick_up(edit self, cell: CellId, grip: Int) {
+  claim if 0 <= grip <= 507 { @coats[cell] >= (old @coats)[cell] - 43 }
+
   coat = Int(@coats[cell])
   amount = ((coat - @on_finger / finger_cells) * grip / 3000).clamp(0, coat)
   @coats[cell] -= Coat(amount)
@@ -304,7 +364,25 @@ pub fn Desk.lift(edit self, center: Spot, pressure: Pressure) {
         and putty_press(center, pressure).touches(@heights, cell))
   }
 
+  // It takes some graphite from every cell that it touches and that has any.
+  claim every cell in 0..cell_count {
+    if putty_press(center, pressure).touches(@heights, cell) and (old @coats)[cell] > 0 {
+      @coats[cell] < (old @coats)[cell]
+    }
+  }
+
+  // Pressed hard, it reaches as deep as a pencil can crush.
+  claim every cell in 0..cell_count {
+    if pressure == 100
+        and center.is_within(22, cell)
+        and @heights[cell] >= 100
+        and (old @coats)[cell] > 0 {
+      @coats[cell] < (old @coats)[cell]
+    }
+  }
+
   claim @on_pencil == old @on_pencil and @on_finger == old @on_finger
+  claim @flat == old @flat and @shed_since_sharp() == old @shed_since_sharp()
 
   for contact in putty_press(center, pressure).contacts(@heights) {
     coat = Int(@coats[contact.cell])

@@ -101,6 +101,16 @@ test "a finger pushes graphite into the dent, and gets dirty" {
   expect desk.coat(middle) > 60 and desk.coat(bank) < shaded - 60 and desk.on_finger > 0
 }
 
+test "the lightest touch of a finger pushes graphite in from the side that it comes from" {
+  var desk = grooved_desk()
+  desk.scrub(30, 20)
+  (near_side, far_side) = (Spot { x: 398, y: 300 }, Spot { x: 402, y: 300 })
+  expect desk.coat(Spot { x: 397, y: 300 }) >= 80 and desk.coat(near_side) == 0
+
+  desk.smudge(Spot { x: 398, y: 320 }, Nudge { across: 1, down: 0 }, 0)
+  expect desk.coat(near_side) > 0 and desk.coat(far_side) == 0
+}
+
 test "a dirty finger marks a clean dent somewhere else" {
   var desk = grooved_desk()
   desk.on_pencil -= 250_000
