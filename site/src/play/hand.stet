@@ -1,7 +1,7 @@
 // Turns the movements of a hand into dabs of its tool.
 import shading { Vec2, direction, random, vec2 }
-import ../rules/desk { Desk }
-import ../rules/grid { Heading, Nudge, columns, rows }
+import ../rules/desk { Desk, longest_reach }
+import ../rules/grid { CellId, Heading, Nudge, cell_count, columns, rows }
 import ../rules/press { Pressure }
 import ../writing/paper { spot_at }
 import ./region { Region }
@@ -11,26 +11,51 @@ pub type Tool = pencil | finger | putty | pen
 // What a hand is doing at one moment. `at` is in cells, and may be off the page.
 pub data Pose { tool: Tool = :pencil, at: Vec2, pressure: Pressure = 30, is_down: Bool = false }
 
-// No dab changes a cell that's further than this from its center.
-const longest_reach = 30
-
 // `until_dab` is how much further the tool has to travel before its next dab. `changed` covers all
 // the dabs since it was last taken.
 pub type Hand {
   pub readonly pose: Pose = Pose { at: vec2(400, 300) },
   until_dab: F32 = 0.0,
   dabs: u16 = 0,
-  changed: Region? = none,
+  pub readonly changed: Region? = none,
 }
 
 pub fn Hand.new() -> Hand { Hand {} }
 
 pub fn Hand.take_changes(edit self) -> Region? { @changed.take() }
 
+pub spec fn Hand.will_report(self, cell: CellId) -> Bool {
+  @changed is some(region) and region.has(cell)
+}
+
+// Whether it will report each cell that it would have before, and each that has changed since.
+pub spec fn Hand.has_kept_track(self, on: Desk, before: Hand, was_on: Desk) -> Bool {
+  every cell in 0..cell_count {
+    @will_report(cell) or (not before.will_report(cell) and on.is_same_at(was_on, cell))
+  }
+}
+
+pub spec fn Pose.can_crush(self) -> Bool {
+  @is_down and @tool is :pencil and @pressure > desk.safe_pressure
+}
+
+// Whether the change is one that this pose's tool could have made.
+spec fn Pose.accounts_for(self, on: Desk, before: Desk) -> Bool {
+  on.can_follow(before)
+    and (@can_crush() or on.heights == before.heights)
+    and (@tool is :pencil or on.on_pencil == before.on_pencil)
+    and (@tool is :finger or on.on_finger == before.on_finger)
+    and (@tool is :putty or on.on_putty == before.on_putty)
+}
+
 pub fn is_on_page(at: Vec2) -> Bool { 0 <= at.x < F32(columns) and 0 <= at.y < F32(rows) }
 
 // Dabs are spaced by distance, so a stroke leaves the same mark however quickly it's made.
 pub fn Hand.move(edit self, edit on: Desk, to: Pose) {
+  claim @pose.tool == to.tool and to.accounts_for(on, old on)
+  claim if not to.is_down or to.tool is :pen { identical(on, old on) }
+  claim @has_kept_track(on, old self, old on)
+
   from = replace(edit @pose, to)
   if not to.is_down or to.tool is :pen { return }
   if not from.is_down or from.tool != to.tool {
@@ -42,6 +67,9 @@ pub fn Hand.move(edit self, edit on: Desk, to: Pose) {
   span = to.at - from.at
   heading = span.normalize_or_zero()
   while @until_dab < span.length() {
+    invariant identical(@pose, to) and to.accounts_for(on, old on)
+    invariant @has_kept_track(on, old self, old on)
+
     @dab(edit on, from.at + heading * @until_dab, heading)
     @until_dab += @spacing(on)
   }
@@ -55,6 +83,11 @@ fn Hand.spacing(self, on: Desk) -> F32 {
 }
 
 fn Hand.dab(edit self, edit on: Desk, at: Vec2, heading: Vec2) {
+  proved require @pose.is_down and @pose.tool is not :pen
+
+  claim identical(@pose, old @pose) and @pose.accounts_for(on, old on)
+  claim @has_kept_track(on, old self, old on)
+
   if not is_on_page(at) { return }
   center = spot_at(at)
   @dabs = @dabs +% 1

@@ -16,6 +16,9 @@ pub const bluntest_flat = 16
 // Paper springs back from this much pressure, and no more.
 pub const safe_pressure = 60
 
+// No dab changes a cell that's more than this many rows or columns from its center.
+pub const longest_reach = 30
+
 // `flat` is how blunt the pencil is, and `wear` is what it has shed since it last got blunter.
 pub type Desk {
   pub readonly heights: Heights,
@@ -31,11 +34,7 @@ pub type Desk {
   // The point gets blunter as soon as it has shed enough, up to a limit.
   claim @flat == bluntest_flat or (@flat < bluntest_flat and @wear < wear_to_widen(@flat))
   claim @wear + @on_pencil <= supply
-  // Nothing that's been pressed down comes back up, and no graphite goes back on the pencil.
-  claim every pub method {
-    @on_pencil <= old @on_pencil
-      and every cell in 0..cell_count { @heights[cell] <= (old @heights)[cell] }
-  }
+  claim every pub method { @can_follow(old self) }
 
 pub fn Desk.new(take heights: Heights) -> Desk {
   Desk { heights, coats: List.filled(cell_count, 0) }
@@ -45,6 +44,22 @@ pub fn Desk.on_paper(self) -> Int {
   claim result == @coats.sum(coat => Int(coat))
 
   supply - @on_pencil - @on_finger - @on_putty
+}
+
+pub spec fn Desk.is_same_at(self, before: Desk, cell: CellId) -> Bool {
+  @coats[cell] == before.coats[cell] and @heights[cell] == before.heights[cell]
+}
+
+pub spec fn Desk.differs_only_near(self, before: Desk, center: Spot) -> Bool {
+  every cell in 0..cell_count {
+    center.is_in_reach(longest_reach, cell) or @is_same_at(before, cell)
+  }
+}
+
+// Nothing that's been pressed down comes back up, and no graphite goes back on the pencil.
+pub spec fn Desk.can_follow(self, before: Desk) -> Bool {
+  @on_pencil <= before.on_pencil
+    and every cell in 0..cell_count { @heights[cell] <= before.heights[cell] }
 }
 
 // ## The pencil
@@ -99,7 +114,9 @@ pub fn Desk.shade(edit self, center: Spot, heading: Heading, pressure: Pressure)
   // The tip wears by just what it sheds.
   claim @shed_since_sharp() == old @shed_since_sharp() + (old @on_pencil - @on_pencil)
   claim @flat >= old @flat and @on_finger == old @on_finger and @on_putty == old @on_putty
+  claim @differs_only_near(old self, center)
 
+  proof grid.disc_fits_its_square(center, @flat + press.bevel)
   contacts = @pencil_press(center, pressure).contacts(@heights)
   before = @on_pencil
   @shed(contacts, center, heading)
@@ -262,7 +279,9 @@ pub fn Desk.smudge(edit self, center: Spot, nudge: Nudge, pressure: Pressure) {
 
   claim @heights == old @heights and @on_pencil == old @on_pencil and @on_putty == old @on_putty
   claim @flat == old @flat and @shed_since_sharp() == old @shed_since_sharp()
+  claim @differs_only_near(old self, center)
 
+  proof grid.disc_fits_its_square(center, finger_radius)
   cells = center.cells_within(finger_radius)
   for at, cell in cells {
     invariant every hollow in 0..cell_count {
@@ -383,7 +402,9 @@ pub fn Desk.lift(edit self, center: Spot, pressure: Pressure) {
 
   claim @on_pencil == old @on_pencil and @on_finger == old @on_finger
   claim @flat == old @flat and @shed_since_sharp() == old @shed_since_sharp()
+  claim @differs_only_near(old self, center)
 
+  proof grid.disc_fits_its_square(center, 22 + press.bevel)
   for contact in putty_press(center, pressure).contacts(@heights) {
     coat = Int(@coats[contact.cell])
     amount = min((coat * (contact.bite + 6)).ceil_div(260), coat)

@@ -69,6 +69,17 @@ pub fn Spot.is_within(self, radius: Radius, cell: CellId) -> Bool {
   @distance_squared(cell) <= radius * radius
 }
 
+// Whether the cell is no more than this many rows and columns away.
+pub spec fn Spot.is_in_reach(self, reach: Int, cell: CellId) -> Bool {
+  -reach <= cell % columns - @x <= reach and -reach <= cell / columns - @y <= reach
+}
+
+pub proof fn disc_fits_its_square(center: Spot, radius: Radius) {
+  claim every cell in 0..cell_count {
+    if center.is_within(radius, cell) { center.is_in_reach(radius, cell) }
+  }
+}
+
 // The cells of a disc. The part that hangs over an edge of the page is left out.
 pub fn Spot.cells_within(self, radius: Radius) -> List<CellId> {
   claim every cell in result { @is_within(radius, cell) }
@@ -81,13 +92,7 @@ pub fn Spot.cells_within(self, radius: Radius) -> List<CellId> {
     every earlier in 0..later { result[earlier] < result[later] }
   }
 
-  // The disc lies inside the square that the loops cover.
-  prove every cell in 0..cell_count {
-    if @is_within(radius, cell) {
-      -radius <= cell % columns - @x <= radius and -radius <= cell / columns - @y <= radius
-    }
-  }
-
+  proof disc_fits_its_square(self, radius)
   var cells = List<CellId>()
   for y in max(@y - radius, 0)..min(@y + radius + 1, rows) {
     for x in max(@x - radius, 0)..min(@x + radius + 1, columns) {
