@@ -26,11 +26,20 @@ pub type Game {
   // No word is read on a page that has had no graphite, or called crushed where nothing has pressed
   // the paper down.
   claim every note in @evidence { note.is_true_to(@as_new, @desk) }
+  claim every pub method { @can_follow(old self) }
+  // Only a look at the page changes the card, and only a move of the hand changes the paper's
+  // shape.
+  claim every pub method except [examine] {
+    if @is_same_page(old self) { identical(@evidence, old @evidence) }
+  }
+  claim every pub method except [move_hand, hold] { @is_unharmed_since(old self) }
+  // The picture is told of every cell that changes.
+  claim every pub method except [take_changes] { @has_kept_track(old self) }
 
 pub fn Game.new() -> Game { Game.of(stories.numbered(0), 0) }
 
 pub fn Game.of(take story: Story, grain: u16) -> Game {
-  claim result.is_untouched() and result.as_new == result.desk.heights
+  claim result.is_untouched()
 
   dents = paper.dents_of(story.notes)
   heights = paper.heights_of(dents, grain)
@@ -38,15 +47,10 @@ pub fn Game.of(take story: Story, grain: u16) -> Game {
   Game { story, as_new: proof_only(heights), desk: Desk(heights), evidence }
 }
 
-// The pencil is whole, and the card is blank.
-pub spec fn Game.is_untouched(self) -> Bool {
-  @desk.on_pencil == desk.supply and every note in @evidence {
-    every clue in note.clues { clue.finding == :hidden }
-  }
-}
-
 // The page below has the dents of what the player wrote, or else those of the next story.
 pub fn Game.tear_off(edit self) {
+  claim @page_number == old @page_number + 1 and @is_untouched()
+
   if @draft.take() is some(written) and not written.lines.is_empty() {
     @turn_to(written.story())
   } else {
@@ -57,6 +61,8 @@ pub fn Game.tear_off(edit self) {
 
 // Each page comes with a new pencil, a clean finger and fresh putty.
 fn Game.turn_to(edit self, take story: Story) {
+  claim @page_number == old @page_number + 1 and @is_untouched()
+
   page_number = @page_number + 1
   self = Game {
     ..Game.of(story, u16.wrap(page_number)),
@@ -74,6 +80,14 @@ pub fn Game.is_under_way(self) -> Bool {
 
 // Taking up the pen starts a fresh sheet, and putting it down tears that sheet away.
 pub fn Game.move_hand(edit self, pose: Pose) {
+  claim @is_same_page(old self) == ((pose.tool is :pen) == (old @draft is not none))
+  claim pose.can_crush() or @is_unharmed_since(old self)
+
+  // A lifted hand changes nothing, unless it picks up the pen or puts it down.
+  claim if not pose.is_down or pose.tool is :pen {
+    if @is_same_page(old self) { identical(@desk, old @desk) } else { @is_untouched() }
+  }
+
   if pose.tool is :pen and @draft is none {
     @turn_to(draft.blank_sheet())
     @draft = Draft()
@@ -87,6 +101,8 @@ pub fn Game.move_hand(edit self, pose: Pose) {
 
 // The hand takes up a tool where it is, without waiting for the pointer to move.
 pub fn Game.hold(edit self, tool: Tool, pressure: Pressure) {
+  claim Pose { ..old @hand.pose, tool, pressure }.can_crush() or @is_unharmed_since(old self)
+
   @move_hand(Pose { ..@hand.pose, tool, pressure })
 }
 
@@ -110,4 +126,39 @@ pub fn Game.examine(edit self) {
 }
 
 // The part of the page that has changed since this was last called.
-pub fn Game.take_changes(edit self) -> Region? { @hand.take_changes() }
+pub fn Game.take_changes(edit self) -> Region? {
+  claim result == old @hand.changed and identical(self, Game { ..old self, hand: @hand })
+
+  @hand.take_changes()
+}
+
+// ## The words that the claims use
+
+pub spec fn Game.is_same_page(self, before: Game) -> Bool { @page_number == before.page_number }
+
+// The pencil is whole, the paper is as new, and the card is blank.
+pub spec fn Game.is_untouched(self) -> Bool {
+  @desk.on_pencil == desk.supply and @desk.heights == @as_new and every note in @evidence {
+    every clue in note.clues { clue.finding == :hidden }
+  }
+}
+
+// A page that's been torn off never comes back, and no cell rises on one that hasn't.
+pub spec fn Game.can_follow(self, before: Game) -> Bool {
+  @page_number > before.page_number
+    or (@is_same_page(before) and @desk.can_follow(before.desk) and @as_new == before.as_new)
+}
+
+// Nothing has been crushed since then, on that page or on a new one.
+pub spec fn Game.is_unharmed_since(self, before: Game) -> Bool {
+  if @is_same_page(before) {
+    @desk.heights == before.desk.heights
+  } else {
+    @desk.heights == @as_new
+  }
+}
+
+// A new page is drawn whole, so it needs no report.
+pub spec fn Game.has_kept_track(self, before: Game) -> Bool {
+  if @is_same_page(before) { @hand.has_kept_track(@desk, before.hand, before.desk) }
+}

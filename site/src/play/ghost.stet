@@ -1,6 +1,7 @@
 // An unseen hand, which works on the pad while the player watches. It knows where the notes are,
 // but it has the same tools as the player, and the same rules.
 import shading { vec2 }
+import ../rules/desk
 import ../rules/press { Pressure }
 import ../writing/notes { Note }
 import ./game { Game }
@@ -8,7 +9,8 @@ import ./hand { Pose, Tool }
 import ./hatching { Hatching }
 
 // A chore that's `for_note` is skipped once that note has nothing left to find.
-data Chore { tool: Tool, pressure: Pressure, path: Hatching, for_note: Size? }
+type Chore { tool: Tool, pressure: Pressure, path: Hatching, for_note: Size? }
+  claim @tool is not :pencil or @pressure <= desk.safe_pressure
 
 // Each holds the seconds that have been spent on it.
 type Activity = reaching(F32) | working(F32) | admiring(F32)
@@ -80,14 +82,25 @@ fn way_to_invert(note: Note) -> List<Chore> {
 }
 
 pub fn Ghost.work(edit self, edit playing: Game, seconds: F32) {
+  claim is_careful_work(playing, old playing)
+
   steps = (seconds / longest_step).ceil().to_int_clamped(1, 10_000)
   for _ in 0..steps {
+    invariant is_careful_work(playing, old playing)
+
     if playing.page_number != @page_number { self = Ghost(playing) }
     @step(edit playing, seconds / F32(steps))
   }
 }
 
+// It keeps the rules that the player does, and never crushes anything.
+pub spec fn is_careful_work(now: Game, before: Game) -> Bool {
+  now.can_follow(before) and now.is_unharmed_since(before) and now.has_kept_track(before)
+}
+
 fn Ghost.step(edit self, edit playing: Game, seconds: F32) {
+  claim is_careful_work(playing, old playing)
+
   chore = @chores.first() else {
     @admire(edit playing, seconds)
     return
