@@ -1,10 +1,9 @@
 // What the player has chosen and done. Handlers leave it here, and the next frame takes it.
-import shading { Vec2, vec2 }
+import shading { vec2 }
 import ./play/hand { Pose, Tool }
+import ./play/stylus
+import ./play/turn { Input }
 import ./rules/press { Pressure }
-
-// `at` is in the window's pixels.
-pub type Input = point(at: Vec2, is_down: Bool) | turn_pencil | tear_off
 
 pub var tool = Tool.pencil
 pub var pressure: Pressure = 30
@@ -12,6 +11,7 @@ pub var pressure: Pressure = 30
 // Whether the ghost has the tools. It starts with them, unless the player would rather keep still.
 pub var is_watching = not Window.matches_media("(prefers-reduced-motion: reduce)")
 
+// The places in these are in the window's pixels.
 var inputs: List<Input> = []
 var wheel_carry = 0.0
 
@@ -54,10 +54,7 @@ pub fn pointer_up(event: PointerEvent) {
 pub fn pointer_move(event: PointerEvent) {
   if @is_watching or (@holder is some(id) and id != event.id) { return }
 
-  // A stylus reports its own pressure. Squaring that gives most of its range to a light touch.
-  if event.pen and @holder is not none {
-    set_pressure((event.pressure.powi(2) * 100.0).to_int_clamped())
-  }
-
-  send(:point(vec2(F32(event.client_x), F32(event.client_y)), @holder is not none))
+  if event.pen and @holder is not none { set_pressure(stylus.pressure_for(event.pressure)) }
+  at = vec2(F32(event.client_x), F32(event.client_y))
+  send(:move(Pose { tool: @tool, at, pressure: @pressure, is_down: @holder is not none }))
 }

@@ -8,6 +8,7 @@ import ./placement { Placement }
 import ./play/game { Game }
 import ./play/ghost { Ghost }
 import ./play/hand { Pose }
+import ./play/turn { Input, Turn }
 import ./report
 
 // The ghost has been at work for this many seconds when the page opens.
@@ -77,26 +78,19 @@ fn run_on_this_gpu(canvas: HTMLCanvasElement, edit playing: Game, edit helper: G
   }
 }
 
-// The tools are in the player's hand or the ghost's, and leave the paper when they're passed over.
 fn take_turn(edit playing: Game, edit helper: Ghost?, seconds: F32, place: Placement) {
-  if controls.is_watching != (helper is not none) {
-    playing.lift_hand()
-    helper = if controls.is_watching { Ghost(playing) } else { none }
+  this_turn = Turn {
+    inputs: controls.take_inputs().map(input => in_cells(input, place)),
+    is_watching: controls.is_watching,
+    tool: controls.tool,
+    pressure: controls.pressure,
+    seconds,
   }
 
-  if edit helper is some(unseen) {
-    unseen.work(edit playing, seconds)
-    controls.mirror(playing.hand.pose)
-  } else {
-    playing.hold(controls.tool, controls.pressure)
-  }
+  this_turn.play(edit playing, edit helper)
+  if controls.is_watching { controls.mirror(playing.hand.pose) }
+}
 
-  for input in controls.take_inputs() {
-    match input {
-      :tear_off => playing.tear_off()
-      :turn_pencil => playing.turn_pencil()
-      :point(at, is_down) =>
-        playing.move_hand(Pose { ..playing.hand.pose, at: place.to_cells(at), is_down })
-    }
-  }
+fn in_cells(input: Input, place: Placement) -> Input {
+  if input is :move(pose) { :move(Pose { ..pose, at: place.to_cells(pose.at) }) } else { input }
 }

@@ -1,0 +1,52 @@
+// What one frame does to the game: first what the player did since the last, and then the ghost.
+import ../rules/desk
+import ../rules/press { Pressure }
+import ./game { Game }
+import ./ghost { Ghost }
+import ./hand { Pose, Tool }
+
+// Each move has its own tool and pressure, since a stylus reports several in a frame.
+pub type Input = move(Pose) | turn_pencil | tear_off
+
+// `tool` and `pressure` are what the controls are set to now, after all of the inputs.
+pub data Turn {
+  inputs: List<Input> = [],
+  is_watching: Bool = false,
+  tool: Tool = :pencil,
+  pressure: Pressure = 30,
+  seconds: F32,
+}
+
+// The tools are in the player's hand or the ghost's, and leave the paper when they're passed over.
+pub fn Turn.play(self, edit playing: Game, edit helper: Ghost?) {
+  claim playing.can_follow(old playing) and playing.has_kept_track(old playing)
+  claim @can_crush() or playing.is_unharmed_since(old playing)
+
+  for input in @inputs {
+    match input {
+      :tear_off => playing.tear_off()
+      :turn_pencil => playing.turn_pencil()
+      :move(pose) => {
+        if helper.take() is not none { playing.lift_hand() }
+        playing.move_hand(pose)
+      }
+    }
+  }
+
+  if @is_watching != (helper is not none) {
+    playing.lift_hand()
+    helper = if @is_watching { Ghost(playing) } else { none }
+  }
+
+  if edit helper is some(unseen) {
+    unseen.work(edit playing, @seconds)
+  } else {
+    playing.hold(@tool, @pressure)
+  }
+}
+
+// Whether the player has had the pencil in the red.
+pub spec fn Turn.can_crush(self) -> Bool {
+  (not @is_watching and @tool is :pencil and @pressure > desk.safe_pressure)
+    or any input in @inputs { input is :move(pose) and pose.can_crush() }
+}

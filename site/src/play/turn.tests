@@ -1,0 +1,56 @@
+import shading { vec2 }
+
+fn stroke(tool: Tool, pressure: Pressure, y: F32) -> List<Input> {
+  [
+    :move(Pose { tool, pressure, at: vec2(100, y), is_down: true }),
+    :move(Pose { tool, pressure, at: vec2(200, y), is_down: true }),
+    :move(Pose { tool, pressure, at: vec2(200, y) }),
+  ]
+}
+
+fn lowering(now: Game, before: Game, x: Int, y: Int) -> Int {
+  Int(before.desk.heights[y * 800 + x]) - Int(now.desk.heights[y * 800 + x])
+}
+
+test "each stroke in a frame keeps its own pressure, whatever the last one's was" {
+  before = Game()
+  var playing = Game(), helper: Ghost? = none
+  inputs = stroke(:pencil, 60, 400) + stroke(:pencil, 100, 450)
+  Turn { inputs, pressure: each(0, 100), seconds: 0.1 }.play(edit playing, edit helper)
+  expect playing.desk.coats[400 * 800 + 150] > 0 and lowering(playing, before, 150, 400) == 0
+  expect lowering(playing, before, 150, 450) > 50
+}
+
+test "a hard rub just before the ghost takes over isn't made with the ghost's pencil" {
+  var playing = Game(), helper: Ghost? = none
+  Turn { inputs: stroke(:finger, 100, 400), is_watching: true, seconds: 0.1 }.play(
+    edit playing,
+    edit helper,
+  )
+  expect helper is not none and playing.hand.pose.tool is :pencil
+  expect playing.desk.on_paper() == 0 and playing.desk.heights == Game().desk.heights
+}
+
+test "a line of ink just before the ghost takes over dents the sheet that it shades" {
+  var playing = Game(), helper: Ghost? = none
+  Turn { inputs: stroke(:pen, 30, 400), is_watching: true, seconds: 0.1 }.play(
+    edit playing,
+    edit helper,
+  )
+  expect playing.story.letterhead == "THE SHEET BELOW"
+    and playing.desk.heights[400 * 800 + 150] < 180
+}
+
+test "the player's first press draws no line from where the ghost was" {
+  var playing = Game(), helper: Ghost? = none
+  Turn { is_watching: true, seconds: 2 }.play(edit playing, edit helper)
+  expect playing.hand.pose.is_down
+
+  before = playing.desk.on_paper()
+  Turn { inputs: stroke(:pencil, 30, 550)[..1].map(input => input), seconds: 0.1 }.play(
+    edit playing,
+    edit helper,
+  )
+  expect helper is none and playing.hand.pose.is_down
+  expect 0 < playing.desk.on_paper() - before < 10_000
+}
