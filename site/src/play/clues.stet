@@ -1,6 +1,6 @@
 // Judges what can be read on the page, by comparing each dent with the paper on either side of it.
 import shading { exp }
-import ../rules/desk { Coat, Desk, full_coat }
+import ../rules/desk { Desk, full_coat }
 import ../rules/grid { CellId }
 import ../rules/press { Height, Heights }
 import ../writing/handwriting { Figure }
@@ -220,7 +220,6 @@ proof fn clue_stays_true(clue: Clue, before: Clue, as_new: Heights, on: Desk) {
   claim clue.is_true_to(as_new, on)
 
   if before.finding is :hidden and clue.finding is :lost {
-    count_range(clue.patches, patch => patch.is_flat(on.heights))
     if clue.patches.first_where(patch => patch.is_flat(on.heights)) is some(patch) {
       flat_means_pressed(patch, as_new, on.heights)
     }
@@ -231,10 +230,6 @@ proof fn flat_means_pressed(patch: Patch, as_new: Heights, now: Heights) {
   require patch.is_flat(now) and not patch.is_flat(as_new)
 
   claim any cell in patch.banks { now[cell] < as_new[cell] }
-
-  if every cell in patch.banks { as_new[cell] <= now[cell] } {
-    sum_le(patch.banks, cell => Int(as_new[cell]), cell => Int(now[cell]))
-  }
 }
 
 fn is_fair(scale: Tones) -> Bool {

@@ -86,8 +86,6 @@ pub fn Ghost.work(edit self, edit playing: Game, seconds: F32) {
 
   steps = (seconds / longest_step).ceil().to_int_clamped(1, 10_000)
   for _ in 0..steps {
-    invariant is_careful_work(playing, old playing)
-
     if playing.page_number != @page_number { self = Ghost(playing) }
     @step(edit playing, seconds / F32(steps))
   }

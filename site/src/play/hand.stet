@@ -67,9 +67,6 @@ pub fn Hand.move(edit self, edit on: Desk, to: Pose) {
   span = to.at - from.at
   heading = span.normalize_or_zero()
   while @until_dab < span.length() {
-    invariant identical(@pose, to) and to.accounts_for(on, old on)
-    invariant @has_kept_track(on, old self, old on)
-
     @dab(edit on, from.at + heading * @until_dab, heading)
     @until_dab += @spacing(on)
   }

@@ -284,6 +284,7 @@ pub fn Desk.smudge(edit self, center: Spot, nudge: Nudge, pressure: Pressure) {
   proof grid.disc_fits_its_square(center, finger_radius)
   cells = center.cells_within(finger_radius)
   for at, cell in cells {
+    // Until a hollow's turn comes, its ridge can only lose what the finger picks up from it.
     invariant every hollow in 0..cell_count {
       if (old self).is_fed(center, nudge, hollow) {
         ridge = nudge.source(hollow)
@@ -301,8 +302,6 @@ pub fn Desk.smudge(edit self, center: Spot, nudge: Nudge, pressure: Pressure) {
       if nudge.source(hollow) == nudge.source(cell) {
         hollow == cell or grid.is_on_edge(nudge.source(hollow))
       }
-    } by {
-      grid.only_an_edge_is_the_source_of_two(nudge, hollow, cell)
     }
 
     // A fingertip is round, so it bears hardest in the middle. This runs up to about 500.
@@ -404,7 +403,6 @@ pub fn Desk.lift(edit self, center: Spot, pressure: Pressure) {
   claim @flat == old @flat and @shed_since_sharp() == old @shed_since_sharp()
   claim @differs_only_near(old self, center)
 
-  proof grid.disc_fits_its_square(center, 22 + press.bevel)
   for contact in putty_press(center, pressure).contacts(@heights) {
     coat = Int(@coats[contact.cell])
     amount = min((coat * (contact.bite + 6)).ceil_div(260), coat)

@@ -41,12 +41,6 @@ pub spec fn is_on_edge(cell: CellId) -> Bool {
     or cell / columns == rows - 1
 }
 
-pub proof fn only_an_edge_is_the_source_of_two(nudge: Nudge, one: CellId, other: CellId) {
-  require nudge.source(one) == nudge.source(other)
-
-  claim one == other or is_on_edge(nudge.source(one))
-}
-
 // The spot on the page that's nearest to this column and row.
 pub fn Spot.nearest(x: Int, y: Int) -> Spot {
   Spot { x: x.clamp(0, columns - 1), y: y.clamp(0, rows - 1) }
