@@ -24,8 +24,9 @@ and fresh putty. Nothing is saved when you leave.
 ## The rules
 
 The page is 800 by 600 cells, each with a height and a coat of graphite in whole numbers. Only
-site/src/rules/desk.stet can change them, one dab of a tool at a time. These rules are **proved**, for
-every page and every dab:
+site/src/rules/desk.stet can change them, one dab of a tool at a time.
+
+### Proved of every dab, on any page
 
 - **Every unit of graphite is on the pencil, the paper, the finger or the putty.** The four always add
   up to what the page's pencil began with, and none is ever negative.
@@ -35,24 +36,63 @@ every page and every dab:
   the cell is full or the pencil runs out.
 - **Erasing never restores a flattened dent.** Putty and the finger change no height, and the pencil
   never raises one. At a pressure of 60 or less it changes none.
-- A finger darkens only a cell that's under it, and lower than another within three rows and columns.
-- Putty darkens nothing, and cleans only the cells that it touches.
-- Looking over the page never changes a word that has been read, or given up as crushed.
+- **Heavy pressure crushes.** Above 60, a dab takes each cell that it touches, and each under its flat,
+  a quarter of the way down to a level that the pressure sets. Sixteen dabs in one place leave nothing
+  under the flat above that level, so they erase any dent whose floor was no lower.
+- **The tip wears flat,** by just the graphite that it has shed, up to a limit. No dab sharpens it.
+- **A finger pushes graphite into nearby hollows.** It darkens only a cell that's under it, and lower
+  than the one just behind, within three rows and columns. It lightens only a cell that's under it, or
+  just behind a lower one that is. Near its middle, it always darkens the bottom of a slope whose top
+  has 80 units more, unless that top is on the page's edge.
+- **Putty lifts graphite** from each dirty cell that it touches, and changes no other. At full pressure
+  it reaches as deep as a pencil can crush.
+- No dab changes a cell that's more than 30 rows or columns from its center.
 
-The proofs take the tip's shape and how far it sinks from press.stet, where they're defined. That file's
-tests check them against worked examples.
+These take the tip's shape and how far it sinks from press.stet, and the cells of a disc from grid.stet.
+Those files' tests check them against worked examples. Of the graphite that a dab moves, the proofs say
+where it goes and that there is some. How much is only tested, as is a finger getting dirty.
 
-These are **only tested**:
+### Proved of every move and every frame's turn, the player's or the ghost's
 
-- That heavy pressure does flatten a dent, that the tip does wear, and that the finger and the putty do
-  move graphite.
-- Turning notes into dents, and the pointer's path into dabs.
-- Judging which words can be read or are crushed. Patient shading reads every note of every story, and
-  so does the ghost.
+- No cell of the same page ever rises, and no graphite goes back on the pencil.
+- A lifted hand changes nothing, except that picking up the pen or putting it down turns to an
+  untouched page. Writing with the pen changes no cell of the page that's showing.
+- Nothing is crushed unless the player has the pencil above 60. The ghost never crushes anything.
+- Every cell that changes is in the region that the picture is next told to copy.
+- A stylus gives a safe pressure up to 78% of its force, and a crushing one from 79%.
+
+These stop at `Turn.play` in play/turn.stet. Turning the browser's events into its inputs, placing dabs
+along a stroke, and copying a region to the GPU are only tested. So is that a stroke makes any dabs.
+
+### Proved of the card
+
+A word or a drawing is judged by short lengths of its lines, each a groove with the paper beside it.
+
+- **It's read only where graphite shows it.** In three quarters of its lengths, the groove and the paper
+  beside it must somewhere differ by 22 units of graphite, and that paper must not be all flattened.
+  Nothing is read on a page that has had no graphite. A word that left no lengths, as when a sheet is
+  inked all over, is never read or crushed.
+- **It's called crushed only where the paper was flattened.** In more than a quarter of its lengths, the
+  paper beside the groove must be within 5 microns of the groove's floor, on average. Some of that
+  paper must be lower than when the page was new.
+- A look at the page does read a word if three quarters of its lengths are clean dents in paper that
+  has 22 units, and does give it up if more than a quarter are wholly flattened.
+- Only a look changes a page's card, and never a word that has been read, or given up as crushed.
+
+Finding a word's lengths is only tested, and so is showing the card.
+
+### Only tested
+
+- Turning notes into dents. Patient shading reads every note of every story, and so does the ghost.
+  A note can be read in dark on white too.
 - What's shown. site/src/app.tests opens the page on a GPU, reads the cards, and looks in the picture
   for the pad, shading, dents, scars, ink, each tool, a torn page and the loupe.
+- That each point of a stylus's stroke is made at its own pressure. test/stylus.py sends a stylus's
+  events to the built page in Chromium, when `stet test` is given `--scripts`.
 
-A stylus's pressure isn't tested, and the page has only been run on Chromium's software GPU.
+A few conditions on types, such as a pressure's range, are checked at run time wherever they aren't
+proved. No proof says that a call can't panic, or that it ends. The page has only been run on
+Chromium's software GPU, and never with a physical stylus.
 
 ## The code
 
@@ -63,7 +103,7 @@ There are no images or meshes, and the handwriting is an alphabet of pen strokes
 |-|-|
 | rules/ | the grid, how a tool sits on the paper, and the proved `Desk` |
 | writing/ | the alphabet, the sketches and the stories, and the paper that they dent |
-| play/ | the hand, the reading of clues, the pen's draft and the ghost |
+| play/ | the hand, the reading of clues, the pen's draft, the ghost, and a frame's turn |
 | draw/ | the shaders, starting from painter.stet |
 | app.stet and its neighbors | the markup, the input, and the loop in frames.stet |
 
