@@ -132,3 +132,20 @@ test "a drowned note can be read in dark on white, once putty has cleaned the pa
   playing.work(:putty, 20)
   expect playing.evidence[5].is_all(:read)
 }
+
+test "a word that heavy taps push down with its dent whole isn't given up, and can still be read" {
+  var playing = Game()
+  for x in 285..345 by 16 {
+    for y in 510..550 by 16 {
+      playing.move_hand(Pose { at: vec2(F32(x), F32(y)), pressure: 70, is_down: true })
+      playing.lift_hand()
+    }
+  }
+
+  playing.examine()
+  expect playing.clues_that_are(:lost) == ""
+
+  playing.work(:putty, 100, right: 360)
+  for _ in 0..3 { playing.work(:pencil, 15, right: 360) }
+  expect playing.evidence[6].clues[0].finding == :read
+}
