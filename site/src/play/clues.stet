@@ -155,9 +155,10 @@ spec fn Clue.is_fairly_judged(self, on: Desk) -> Bool {
   plain = @patches.count(patch => patch.is_plain(on))
   flat = @patches.count(patch => patch.is_flat(on.heights))
   leveled = @patches.count(patch => patch.is_leveled(on))
+  damaged = @patches.count(patch => not patch.is_whole(on))
   match @finding {
     :read => shown > 0 and shown * 4 >= @patches.size * 3
-    :lost => flat * 4 > @patches.size
+    :lost => flat * 4 > @patches.size and damaged * 4 > @patches.size
     :hidden => (plain == 0 or plain * 4 < @patches.size * 3) and leveled * 4 <= @patches.size
   }
 }
@@ -170,6 +171,13 @@ spec fn Patch.has_contrast(self, on: Desk) -> Bool {
     any beside in @banks {
       (Int(on.coats[beside]) - Int(on.coats[inside])).abs() >= faintest_coat
     }
+  }
+}
+
+// All of the groove still lies well below all of its banks, however far both have been pushed down.
+spec fn Patch.is_whole(self, on: Desk) -> Bool {
+  every inside in @groove {
+    every beside in @banks { on.heights[beside] > on.heights[inside] + faintest_relief }
   }
 }
 
