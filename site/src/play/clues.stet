@@ -2,7 +2,7 @@
 import shading { exp }
 import ../rules/desk { Desk, full_coat }
 import ../rules/grid { CellId }
-import ../rules/press { Height, Heights }
+import ../rules/press { Height, Heights, is_no_higher }
 import ../writing/handwriting { Figure }
 import ../writing/notes { Kind, Note, SheetsAbove }
 import ../writing/paper { Dents, spot_at }
@@ -11,8 +11,8 @@ import ../writing/strokes
 // A clue that's been read has been copied down, so it stays read whatever happens to the page.
 pub type Finding = hidden | read | lost
 
-// A short length of a line. `floor` is the height that its groove had when the page was new.
-data Patch { groove: Cells, banks: Cells, floor: Height }
+// A short length of a line.
+data Patch { groove: Cells, banks: Cells }
 type Cells = List<CellId> where it.size > 0
 
 // A word or a drawing. It has no patches if it left no line to find, as when a sheet is inked all
@@ -64,7 +64,7 @@ fn patches_of(figure: Figure, dents: Dents, heights: Heights) -> List<Patch> {
     if banks.is_empty() { continue }
 
     // A faint dent may be lost in the grain from the start, and that's no fault of the player's.
-    patch = Patch { floor: mean_height(groove, heights), groove, banks }
+    patch = Patch { groove, banks }
     if not patch.is_flat(heights) { patches.push(patch) }
   }
 
@@ -96,9 +96,13 @@ fn mean_tone(cells: Cells, on: Desk) -> Int {
   cells.sum(cell => Int(tones[on.coats[cell]])) / cells.size
 }
 
-fn Patch.is_flat(self, heights: Heights) -> Bool {
-  mean_height(@banks, heights) <= Int(@floor) + faintest_relief
+// The highest that the banks can be and still seem level with the groove. A heavy dab lowers a
+// groove too, so a dent can outlast it.
+fn Patch.brim(self, heights: Heights) -> Int {
+  Int(mean_height(@groove, heights)) + faintest_relief
 }
+
+fn Patch.is_flat(self, heights: Heights) -> Bool { mean_height(@banks, heights) <= @brim(heights) }
 
 // Dark on white is as good as white on dark.
 fn Patch.is_legible(self, on: Desk) -> Bool {
@@ -184,12 +188,12 @@ spec fn Patch.is_whole(self, on: Desk) -> Bool {
 // It's a clean dent between shaded banks.
 spec fn Patch.is_plain(self, on: Desk) -> Bool {
   (every cell in @groove { on.coats[cell] == 0 }) and every cell in @banks {
-    on.coats[cell] >= faintest_coat and on.heights[cell] > @floor + faintest_relief
+    on.coats[cell] >= faintest_coat and on.heights[cell] > @brim(on.heights)
   }
 }
 
 spec fn Patch.is_leveled(self, on: Desk) -> Bool {
-  every cell in @banks { on.heights[cell] <= @floor + faintest_relief }
+  every cell in @banks { on.heights[cell] <= @brim(on.heights) }
 }
 
 pub spec fn Clue.is_dented_in(self, heights: Heights) -> Bool {
@@ -214,6 +218,7 @@ spec fn Clue.is_true_to(self, as_new: Heights, on: Desk) -> Bool {
 
 pub proof fn looking_invents_nothing(note: Evidence, before: Evidence, as_new: Heights, on: Desk) {
   require before.is_true_to(as_new, on) and note.follows_from(before, on)
+  require is_no_higher(on.heights, as_new)
 
   claim note.is_true_to(as_new, on)
 
@@ -224,6 +229,7 @@ pub proof fn looking_invents_nothing(note: Evidence, before: Evidence, as_new: H
 
 proof fn clue_stays_true(clue: Clue, before: Clue, as_new: Heights, on: Desk) {
   require before.is_true_to(as_new, on) and clue.follows_from(before, on)
+  require is_no_higher(on.heights, as_new)
 
   claim clue.is_true_to(as_new, on)
 
@@ -235,7 +241,7 @@ proof fn clue_stays_true(clue: Clue, before: Clue, as_new: Heights, on: Desk) {
 }
 
 proof fn flat_means_pressed(patch: Patch, as_new: Heights, now: Heights) {
-  require patch.is_flat(now) and not patch.is_flat(as_new)
+  require patch.is_flat(now) and not patch.is_flat(as_new) and is_no_higher(now, as_new)
 
   claim any cell in patch.banks { now[cell] < as_new[cell] }
 }

@@ -1,6 +1,6 @@
 // One page of the pad, and the hand that's working on it.
 import ../rules/desk { Desk }
-import ../rules/press { Heights, Pressure }
+import ../rules/press { Heights, Pressure, is_no_higher }
 import ../writing/notes { Story }
 import ../writing/paper
 import ../writing/stories
@@ -26,6 +26,7 @@ pub type Game {
   // No word is read on a page that has had no graphite, or called crushed where nothing has pressed
   // the paper down.
   claim every note in @evidence { note.is_true_to(@as_new, @desk) }
+  claim is_no_higher(@desk.heights, @as_new)
   claim every pub method { @can_follow(old self) }
   // Only a look at the page changes the card, and only a move of the hand changes the paper's
   // shape.

@@ -58,8 +58,7 @@ pub spec fn Desk.differs_only_near(self, before: Desk, center: Spot) -> Bool {
 
 // Nothing that's been pressed down comes back up, and no graphite goes back on the pencil.
 pub spec fn Desk.can_follow(self, before: Desk) -> Bool {
-  @on_pencil <= before.on_pencil
-    and every cell in 0..cell_count { @heights[cell] <= before.heights[cell] }
+  @on_pencil <= before.on_pencil and press.is_no_higher(@heights, before.heights)
 }
 
 // ## The pencil

@@ -6,6 +6,10 @@ import ./grid { CellId, Spot, cell_count }
 pub type Height = u8
 pub type Heights = List<Height> where it.size == cell_count
 
+pub spec fn is_no_higher(now: Heights, before: Heights) -> Bool {
+  every cell in 0..cell_count { now[cell] <= before[cell] }
+}
+
 // A percentage of the hardest that a hand can press.
 pub type Pressure = Int where 0 <= it <= 100
 
