@@ -1,4 +1,4 @@
-import test_tabs { css, open_tab, wait }
+import test_tabs { BrowserTab, css, open_tab, wait }
 import ./helpers {
   brightness, color, draw_frame, is_blue, is_orange, is_skin, is_yellow, ledger, loupe_color,
   open_desk, point, scrub, settle,
@@ -239,6 +239,40 @@ test "tearing off a page asks first, and then it flies away and leaves the next 
   settle(tab)
   expect color(tab, -60, 590).r < 140
   expect tab.texts(css(".case h2")) == ["THINGS TO DO"] and ledger(tab) == [250_000_000, 0, 0, 0]
+}
+
+// Tries each way to leave the page, and declines.
+fn is_asked_before_leaving(tab: BrowserTab) -> Bool {
+  for button in ["Next page", "Pen"] {
+    tab.click(button)
+    if not tab.is_visible("Tear it off") { return false }
+    tab.click("Cancel")
+  }
+
+  true
+}
+
+test "a note that the player wrote isn't torn off unasked, even before it has been shaded" {
+  set_time_limit(5m)
+  tab = open_desk()
+  tab.click("Pen")
+  scrub(tab, 100, 100, 300, 300, 3)
+  tab.click("Next page")
+  wait(300ms)
+  expect tab.texts(css(".case h2")) == ["THE SHEET BELOW"] and is_asked_before_leaving(tab)
+}
+
+test "the ghost's shading is torn off unasked, but not the player's that it's helping with" {
+  set_time_limit(5m)
+  tab = open_desk(with_ghost: true)
+  tab.click("Next page")
+  wait(300ms)
+  expect tab.texts(css(".case h2")) == ["THINGS TO DO"]
+
+  scrub(tab, 600, 480, 700, 560, 2)
+  tab.click("Watch")
+  wait(300ms)
+  expect is_asked_before_leaving(tab)
 }
 
 test "the pen writes in ink, and its line comes up white on the sheet below" {

@@ -58,3 +58,21 @@ test "the ghost takes the pen away, and shades up what the player wrote" {
   playing.examine()
   expect playing.story.letterhead == "THE SHEET BELOW" and playing.evidence[0].is_all(:read)
 }
+
+test "the ghost leaves the player's page on the pad if there's a note on it that it can't read" {
+  set_time_limit(120s)
+
+  // This leaves the first note too shallow for the ghost's pressure, though not for a lighter one.
+  var playing = Game()
+  for k in 0..20 {
+    at = vec2(if k % 2 == 0 { 30 } else { 420 }, 80 + F32(k) * 7)
+    playing.move_hand(Pose { at, pressure: 75, is_down: true })
+  }
+
+  _ = finish_page(edit playing)
+  expect playing.evidence[0].has_any(:hidden)
+
+  var helper = Ghost(playing)
+  helper.work(edit playing, 90)
+  expect playing.page_number == 0 and helper.chores.is_empty()
+}
