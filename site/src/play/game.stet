@@ -34,6 +34,11 @@ pub type Game {
     if @is_same_page(old self) { identical(@evidence, old @evidence) }
   }
   claim every pub method except [move_hand, hold] { @is_unharmed_since(old self) }
+  // The player's work stays under way until a look finds nothing more to read, and ink passes that
+  // on to the sheet below.
+  claim every pub method except [examine] {
+    if old @has_ink() or (old @is_under_way() and @is_same_page(old self)) { @is_under_way() }
+  }
   // The picture is told of every cell that changes.
   claim every pub method except [take_changes] { @has_kept_track(old self) }
 
@@ -73,6 +78,8 @@ fn Game.turn_to(edit self, take story: Story) {
     story_number: @story_number,
   }
 }
+
+fn Game.has_ink(self) -> Bool { @draft is some(writing) and not writing.lines.is_empty() }
 
 // Whether tearing off the page would throw away some of the player's work.
 pub fn Game.is_under_way(self) -> Bool {

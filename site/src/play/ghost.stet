@@ -10,6 +10,7 @@ import ./hatching { Hatching }
 
 // A chore that's `for_note` is skipped once that note has nothing left to find.
 type Chore { tool: Tool, pressure: Pressure, path: Hatching, for_note: Size? }
+  claim @tool is not :pen
   claim @tool is not :pencil or @pressure <= desk.safe_pressure
 
 // Each holds the seconds that have been spent on it.
@@ -98,6 +99,11 @@ pub spec fn is_careful_work(now: Game, before: Game) -> Bool {
 
 fn Ghost.step(edit self, edit playing: Game, seconds: F32) {
   claim is_careful_work(playing, old playing)
+
+  // It never tears off the player's work, except to get from the ink to the dents.
+  claim if old playing.is_under_way() and old playing.draft is none {
+    playing.is_same_page(old playing)
+  }
 
   chore = @chores.first() else {
     @admire(edit playing, seconds)
