@@ -37,7 +37,8 @@ pub fn perform(chosen: Action) {
 action leave_page(for_pen: Bool = false) {
   skip if running
 
-  if report.is_under_way and not controls.is_watching {
+  // A sheet of ink is meant to be torn off, and its dents stay.
+  if report.is_under_way and controls.tool is not :pen {
     detail = "There are notes on it that haven't been read."
     if not await dialog.confirm("Tear off this page?", detail: detail, accept: "Tear it off") {
       return

@@ -10,8 +10,8 @@ import ./hand { Hand, Pose, Tool }
 import ./region { Region }
 
 // `page_number` counts the pages that have been torn off, and `story_number` the stories among
-// them. There's a draft for as long as the hand holds the pen. `as_new` is the paper
-// before any tool had touched it.
+// them. There's a draft for as long as the hand holds the pen. `as_new` is the paper before any
+// tool had touched it. A page `is_players` if they've worked on its graphite, or made its dents.
 pub type Game {
   pub readonly story: Story,
   pub readonly desk: Desk,
@@ -21,6 +21,7 @@ pub type Game {
   pub readonly page_number: Size = 0,
   pub readonly draft: Draft? = none,
   story_number: Size = 0,
+  is_players: Bool = false,
   as_new: ProofOnly<Heights>,
 }
   // No word is read on a page that has had no graphite, or called crushed where nothing has pressed
@@ -59,6 +60,7 @@ pub fn Game.tear_off(edit self) {
 
   if @draft.take() is some(written) and not written.lines.is_empty() {
     @turn_to(written.story())
+    @is_players = true
   } else {
     @story_number += 1
     @turn_to(stories.numbered(@story_number))
@@ -79,12 +81,12 @@ fn Game.turn_to(edit self, take story: Story) {
   }
 }
 
+fn Game.has_more_to_read(self) -> Bool { @evidence.any(note => note.has_any(:hidden)) }
+
 fn Game.has_ink(self) -> Bool { @draft is some(writing) and not writing.lines.is_empty() }
 
 // Whether tearing off the page would throw away some of the player's work.
-pub fn Game.is_under_way(self) -> Bool {
-  @desk.on_pencil < desk.supply and @evidence.any(note => note.has_any(:hidden))
-}
+pub fn Game.is_under_way(self) -> Bool { @has_ink() or (@is_players and @has_more_to_read()) }
 
 // Taking up the pen starts a fresh sheet, and putting it down tears that sheet away.
 pub fn Game.move_hand(edit self, pose: Pose) {
@@ -96,6 +98,13 @@ pub fn Game.move_hand(edit self, pose: Pose) {
     if @is_same_page(old self) { identical(@desk, old @desk) } else { @is_untouched() }
   }
 
+  // Any graphite that the player leaves is their work.
+  claim if not pose.is_ghostly
+      and @is_same_page(old self)
+      and @desk.on_pencil < old @desk.on_pencil {
+    @is_under_way() or not @has_more_to_read()
+  }
+
   if pose.tool is :pen and @draft is none {
     @turn_to(draft.blank_sheet())
     @draft = Draft()
@@ -105,6 +114,7 @@ pub fn Game.move_hand(edit self, pose: Pose) {
 
   if edit @draft is some(writing) { writing.follow(pose) }
   @hand.move(edit @desk, pose)
+  if pose.is_down and not pose.is_ghostly and @desk.on_pencil < desk.supply { @is_players = true }
 }
 
 // The hand takes up a tool where it is, without waiting for the pointer to move.

@@ -110,7 +110,13 @@ fn Ghost.step(edit self, edit playing: Game, seconds: F32) {
     return
   }
 
-  pose = Pose { tool: chore.tool, pressure: chore.pressure, at: chore.path.place_at(0) }
+  pose = Pose {
+    tool: chore.tool,
+    pressure: chore.pressure,
+    at: chore.path.place_at(0),
+    is_ghostly: true,
+  }
+
   match @activity {
     :working(spent) if spent >= chore.path.seconds() => @finish_chore(edit playing)
     :working(spent) => {
@@ -131,12 +137,13 @@ fn Ghost.finish_chore(edit self, edit playing: Game) {
   @activity = :reaching(0)
 }
 
-// It moves the pencil out of the way for a while, and then goes on to the next page.
+// It moves the pencil out of the way for a while, and then goes on to the next page. If it has
+// failed to read some of the player's page, it leaves that for them.
 fn Ghost.admire(edit self, edit playing: Game, seconds: F32) {
   spent = if @activity is :admiring(so_far) { so_far } else { 0 }
   drift(edit playing, Pose { at: vec2(770, 570) }, seconds)
   @activity = :admiring(spent + seconds)
-  if spent > seconds_to_admire { playing.tear_off() }
+  if spent > seconds_to_admire and not playing.is_under_way() { playing.tear_off() }
 }
 
 // Carries the tool toward a place, above the paper.

@@ -9,7 +9,13 @@ import ./region { Region }
 pub type Tool = pencil | finger | putty | pen
 
 // What a hand is doing at one moment. `at` is in cells, and may be off the page.
-pub data Pose { tool: Tool = :pencil, at: Vec2, pressure: Pressure = 30, is_down: Bool = false }
+pub data Pose {
+  tool: Tool = :pencil,
+  at: Vec2,
+  pressure: Pressure = 30,
+  is_down: Bool = false,
+  is_ghostly: Bool = false,
+}
 
 // `until_dab` is how much further the tool has to travel before its next dab. `changed` covers all
 // the dabs since it was last taken.
