@@ -47,6 +47,7 @@ STEPS = """(async () => {
     send("pointerdown", 760, 90, 1)
     send("pointerup", 760, 90, 0)
   })
+  await look("a mouse, after the jab", () => scrub(430, 430, 520, 470, 0.5, "mouse"))
   await look("a heavy stroke, and then a light touch elsewhere", () => {
     scrub(270, 505, 340, 545, 0.95)
     send("pointerdown", 760, 130, 0.2)
@@ -60,6 +61,7 @@ STEPS = """(async () => {
 EXPECTED = {
     "a mouse": ["30", "0 of 7 recovered."],
     "a light stroke, and then a jab elsewhere": ["100", "1 of 7 recovered."],
+    "a mouse, after the jab": ["30", "1 of 7 recovered."],
     "a heavy stroke, and then a light touch elsewhere": [
         "4",
         "1 of 7 recovered. 1 crushed for good.",

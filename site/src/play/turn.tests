@@ -54,3 +54,25 @@ test "the player's first press draws no line from where the ghost was" {
   expect helper is none and playing.hand.pose.is_down
   expect 0 < playing.desk.on_paper() - before < 10_000
 }
+
+test "a player who takes the pencil while the ghost is erasing crushes nothing" {
+  set_time_limit(120s)
+  var playing = Game(), helper: Ghost? = none
+  drowning = List.filled_by(30, k => F32(130 + k * 2)).flat_map(y => stroke(:pencil, 60, y + 360))
+  Turn { inputs: drowning, seconds: 0.1 }.play(edit playing, edit helper)
+
+  // The first putty turns a drawing dark on white, and the second mends the drowned one.
+  for tool in [Tool.putty, Tool.pencil, Tool.putty] {
+    while playing.hand.pose.tool != tool {
+      Turn { is_watching: true, seconds: 0.25 }.play(edit playing, edit helper)
+    }
+  }
+
+  // The slider stays where the ghost left it.
+  pressure = playing.hand.pose.pressure
+  Turn { inputs: stroke(:pencil, pressure, 520), pressure, seconds: 0.1 }.play(
+    edit playing,
+    edit helper,
+  )
+  expect playing.page_number == 0 and lowering(playing, Game(), 150, 520) == 0
+}
