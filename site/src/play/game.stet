@@ -91,6 +91,7 @@ pub fn Game.is_under_way(self) -> Bool { @has_ink() or (@is_players and @has_mor
 // Taking up the pen starts a fresh sheet, and putting it down tears that sheet away.
 pub fn Game.move_hand(edit self, pose: Pose) {
   claim @is_same_page(old self) == ((pose.tool is :pen) == (old @draft is not none))
+  claim identical(@hand.pose, pose)
   claim pose.can_crush() or @is_unharmed_since(old self)
 
   // A lifted hand changes nothing, unless it picks up the pen or puts it down.

@@ -92,9 +92,13 @@ pub fn Ghost.work(edit self, edit playing: Game, seconds: F32) {
   }
 }
 
-// It keeps the rules that the player does, and never crushes anything.
+// It keeps the rules that the player does, and never crushes anything. The player may take over at
+// its pressure, so it never raises that into the red, whatever it's holding.
 pub spec fn is_careful_work(now: Game, before: Game) -> Bool {
-  now.can_follow(before) and now.is_unharmed_since(before) and now.has_kept_track(before)
+  now.can_follow(before)
+    and now.is_unharmed_since(before)
+    and now.has_kept_track(before)
+    and now.hand.pose.pressure <= max(before.hand.pose.pressure, desk.safe_pressure)
 }
 
 fn Ghost.step(edit self, edit playing: Game, seconds: F32) {

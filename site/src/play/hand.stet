@@ -58,7 +58,7 @@ pub fn is_on_page(at: Vec2) -> Bool { 0 <= at.x < F32(columns) and 0 <= at.y < F
 
 // Dabs are spaced by distance, so a stroke leaves the same mark however quickly it's made.
 pub fn Hand.move(edit self, edit on: Desk, to: Pose) {
-  claim @pose.tool == to.tool and to.accounts_for(on, old on)
+  claim identical(@pose, to) and to.accounts_for(on, old on)
   claim if not to.is_down or to.tool is :pen { identical(on, old on) }
   claim @has_kept_track(on, old self, old on)
 
