@@ -46,13 +46,12 @@ STEPS = """(async () => {
     scrub(40, 255, 310, 360, 0.55)
     send("pointerdown", 760, 90, 1)
     send("pointerup", 760, 90, 0)
+    send("pointermove", 760, 170, 0)
   })
   await look("a mouse, after the jab", () => scrub(430, 430, 520, 470, 0.5, "mouse"))
-  await look("a heavy stroke, and then a light touch elsewhere", () => {
+  await look("a heavy stroke, and then a light touch that stays down", () => {
     scrub(270, 505, 340, 545, 0.95)
     send("pointerdown", 760, 130, 0.2)
-    send("pointerup", 760, 130, 0)
-    send("pointermove", 760, 170, 0)
   })
   return seen
 })()"""
@@ -60,9 +59,9 @@ STEPS = """(async () => {
 # The pressure on the slider, and the card's verdict.
 EXPECTED = {
     "a mouse": ["30", "0 of 7 recovered."],
-    "a light stroke, and then a jab elsewhere": ["100", "1 of 7 recovered."],
+    "a light stroke, and then a jab elsewhere": ["30", "1 of 7 recovered."],
     "a mouse, after the jab": ["30", "1 of 7 recovered."],
-    "a heavy stroke, and then a light touch elsewhere": [
+    "a heavy stroke, and then a light touch that stays down": [
         "4",
         "1 of 7 recovered. 1 crushed for good.",
     ],

@@ -6,7 +6,11 @@ import ./play/turn { Input }
 import ./rules/press { Pressure }
 
 pub var tool = Tool.pencil
-pub var pressure: Pressure = 30
+
+// A stylus overrides the setting, but only while it's on the paper.
+var setting: Pressure = 30
+var stylus_pressure: Pressure? = none
+pub live pressure = @stylus_pressure else @setting
 
 // Whether the ghost has the tools. It starts with them, unless the player would rather keep still.
 pub var is_watching = not Window.matches_media("(prefers-reduced-motion: reduce)")
@@ -25,11 +29,13 @@ pub fn send(input: Input) { @inputs.push(input) }
 pub fn toggle_watching() { @is_watching = not @is_watching }
 
 // Shows what the ghost is holding, and leaves that for the player to take over.
-pub fn mirror(pose: Pose) { (@tool, @pressure) = (pose.tool, pose.pressure) }
+pub fn mirror(pose: Pose) { (@tool, @setting) = (pose.tool, pose.pressure) }
 
 pub fn choose(chosen: Tool) { (@tool, @is_watching) = (chosen, false) }
 
-pub fn set_pressure(wanted: Int) { (@pressure, @is_watching) = (wanted.clamp(0, 100), false) }
+pub fn set_pressure(wanted: Int) { (@setting, @is_watching) = (wanted.clamp(0, 100), false) }
+
+pub fn add_pressure(steps: Int) { set_pressure(@setting + steps) }
 
 // A trackpad sends many small turns, so what's too little for a step is carried over.
 pub fn wheel(event: PointerEvent) {
@@ -37,7 +43,7 @@ pub fn wheel(event: PointerEvent) {
   @wheel_carry -= event.dy / 25.0
   steps = @wheel_carry.to_int_clamped(-10, 10)
   @wheel_carry = (@wheel_carry - F64(steps)).clamp(-1.0, 1.0)
-  set_pressure(@pressure + steps)
+  add_pressure(steps)
 }
 
 pub fn pointer_down(event: PointerEvent) {
@@ -47,14 +53,14 @@ pub fn pointer_down(event: PointerEvent) {
 
 pub fn pointer_up(event: PointerEvent) {
   if @holder != event.id { return }
-  @holder = none
+  (@holder, @stylus_pressure) = (none, none)
   pointer_move(event)
 }
 
 pub fn pointer_move(event: PointerEvent) {
   if @is_watching or (@holder is some(id) and id != event.id) { return }
 
-  if event.pen and @holder is not none { set_pressure(stylus.pressure_for(event.pressure)) }
+  if event.pen and @holder is not none { @stylus_pressure = stylus.pressure_for(event.pressure) }
   at = vec2(F32(event.client_x), F32(event.client_y))
   send(:move(Pose { tool: @tool, at, pressure: @pressure, is_down: @holder is not none }))
 }

@@ -26,8 +26,8 @@ pub fn perform(chosen: Action) {
   match chosen {
     :choose(:pen) => leave_page(for_pen: true)
     :choose(tool) => controls.choose(tool)
-    :lighter => controls.set_pressure(controls.pressure - 5)
-    :heavier => controls.set_pressure(controls.pressure + 5)
+    :lighter => controls.add_pressure(-5)
+    :heavier => controls.add_pressure(5)
     :turn_pencil => controls.send(:turn_pencil)
     :toggle_watching => controls.toggle_watching()
     :tear_off => leave_page()

@@ -10,8 +10,7 @@ import ./hatching { Hatching }
 
 // A chore that's `for_note` is skipped once that note has nothing left to find.
 type Chore { tool: Tool, pressure: Pressure, path: Hatching, for_note: Size? }
-  claim @tool is not :pen
-  claim @tool is not :pencil or @pressure <= desk.safe_pressure
+  claim @tool is not :pen and @pressure <= desk.safe_pressure
 
 // Each holds the seconds that have been spent on it.
 type Activity = reaching(F32) | working(F32) | admiring(F32)
@@ -55,7 +54,7 @@ fn ways_to_read(note: Note, number: Size) -> List<Chore> {
 
   erasing_it = Chore {
     tool: :putty,
-    pressure: 75,
+    pressure: desk.safe_pressure,
     path: Hatching { ..rising, gap: 14 },
     for_note: number,
   }
