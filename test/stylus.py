@@ -1,5 +1,6 @@
 #!/usr/bin/env python3
-"""Draws on the built page with a stylus, which a page test has no step for."""
+"""Draws on the built page in ways that a page test has no step for: with a stylus, and with a
+mouse whose release is never reported."""
 import functools
 import http.server
 import json
@@ -67,6 +68,17 @@ EXPECTED = {
     ],
 }
 
+# Gives the graphite on the paper, once the ledger has had time to catch up.
+ON_PAPER = """(async () => {
+  const onPaper = () => document.querySelectorAll(".ledger dd")[1]?.textContent
+  while (!onPaper()) await new Promise(requestAnimationFrame)
+  for (let k = 0; k < 3; k++) {
+    await new Promise(done => setTimeout(done, 200))
+    await new Promise(requestAnimationFrame)
+  }
+  return onPaper()
+})()"""
+
 
 class Chromium:
     """Speaks the DevTools protocol over descriptors 3 and 4."""
@@ -110,12 +122,15 @@ class Chromium:
         self.process.stdin.flush()
         return self.wait_for(lambda message: message.get("id") == self.calls)["result"]
 
-    def run(self, address, script):
+    def open(self, address):
         target = self.call("Target.createTarget", url="about:blank")["targetId"]
         tab = self.call("Target.attachToTarget", targetId=target, flatten=True)["sessionId"]
         self.call("Page.enable", tab)
         self.call("Page.navigate", tab, url=address)
         self.wait_for(lambda message: message.get("method") == "Page.loadEventFired")
+        return tab
+
+    def run(self, tab, script):
         reply = self.call(
             "Runtime.evaluate", tab, expression=script, awaitPromise=True, returnByValue=True
         )
@@ -124,6 +139,31 @@ class Chromium:
     def close(self):
         self.process.terminate()
         self.process.wait()
+
+
+def lose_a_release(browser, tab):
+    """Drags, and then moves on with the button up, as happens when a menu takes the release.
+
+    Returns the graphite on the paper at the start, after the drag, and at the end.
+    """
+    totals = [browser.run(tab, ON_PAPER)]
+    page = browser.run(tab, 'document.querySelector("#page").getBoundingClientRect().toJSON()')
+    for is_held, steps in [
+        (True, [("mousePressed", 0.1), ("mouseMoved", 0.3)]),
+        (False, [("mouseMoved", 0.6), ("mouseMoved", 0.9)]),
+    ]:
+        for kind, across in steps:
+            browser.call(
+                "Input.dispatchMouseEvent",
+                tab,
+                type=kind,
+                x=page["x"] + across * page["width"],
+                y=page["y"] + page["height"] / 2,
+                button="left" if is_held else "none",
+                buttons=int(is_held),
+            )
+        totals.append(browser.run(tab, ON_PAPER))
+    return totals
 
 
 def main():
@@ -137,12 +177,16 @@ def main():
     with tempfile.TemporaryDirectory(ignore_cleanup_errors=True) as profile:
         browser = Chromium(program, profile)
         try:
-            seen = browser.run(f"http://127.0.0.1:{server.server_port}/", STEPS)
+            address = f"http://127.0.0.1:{server.server_port}/"
+            seen = browser.run(browser.open(address), STEPS)
+            at_first, dragged, hovered = lose_a_release(browser, browser.open(address))
         finally:
             browser.close()
 
     if seen != EXPECTED:
         sys.exit(f"expected {json.dumps(EXPECTED, indent=2)}\nbut saw {json.dumps(seen, indent=2)}")
+    if not at_first != dragged == hovered:
+        sys.exit(f"only the drag should shade, but the paper had {at_first}, {dragged}, {hovered}")
 
 
 main()
