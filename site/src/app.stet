@@ -26,6 +26,7 @@ view Page() {
       on.pointermove={controls.pointer_move(event)}
       on.pointerup={controls.pointer_up(event)}
       on.pointercancel={controls.pointer_up(event)}
+      on.lostpointercapture={controls.pointer_up(event)}
       on.wheel={controls.wheel(event)}
     ></canvas>
     <div class="stage">

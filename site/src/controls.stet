@@ -51,6 +51,7 @@ pub fn pointer_down(event: PointerEvent) {
   pointer_move(event)
 }
 
+// A menu may take the release, and then the canvas only hears that it has lost the pointer.
 pub fn pointer_up(event: PointerEvent) {
   if @holder != event.id { return }
   (@holder, @stylus_pressure) = (none, none)
