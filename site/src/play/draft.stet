@@ -8,21 +8,28 @@ import ./hand { Pose }
 // A pen that moves less than this many cells hasn't drawn a new line yet.
 const shortest_line: F32 = 2
 
-// The ink is in short straight lines, which are only ever added. `nib` is where the last one ended,
-// while the pen is still on the paper.
+// The ink is in short straight lines, which are only ever added. `nib` is where the pen had got to,
+// on the page or off it, while it's still down.
 pub type Draft { pub readonly lines: List<Stroke> = [], nib: Vec2? = none }
 
 pub fn Draft.new() -> Draft { Draft {} }
 
 pub fn Draft.follow(edit self, pose: Pose) {
-  if not pose.is_down or not hand.is_on_page(pose.at) {
+  if not pose.is_down {
     @nib = none
     return
   }
 
   if @nib is some(from) and (pose.at - from).length() < shortest_line { return }
-  @lines.push([@nib else pose.at, pose.at])
+  if part_on_page(@nib else pose.at, pose.at) is some(line) { @lines.push(line) }
   @nib = pose.at
+}
+
+// It's right to within a cell.
+fn part_on_page(from: Vec2, to: Vec2) -> Stroke? {
+  var places = strokes.stations([from, to], 1.0).map(station => station.at)
+  places.push(to)
+  [try places.first_where(hand.is_on_page), try places.last_where(hand.is_on_page)]
 }
 
 pub fn blank_sheet() -> Story {
