@@ -88,6 +88,31 @@ test "keys and the wheel change the pressure, which is called crushing once it w
   expect tab.value("Pressure") == "0" and tab.texts(css("output")) == ["Feather"]
 }
 
+test "the keyboard alone can move a tool and shade with it" {
+  set_time_limit(5m)
+  tab = open_desk()
+  tab.press("tab")
+  for _ in 0..10 { tab.press("down") }
+  wait(300ms)
+  expect ledger(tab)[1] == 0
+
+  // The tool starts in the middle of the page, and goes ten cells at a time.
+  for key in ["shift+left", "shift+right", "shift+left"] {
+    for _ in 0..8 { tab.press(key) }
+  }
+
+  for _ in 0..10 { tab.press("up") }
+  settle(tab)
+  expect brightness(tab, 350, 400) < 150
+  expect brightness(tab, 300, 400) > 180 and brightness(tab, 350, 430) > 180
+
+  // The slider keeps its own arrows.
+  shaded = ledger(tab)
+  tab.press_in("Pressure", "shift+right")
+  wait(300ms)
+  expect tab.value("Pressure") == "31" and ledger(tab) == shaded
+}
+
 test "the tool that's chosen follows the pointer, and the others lie beside the pad" {
   set_time_limit(5m)
   tab = open_desk()
