@@ -113,6 +113,35 @@ test "the keyboard alone can move a tool and shade with it" {
   expect tab.value("Pressure") == "31" and ledger(tab) == shaded
 }
 
+test "every tool does its job from the keyboard, which can take it from the ghost" {
+  set_time_limit(5m)
+  tab = open_desk(with_ghost: true)
+  tab.press("tab")
+  tab.press("left")
+  expect tab.attribute("Watch", "aria-pressed") == "false"
+
+  // The ledger lists the paper, the finger and the putty in the order of these tools' keys.
+  for tool in 1..=3 {
+    tab.press("{tool}")
+    wait(300ms)
+    before = ledger(tab)[tool]
+    for key in ["shift+left", "shift+right"] { tab.press(key) }
+    wait(300ms)
+    expect ledger(tab)[tool] > before
+  }
+
+  tab.press("4")
+  tab.press_in("Tear it off", "enter")
+  for _ in 0..4 { tab.press("shift+right") }
+  tab.press("1")
+  for key in ["shift+left", "shift+right", "shift+left"] {
+    for _ in 0..4 { tab.press(key) }
+  }
+
+  wait(300ms)
+  expect tab.texts(css(".read")) == ["your own hand"]
+}
+
 test "the tool that's chosen follows the pointer, and the others lie beside the pad" {
   set_time_limit(5m)
   tab = open_desk()
