@@ -15,6 +15,8 @@ main {
 
 #desk { position: absolute; inset: 0; width: 100%; height: 100%; touch-action: none; cursor: pointer; }
 #desk.in-hand { cursor: none; }
+#desk:focus-visible { outline: none; }
+#desk:focus-visible + .stage #page { outline: 2px solid #e0a52e; outline-offset: 2px; }
 
 /* The canvas draws the pad wherever #page is, so this leaves room for its binding and the tools. */
 .stage { grid-area: stage; position: relative; container-type: size; display: grid; place-items: center; pointer-events: none; }

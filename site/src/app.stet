@@ -19,9 +19,11 @@ view Page() {
     <canvas
       id="desk"
       class.in-hand={not controls.is_watching}
-      role="img"
-      aria-label="A notepad on a desk at night. Drag across it to shade it, and the dents of earlier notes show white."
+      role="application"
+      tabindex="0"
+      aria-label="A notepad on a desk at night. Drag across it to shade it, or hold Shift and press the arrow keys, and the dents of earlier notes show white."
       on.mount={await frames.run(element)}
+      on.keydown={controls.key_down(event)}
       on.pointerdown={controls.pointer_down(event)}
       on.pointermove={controls.pointer_move(event)}
       on.pointerup={controls.pointer_up(event)}

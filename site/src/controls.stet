@@ -1,5 +1,5 @@
 // What the player has chosen and done. Handlers leave it here, and the next frame takes it.
-import shading { vec2 }
+import shading { Vec2, vec2 }
 import ./play/hand { Pose, Tool }
 import ./play/stylus
 import ./play/turn { Input }
@@ -15,7 +15,7 @@ pub live pressure = @stylus_pressure else @setting
 // Whether the ghost has the tools. It starts with them, unless the player would rather keep still.
 pub var is_watching = not Window.matches_media("(prefers-reduced-motion: reduce)")
 
-// The places in these are in the window's pixels.
+// The places of the moves in these are in the window's pixels.
 var inputs: List<Input> = []
 var wheel_carry = 0.0
 
@@ -44,6 +44,25 @@ pub fn wheel(event: PointerEvent) {
   steps = @wheel_carry.to_int_clamped(-10, 10)
   @wheel_carry = (@wheel_carry - F64(steps)).clamp(-1.0, 1.0)
   add_pressure(steps)
+}
+
+// How many cells each key moves the tool.
+table step_for(key: Str) -> Vec2? {
+  "ArrowLeft" => vec2(-10, 0)
+  "ArrowRight" => vec2(10, 0)
+  "ArrowUp" => vec2(0, -10)
+  "ArrowDown" => vec2(0, 10)
+  else => none
+}
+
+// An arrow moves the tool above the paper, or with Shift along it.
+pub fn key_down(event: KeyEvent) {
+  at = step_for(event.key) else return
+  if event.ctrl or event.alt or event.meta or @holder is not none { return }
+
+  event.prevent_default()
+  @is_watching = false
+  send(:step(Pose { tool: @tool, at, pressure: @pressure, is_down: event.shift }))
 }
 
 pub fn pointer_down(event: PointerEvent) {

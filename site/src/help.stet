@@ -39,4 +39,7 @@ view Advice() {
     " lifts it from the ridges first. Use both, and the words turn dark on white."
   </p>
   <p>"Pressure in the red flattens the paper. Nothing brings back what was written there."</p>
+  <p>
+    "With the keyboard, Tab to the pad. The " <b>"arrow keys"</b> " move the tool, and holding " <b>"Shift"</b> " puts it to the paper."
+  </p>
 }

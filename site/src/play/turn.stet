@@ -1,12 +1,14 @@
 // What one frame does to the game: first what the player did since the last, and then the ghost.
 import ../rules/desk
 import ../rules/press { Pressure }
+import ../writing/paper { point_of, spot_at }
 import ./game { Game }
 import ./ghost { Ghost }
 import ./hand { Pose, Tool }
 
-// Each move has its own tool and pressure, since a stylus reports several in a frame.
-pub type Input = move(Pose) | turn_pencil | tear_off
+// Each move has its own tool and pressure, since a stylus reports several in a frame. A step is
+// a key's move, whose place is measured from wherever the hand is.
+pub type Input = move(Pose) | step(Pose) | turn_pencil | tear_off
 
 // `tool` and `pressure` are what the controls are set to now, after all of the inputs.
 pub data Turn {
@@ -30,6 +32,7 @@ pub fn Turn.play(self, edit playing: Game, edit helper: Ghost?) {
         if helper.take() is not none { playing.lift_hand() }
         playing.move_hand(pose)
       }
+      :step(pose) => take_step(edit playing, pose)
     }
   }
 
@@ -45,8 +48,18 @@ pub fn Turn.play(self, edit playing: Game, edit helper: Ghost?) {
   }
 }
 
+// Each step is a whole stroke, so no key has to be let go to lift the tool. It stays on the page.
+fn take_step(edit playing: Game, step: Pose) {
+  from = point_of(spot_at(playing.hand.pose.at).cell())
+  to = point_of(spot_at(from + step.at).cell())
+  playing.move_hand(Pose { ..step, at: from, is_down: false })
+  playing.move_hand(Pose { ..step, at: from })
+  playing.move_hand(Pose { ..step, at: to })
+  playing.lift_hand()
+}
+
 // Whether the player has had the pencil in the red.
 pub spec fn Turn.can_crush(self) -> Bool {
   (not @is_watching and @tool is :pencil and @pressure > desk.safe_pressure)
-    or any input in @inputs { input is :move(pose) and pose.can_crush() }
+    or any input in @inputs { (input is :move(pose) | :step(pose)) and pose.can_crush() }
 }

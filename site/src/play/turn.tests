@@ -76,3 +76,15 @@ test "a player who takes the pencil while the ghost is erasing crushes nothing" 
   )
   expect playing.page_number == 0 and lowering(playing, Game(), 150, 520) == 0
 }
+
+test "a step starts from the nearest place on the page, stops at its edge, and ends lifted" {
+  var playing = Game(), helper: Ghost? = none
+  step = Input.step(Pose { at: vec2(0, 10), is_down: true })
+  Turn { inputs: [:move(Pose { at: vec2(-300, 585) }), step, step], seconds: 0.1 }.play(
+    edit playing,
+    edit helper,
+  )
+  expect playing.hand.pose.at == vec2(0, 599) and not playing.hand.pose.is_down
+  expect playing.desk.coats[592 * 800..593 * 800].any(coat => coat > 0)
+  expect playing.desk.coats[..570 * 800].all(coat => coat == 0)
+}
