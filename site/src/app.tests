@@ -253,6 +253,21 @@ test "on a phone the pad and the tools fit, and a finger can shade" {
   expect 100_000 < ledger(tab)[1] < 250_000
 }
 
+test "the tools are clear of the window's edges and of the cards, whichever way a phone is held" {
+  set_time_limit(5m)
+  tab = open_tab("/")
+  for (long, short) in [(568, 320), (640, 360), (667, 375), (844, 390), (1024, 768)] {
+    for (width, height) in [(long, short), (short, long)] {
+      tab.resize(width, height)
+      for button in tab.bounding_boxes(css(".toolbar button")) {
+        expect button.x >= 0.0 and button.x + button.width <= F64(width)
+        expect button.y + button.height <= F64(height)
+        expect not button.overlaps(tab.bounding_box(css("aside")))
+      }
+    }
+  }
+}
+
 test "the pencil wears down, and turning it gives a sharp edge" {
   set_time_limit(5m)
   tab = open_desk()
