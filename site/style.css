@@ -9,7 +9,7 @@ main {
   position: fixed;
   inset: 0;
   display: grid;
-  grid-template: "stage cards" minmax(0, 1fr) "toolbar cards" auto / minmax(0, 1fr) 21.5rem;
+  grid-template: "stage cards" minmax(0, 1fr) "toolbar cards" auto / minmax(20rem, 1fr) minmax(0, 21.5rem);
   background: none;
 }
 

@@ -17,3 +17,7 @@
   .pressure input { width: 6.5rem; }
   .roomy { display: none; }
 }
+
+@media (max-width: 359px), (max-width: 720px) and (orientation: landscape) {
+  .segmented button { padding-inline: 0.35rem; }
+}
