@@ -48,11 +48,11 @@ pub fn wheel(event: PointerEvent) {
 
 // How many cells each key moves the tool.
 table step_for(key: Str) -> Vec2? {
-  "ArrowLeft" => vec2(-10, 0)
+  "ArrowLeft"  => vec2(-10, 0)
   "ArrowRight" => vec2(10, 0)
-  "ArrowUp" => vec2(0, -10)
-  "ArrowDown" => vec2(0, 10)
-  else => none
+  "ArrowUp"    => vec2(0, -10)
+  "ArrowDown"  => vec2(0, 10)
+  else         => none
 }
 
 // An arrow moves the tool above the paper, or with Shift along it.

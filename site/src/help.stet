@@ -40,6 +40,10 @@ view Advice() {
   </p>
   <p>"Pressure in the red flattens the paper. Nothing brings back what was written there."</p>
   <p>
-    "With the keyboard, Tab to the pad. The " <b>"arrow keys"</b> " move the tool, and holding " <b>"Shift"</b> " puts it to the paper."
+    "With the keyboard, Tab to the pad. The "
+    <b>"arrow keys"</b>
+    " move the tool, and holding "
+    <b>"Shift"</b>
+    " puts it to the paper."
   </p>
 }
