@@ -155,6 +155,8 @@ pub fn Game.take_changes(edit self) -> Region? {
 
 pub spec fn Game.is_same_page(self, before: Game) -> Bool { @page_number == before.page_number }
 
+pub spec fn Game.has_pen(self) -> Bool { @draft is not none or @hand.pose.tool is :pen }
+
 // The pencil is whole, the paper is as new, and the card is blank.
 pub spec fn Game.is_untouched(self) -> Bool {
   @desk.on_pencil == desk.supply and @desk.heights == @as_new and every note in @evidence {

@@ -23,8 +23,12 @@ pub data Turn {
 pub fn Turn.play(self, edit playing: Game, edit helper: Ghost?) {
   claim playing.can_follow(old playing) and playing.has_kept_track(old playing)
   claim @can_crush() or playing.is_unharmed_since(old playing)
+  claim @can_turn_page(old playing) or playing.is_same_page(old playing)
 
   for input in @inputs {
+    invariant @can_turn_page(old playing)
+      or (playing.is_same_page(old playing) and not playing.has_pen())
+
     match input {
       :tear_off => playing.tear_off()
       :turn_pencil => playing.turn_pencil()
@@ -50,12 +54,22 @@ pub fn Turn.play(self, edit playing: Game, edit helper: Ghost?) {
 
 // Each step is a whole stroke, so no key has to be let go to lift the tool. It stays on the page.
 fn take_step(edit playing: Game, step: Pose) {
+  claim playing.can_follow(old playing) and playing.has_kept_track(old playing)
+  claim step.can_crush() or playing.is_unharmed_since(old playing)
+
   from = point_of(spot_at(playing.hand.pose.at).cell())
   to = point_of(spot_at(from + step.at).cell())
   playing.move_hand(Pose { ..step, at: from, is_down: false })
   playing.move_hand(Pose { ..step, at: from })
   playing.move_hand(Pose { ..step, at: to })
   playing.lift_hand()
+}
+
+// Whether the player has asked for another page, had the pen, or left the pad to the ghost.
+pub spec fn Turn.can_turn_page(self, before: Game) -> Bool {
+  @is_watching or before.has_pen() or @tool is :pen or any input in @inputs {
+    input is :tear_off or ((input is :move(pose) | :step(pose)) and pose.tool is :pen)
+  }
 }
 
 // Whether the player has had the pencil in the red.
