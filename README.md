@@ -10,16 +10,34 @@ pages holds a small mystery, whose last secret is in its faintest note.
 - **The pencil** sheds graphite onto the highest fibers, and wears flat. Turn it for a sharp edge.
 - **A finger** pushes graphite into hollows, and **putty** lifts it from the ridges first. Together
   they turn a note dark on white.
-- **Pressure** comes from the slider, the wheel, `[` and `]`, or a stylus. A firm hand drowns the faint
-  notes, which putty can mend. Pressure in the red flattens them for good.
+- **Pressure** comes from the slider, the wheel, `[` and `]`, or a stylus while it's on the paper. A firm
+  pencil drowns the faint notes, which putty can mend. One in the red flattens them for good.
 - **The pen** writes a note of your own. Pick up the pencil, and that sheet is torn off, leaving its
   dents for someone else to find.
 - **Watch** hands the tools to a ghost, which works through page after page. It has them when the page
   opens, unless you've asked your browser for reduced motion.
+- **With the keyboard,** Tab to the pad. The arrows move the tool, and Shift puts it to the paper.
 
 Beside the pad, a card copies down each word that can be read, a loupe shows a slice through the paper
 under the tool, and a ledger counts the graphite. Each page comes with a new pencil, a clean finger
-and fresh putty. Nothing is saved when you leave.
+and fresh putty. If you've worked on a page or written its note, and some of it is unread, you're asked
+before it's torn off, and the ghost leaves it on the pad. Nothing is saved when you leave.
+
+## Questions for the owner
+
+The spec doesn't settle these. Each says what happens today, and what could instead.
+
+- **Should graphite be counted across pages?** It adds up on each page, but a new page replaces all
+  three tools. They could carry over, with a count for the pages that have gone.
+- **Should finished work be kept?** A reload loses the page without asking, and a page that has all
+  been read is torn off without asking, by the ghost too. It could ask, or save.
+- **Should each tool have its own pressure?** They share one, so a player who presses the putty into
+  the red and then picks up the pencil will crush the page.
+- **Should pressing harder in one place crush?** Dabs are made by landing and by moving, so a tool
+  that's held still does nothing more, though the loupe shows it sinking.
+- **Should the slider govern a stylus that can't feel force?** Such a stylus always presses at 25.
+- **Should the card give up on a half-crushed word?** One that keeps three quarters of its dents stays
+  blank, even where a heavy stroke has left them too uneven for ordinary shading to bring up.
 
 ## The rules
 
@@ -57,7 +75,11 @@ where it goes and that there is some. How much is only tested, as is a finger ge
 - No cell of the same page ever rises, and no graphite goes back on the pencil.
 - A lifted hand changes nothing, except that picking up the pen or putting it down turns to an
   untouched page. Writing with the pen changes no cell of the page that's showing.
-- Nothing is crushed unless the player has the pencil above 60. The ghost never crushes anything.
+- Nothing is crushed unless the player has the pencil above 60. The ghost never crushes anything, or
+  raises the pressure above 60 with any tool.
+- The page turns only if the player asks for the next, has the pen, or is watching the ghost.
+- A page that the player has shaded, or whose note they wrote, counts as their work until it has nothing
+  more to read. No step of the ghost tears off such a page. Asking the player first is only tested.
 - Every cell that changes is in the region that the picture is next told to copy.
 - A stylus gives a safe pressure up to 78% of its force, and a crushing one from 79%.
 
@@ -73,8 +95,8 @@ A word or a drawing is judged by short lengths of its lines, each a groove with 
   Nothing is read on a page that has had no graphite. A word that left no lengths, as when a sheet is
   inked all over, is never read or crushed.
 - **It's called crushed only where the paper was flattened.** In more than a quarter of its lengths, the
-  paper beside the groove must be within 5 microns of the groove's floor, on average. Some of that
-  paper must be lower than when the page was new.
+  paper beside the groove must on average be no more than 5 microns above the groove, as that lies
+  now. Some of that paper must be lower than when the page was new.
 - A look at the page does read a word if three quarters of its lengths are clean dents in paper that
   has 22 units, and does give it up if more than a quarter are wholly flattened.
 - Only a look changes a page's card, and never a word that has been read, or given up as crushed.
@@ -87,8 +109,11 @@ Finding a word's lengths is only tested, and so is showing the card.
   A note can be read in dark on white too.
 - What's shown. site/src/app.tests opens the page on a GPU, reads the cards, and looks in the picture
   for the pad, shading, dents, scars, ink, each tool, a torn page and the loupe.
-- That each point of a stylus's stroke is made at its own pressure. test/stylus.py sends a stylus's
-  events to the built page in Chromium, when `stet test` is given `--scripts`.
+- That ink follows the pen to the page's edge, that every tool works from the keyboard, and that the
+  buttons fit a phone.
+- That each point of a stylus's stroke is made at its own pressure, which isn't left for the mouse, and
+  that the tool lifts if a button's release goes unreported. test/stylus.py sends those events to the
+  built page in Chromium, when `stet test` is given `--scripts`.
 
 A few conditions on types, such as a pressure's range, are checked at run time wherever they aren't
 proved. No proof says that a call can't panic, or that it ends. The page has only been run on
