@@ -10,8 +10,8 @@ pages holds a small mystery, whose last secret is in its faintest note.
 - **The pencil** sheds graphite onto the highest fibers, and wears flat. Turn it for a sharp edge.
 - **A finger** pushes graphite into hollows, and **putty** lifts it from the ridges first. Together
   they turn a note dark on white.
-- **Pressure** comes from the slider, the wheel, `[` and `]`, or a stylus while it's on the paper. A firm
-  pencil drowns the faint notes, which putty can mend. One in the red flattens them for good.
+- **Pressure** comes from the slider, the wheel, and `[` and `]`. A firm pencil drowns the faint notes,
+  which putty can mend. One in the red flattens them for good, and no other tool can.
 - **The pen** writes a note of your own. Pick up the pencil, and that sheet is torn off, leaving its
   dents for someone else to find.
 - **Watch** hands the tools to a ghost, which works through page after page. It has them when the page
@@ -19,25 +19,28 @@ pages holds a small mystery, whose last secret is in its faintest note.
 - **With the keyboard,** Tab to the pad. The arrows move the tool, and Shift puts it to the paper.
 
 Beside the pad, a card copies down each word that can be read, a loupe shows a slice through the paper
-under the tool, and a ledger counts the graphite. Each page comes with a new pencil, a clean finger
-and fresh putty. If you've worked on a page or written its note, and some of it is unread, you're asked
-before it's torn off, and the ghost leaves it on the pad. Nothing is saved when you leave.
+under the tool, and a ledger counts the graphite.
 
-## Questions for the owner
+## How it behaves
 
-The spec doesn't settle these. Each says what happens today, and what could instead.
-
-- **Should graphite be counted across pages?** It adds up on each page, but a new page replaces all
-  three tools. They could carry over, with a count for the pages that have gone.
-- **Should finished work be kept?** A reload loses the page without asking, and a page that has all
-  been read is torn off without asking, by the ghost too. It could ask, or save.
-- **Should each tool have its own pressure?** They share one, so a player who presses the putty into
-  the red and then picks up the pencil will crush the page.
-- **Should pressing harder in one place crush?** Dabs are made by landing and by moving, so a tool
-  that's held still does nothing more, though the loupe shows it sinking.
-- **Should the slider govern a stylus that can't feel force?** Such a stylus always presses at 25.
-- **Should the card give up on a half-crushed word?** One that keeps three quarters of its dents stays
-  blank, even where a heavy stroke has left them too uneven for ordinary shading to bring up.
+- **A damaged word may or may not come up.** A word or drawing that's neither read nor crushed is
+  damaged once any paper in or beside its lines is lower than when the page was new. Its blank says so.
+  It can still be read or crushed, and it counts as unread for the ghost and before a page is torn off.
+  The verdict counts the notes that have a damaged word and no crushed one.
+- **Each tool keeps its own pressure,** which starts at 30 and lasts from page to page. The controls
+  show and change that of the tool in hand, and the ghost sets that of the tool it holds. Above 60 the
+  pencil is "Crushing", and the others are "Hard".
+- **Pressing harder in one place counts.** The pencil, finger or putty makes one more dab whenever its
+  pressure rises above the highest that it has had since it landed or last moved. It has moved once
+  it's over another cell, so a stylus may tremble a little.
+- **A stylus presses by its force** while it's on the paper, and leaves the tool's setting alone. One
+  that can't feel force reports exactly half, so a stylus that lands at exactly half uses the setting,
+  until it reports any other force in that stroke. The page can't tell the two apart, so one that does
+  feel force, and happens to land at exactly half, starts at the setting too, even if that's in the red.
+- **Graphite is counted for each page.** A new page brings a new pencil, a clean finger and fresh putty.
+- **A page that has all been read is torn off without asking.** If you've worked on a page or written
+  its note, and some of it is unread, you're asked first, and the ghost leaves it on the pad.
+- **Nothing is saved** when you leave or reload.
 
 ## The rules
 
