@@ -1,6 +1,7 @@
 import shading { vec2 }
 import ./play/ghost { Ghost }
 import ./play/hand { Pose }
+import ./rules/press { Pressure }
 
 test "the ending is told only once every note has been read" {
   var playing = Game(), helper = Ghost(playing)
@@ -30,4 +31,36 @@ test "the verdict says when the pencil is used up" {
 
   playing.examine()
   expect verdict_on(playing) == "0 of 7 recovered. 7 crushed for good. The pencil is used up."
+}
+
+// The line runs through "Sell the watch." on a new hotel page.
+fn struck_through(pressure: Pressure) -> Game {
+  var playing = Game()
+  for at in [vec2(435, 402), vec2(750, 382)] {
+    playing.move_hand(Pose { at, pressure, is_down: true })
+  }
+
+  playing.examine()
+  playing
+}
+
+fn verdict_after_line(pressure: Pressure) -> Text { verdict_on(struck_through(pressure)) }
+
+test verdict_after_line {
+  60 => "0 of 7 recovered."
+  70 => "0 of 7 recovered. 1 damaged."
+  90 => "0 of 7 recovered. 1 crushed for good."
+}
+
+// The words that aren't ordinary blanks on the card.
+fn marks_after_line(pressure: Pressure) -> Text {
+  words = struck_through(pressure).evidence.flat_map(note => entry_for(note).words)
+  marked = words.filter(word => word.finding != :hidden)
+  marked.map(word => "{word.text} {word.finding.name}").join(", ")
+}
+
+test marks_after_line {
+  60 => ""
+  70 => "Sell damaged, the damaged, watch. damaged"
+  90 => "Sell damaged, the lost, watch. lost"
 }
