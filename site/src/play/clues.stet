@@ -200,6 +200,16 @@ pub spec fn Clue.is_dented_in(self, heights: Heights) -> Bool {
   every patch in @patches { not patch.is_flat(heights) }
 }
 
+// No ordinary blank stands for a word whose grooves or banks have been pressed down.
+pub spec fn Evidence.hides_no_harm(self, as_new: Heights, on: Desk) -> Bool {
+  every clue in @clues {
+    clue.finding is not :hidden or every patch in clue.patches {
+      (every cell in patch.groove { on.heights[cell] >= as_new[cell] })
+        and every cell in patch.banks { on.heights[cell] >= as_new[cell] }
+    }
+  }
+}
+
 pub spec fn Evidence.is_true_to(self, as_new: Heights, on: Desk) -> Bool {
   every clue in @clues { clue.is_true_to(as_new, on) }
 }

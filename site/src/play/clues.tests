@@ -1,4 +1,4 @@
-import shading { vec2 }
+import shading { Vec2, vec2 }
 import ../writing/paper
 import ../rules/grid { Heading, Spot, cell_count }
 import ../rules/press { Pressure }
@@ -60,4 +60,34 @@ test "a word that has been read isn't lost, and one that's lost isn't read on an
   early.examine(shaded)
   late.examine(crushed)
   expect early.finding_on(crushed) == :read and late.finding_on(shaded) == :lost
+}
+
+// These fall in a small square, so that a cell is often near a line's side or end.
+type Near = Int where 100 <= it <= 130
+
+fn distance_to(from: Vec2, to: Vec2, at: Vec2) -> F32 {
+  heading = (to - from).normalize_or_zero()
+  along = min(max((at - from).dot(heading), 0.0), (to - from).length())
+  (from + heading * along - at).length()
+}
+
+test "a micron off any cell near a line takes away its ordinary blank, and one further off doesn't" (
+  ends: [(Near, Near); 2],
+  places: [(Near, Near); 20],
+  is_lost_in_grain: Bool,
+) {
+  set_time_limit(120s)
+  points = ends.map(((x, y)) => vec2(F32(x), F32(y)))
+  note = Note { ..line, figures: [Figure { text: "a line", strokes: [[points[0], points[1]]] }] }
+  dents = paper.dents_of([note])
+  as_new: Heights = dents.map(dent => if dent > 30.0 and not is_lost_in_grain { 160 } else { 220 })
+  clue = Evidence.of(note, dents, as_new).clues[0]
+  for (x, y) in places {
+    var heights = as_new
+    heights[y * 800 + x] -= 1
+    is_blank = clue.finding_on(Desk(heights)) == :hidden
+    distance = distance_to(points[0], points[1], vec2(F32(x), F32(y)))
+    if distance <= 6.0 { expect not is_blank }
+    if distance > 8.0 { expect is_blank }
+  }
 }

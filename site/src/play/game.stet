@@ -137,6 +137,7 @@ pub fn Game.examine(edit self) {
   claim identical(self, Game { ..old self, evidence: @evidence })
   claim @evidence.size == old @evidence.size
     and every k, note in @evidence { note.follows_from((old @evidence)[k], @desk) }
+  claim every note in @evidence { note.hides_no_harm(@as_new, @desk) }
 
   for edit note in @evidence { note.examine(@desk) }
   prove every k, note in @evidence { note.is_true_to(@as_new, @desk) } by {
