@@ -1,4 +1,4 @@
-import test_tabs { BrowserTab, css, open_tab, wait }
+import test_tabs { BrowserTab, css, open_tab, role, wait }
 import ./helpers {
   brightness, color, draw_frame, is_blue, is_orange, is_skin, is_yellow, ledger, loupe_color,
   open_desk, point, scrub, settle,
@@ -48,6 +48,21 @@ test "the card copies down the words that come up, and marks those that are crus
   scrub(tab, 270, 505, 340, 545, 6)
   expect tab.count(css(".lost")) == 1
   expect tab.texts(css(".verdict")) == ["1 of 7 recovered. 1 crushed for good."]
+}
+
+test "the card marks damaged words, which can be told from unread and crushed ones by ear too" {
+  set_time_limit(5m)
+  tab = open_desk()
+  blanks = tab.count(role(:img, "unread"))
+  tab.type("Pressure", "70")
+  scrub(tab, 435, 402, 750, 382, 1)
+  expect tab.count(css(".case li:nth-child(5) .damaged")) == 3
+  expect tab.count(role(:img, "damaged")) == 3 and tab.count(role(:img, "unread")) == blanks - 3
+  expect tab.texts(css(".verdict")) == ["0 of 7 recovered. 1 damaged."]
+
+  tab.type("Pressure", "100")
+  scrub(tab, 435, 402, 750, 382, 1)
+  expect tab.count(role(:img, "crushed")) == 3 and tab.count(css(".damaged")) == 0
 }
 
 test "the ledger follows the graphite from the pencil to the paper, the finger and the putty" {
@@ -412,6 +427,7 @@ test "the help gives advice and the keys" {
   tab = open_tab("/")
   tab.click("How it works")
   expect tab.has_text(css("dialog"), "leaves the dents white") and tab.is_visible("Press lighter")
+  expect tab.has_text(css("dialog"), "A damaged word may or may not come up.")
   tab.click("Back to the pad")
   expect not tab.is_visible("Press lighter")
 }

@@ -19,6 +19,7 @@ h2 { margin: 0; font: 600 0.72rem/1.4 var(--font-sans); letter-spacing: 0.13em; 
 .drawing .transcript::before { content: "sketch: "; color: #5c5040; }
 .read { animation: found 1.6s ease-out; }
 .blank { display: inline-block; height: 0.75em; border-radius: 2px; background: #2b26201f; }
+.damaged { outline: 2px dashed #8a4b00; outline-offset: -1px; background: #f2a71b; }
 .lost { background: repeating-linear-gradient(115deg, #8c1d17 0 2px, #8c1d1740 2px 4px); }
 
 @keyframes found { from { background: #fff3a0; box-shadow: 0 0 0 3px #fff3a0; } }

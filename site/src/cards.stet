@@ -35,6 +35,12 @@ view Transcribed(word: Word) {
       aria-label="unread"
       style.width="{min(word.text.size, 14)}ch"
     ></span>
+    :damaged => <span
+      class="blank damaged"
+      role="img"
+      aria-label="damaged"
+      style.width="{min(word.text.size, 14)}ch"
+    ></span>
     :lost => <span
       class="blank lost"
       role="img"

@@ -40,6 +40,11 @@ view Advice() {
   </p>
   <p>"Pressure in the red flattens the paper. Nothing brings back what was written there."</p>
   <p>
+    "The card marks a word as "
+    <b>"damaged"</b>
+    ", in amber, once any of its paper has been pressed down. A damaged word may or may not come up."
+  </p>
+  <p>
     "With the keyboard, Tab to the pad. The "
     <b>"arrow keys"</b>
     " move the tool, and holding "

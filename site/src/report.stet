@@ -51,10 +51,12 @@ fn verdict_on(playing: Game) -> Text {
   total = playing.evidence.size
   recovered = playing.evidence.count(note => note.is_all(:read))
   crushed = playing.evidence.count(note => note.has_any(:lost))
+  damaged = playing.evidence.count(note => note.has_any(:damaged) and not note.has_any(:lost))
   if recovered == total { return playing.story.ending }
 
   var verdict = "{recovered} of {total} recovered."
   if crushed > 0 { verdict.add(" {crushed} crushed for good.") }
+  if damaged > 0 { verdict.add(" {damaged} damaged.") }
   if playing.desk.on_pencil == 0 { verdict.add(" The pencil is used up.") }
   verdict
 }

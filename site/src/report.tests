@@ -64,3 +64,14 @@ test marks_after_line {
   70 => "Sell damaged, the damaged, watch. damaged"
   90 => "Sell damaged, the lost, watch. lost"
 }
+
+test "the verdict counts the damaged notes after the crushed ones" {
+  var playing = struck_through(90)
+  for at in [vec2(300, 525), vec2(80, 130)] {
+    playing.lift_hand()
+    playing.move_hand(Pose { at, pressure: 70, is_down: true })
+  }
+
+  playing.examine()
+  expect verdict_on(playing) == "0 of 7 recovered. 1 crushed for good. 2 damaged."
+}

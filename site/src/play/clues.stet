@@ -1,33 +1,45 @@
 // Judges what can be read on the page, by comparing each dent with the paper on either side of it.
 import shading { exp }
 import ../rules/desk { Desk, full_coat }
-import ../rules/grid { CellId }
+import ../rules/grid { CellId, Spot, cell_count }
 import ../rules/press { Height, Heights, is_no_higher }
 import ../writing/handwriting { Figure }
 import ../writing/notes { Kind, Note, SheetsAbove }
 import ../writing/paper { Dents, spot_at }
-import ../writing/strokes
+import ../writing/strokes { Stroke }
 
-// A clue that's been read has been copied down, so it stays read whatever happens to the page.
-pub type Finding = hidden | read | lost
+// A clue that's been read has been copied down, so it stays read whatever happens to the page. One
+// that's damaged may yet be read, or lost.
+pub type Finding = hidden | damaged | read | lost
+
+pub fn Finding.is_unread(self) -> Bool { self is :hidden | :damaged }
 
 // A short length of a line.
 data Patch { groove: Cells, banks: Cells }
 type Cells = List<CellId> where it.size > 0
 
 // A word or a drawing. It has no patches if it left no line to find, as when a sheet is inked all
-// over, and then it stays hidden.
+// over, and then it stays unread. Its patches are only samples, and `area` is all the paper in or
+// beside its lines.
 pub type Clue {
   pub readonly text: Text,
   pub readonly finding: Finding = :hidden,
   patches: List<Patch>,
+  area: List<CellId>,
 }
+  claim every patch in @patches {
+    (every cell in patch.groove { @area.has(cell) })
+      and every cell in patch.banks { @area.has(cell) }
+  }
 
 // The clues of one note.
 pub data Evidence { kind: Kind, sheets_above: SheetsAbove, clues: List<Clue> }
 
 const stations_per_patch = 10
 const bank_offsets: [F32; 4] = [-6, -5, 5, 6]
+
+// The paper beside a line goes out to its banks, with a cell to spare for rounding.
+const margin = 7
 
 // A line can be made out if it differs from its banks by this much, where white to black is 10,000.
 const legible_contrast = 2600
@@ -38,12 +50,53 @@ const faintest_relief = 5
 pub fn Evidence.of(note: Note, dents: Dents, heights: Heights) -> Evidence {
   claim every clue in result.clues { clue.finding == :hidden and clue.is_dented_in(heights) }
 
-  clues = note.figures.map(figure => Clue {
-    text: figure.text,
-    patches: patches_of(figure, dents, heights),
-  })
-
+  clues = note.figures.map(figure => Clue.of(figure, dents, heights))
   Evidence { kind: note.kind, sheets_above: note.sheets_above, clues }
+}
+
+fn Clue.of(figure: Figure, dents: Dents, heights: Heights) -> Clue {
+  patches = patches_of(figure, dents, heights)
+  var area = cells_near(figure.strokes.flat_map(stroke => spots_along(stroke)))
+  for patch in patches {
+    area.extend(patch.groove)
+    area.extend(patch.banks)
+  }
+
+  Clue { text: figure.text, patches, area }
+}
+
+fn spots_along(stroke: Stroke) -> List<Spot> {
+  var spots = strokes.stations(stroke, 2.0).map(station => spot_at(station.at))
+  if stroke.last() is some(end) { spots.push(spot_at(end)) }
+  spots
+}
+
+fn cells_near(spots: [Spot]) -> List<CellId> {
+  claim every cell in 0..cell_count {
+    result.has(cell) == any spot in spots { spot.is_within(margin, cell) }
+  }
+
+  var cells = List<CellId>(), listed = List.filled(cell_count, u8(0))
+  for at, spot in spots {
+    invariant every cell in 0..cell_count { cells.has(cell) == (listed[cell] == 1) }
+    invariant every cell in 0..cell_count {
+      (listed[cell] == 1) == any done in spots[..at] { done.is_within(margin, cell) }
+    }
+
+    spec before = listed
+    disc = spot.cells_within(margin)
+    for k, near in disc {
+      invariant every cell in 0..cell_count { cells.has(cell) == (listed[cell] == 1) }
+      invariant every cell in 0..cell_count {
+        (listed[cell] == 1) == (before[cell] == 1 or disc[..k].has(cell))
+      }
+
+      if listed[near] != 1 { cells.push(near) }
+      listed[near] = 1
+    }
+  }
+
+  cells
 }
 
 fn patches_of(figure: Figure, dents: Dents, heights: Heights) -> List<Patch> {
@@ -115,21 +168,24 @@ fn Patch.is_legible(self, on: Desk) -> Bool {
 }
 
 // It takes three quarters of a clue to read it, so it's lost once more than a quarter is crushed.
-pub fn Clue.examine(edit self, on: Desk) {
-  claim @follows_from(old self, on)
+pub fn Clue.examine(edit self, as_new: Heights, on: Desk) {
+  claim @follows_from(old self, as_new, on)
 
-  if @finding != :hidden or @patches.is_empty() { return }
-  if @patches.count(patch => patch.is_legible(on)) * 4 >= @patches.size * 3 {
+  if not @finding.is_unread() { return }
+  legible = @patches.count(patch => patch.is_legible(on))
+  if legible > 0 and legible * 4 >= @patches.size * 3 {
     @finding = :read
   } else if @patches.count(patch => patch.is_flat(on.heights)) * 4 > @patches.size {
     @finding = :lost
+  } else if @area.any(cell => on.heights[cell] < as_new[cell]) {
+    @finding = :damaged
   }
 }
 
-pub fn Evidence.examine(edit self, on: Desk) {
-  claim @follows_from(old self, on)
+pub fn Evidence.examine(edit self, as_new: Heights, on: Desk) {
+  claim @follows_from(old self, as_new, on)
 
-  for edit clue in @clues { clue.examine(on) }
+  for edit clue in @clues { clue.examine(as_new, on) }
 }
 
 pub fn Evidence.is_all(self, finding: Finding) -> Bool {
@@ -140,18 +196,25 @@ pub fn Evidence.has_any(self, finding: Finding) -> Bool {
   @clues.any(clue => clue.finding == finding)
 }
 
+pub fn Evidence.has_more_to_read(self) -> Bool { @clues.any(clue => clue.finding.is_unread()) }
+
 // ## What the card promises
 
-pub spec fn Evidence.follows_from(self, before: Evidence, on: Desk) -> Bool {
+pub spec fn Evidence.follows_from(self, before: Evidence, as_new: Heights, on: Desk) -> Bool {
   identical(self, Evidence { ..before, clues: @clues })
     and @clues.size == before.clues.size
-    and every k, clue in @clues { clue.follows_from(before.clues[k], on) }
+    and every k, clue in @clues { clue.follows_from(before.clues[k], as_new, on) }
 }
 
 // Whether this is what an honest look at the page makes of the clue that it was before.
-pub spec fn Clue.follows_from(self, before: Clue, on: Desk) -> Bool {
-  identical(self, Clue { ..before, finding: @finding })
-    and if before.finding is :hidden { @is_fairly_judged(on) } else { @finding == before.finding }
+pub spec fn Clue.follows_from(self, before: Clue, as_new: Heights, on: Desk) -> Bool {
+  identical(self, Clue { ..before, finding: @finding }) and match before.finding {
+    :read | :lost => @finding == before.finding
+    :hidden | :damaged => @is_fairly_judged(on)
+      and if @finding is :hidden | :damaged {
+        (@finding is :damaged) == (before.finding is :damaged or @is_pressed_down(as_new, on))
+      }
+  }
 }
 
 spec fn Clue.is_fairly_judged(self, on: Desk) -> Bool {
@@ -159,12 +222,17 @@ spec fn Clue.is_fairly_judged(self, on: Desk) -> Bool {
   plain = @patches.count(patch => patch.is_plain(on))
   flat = @patches.count(patch => patch.is_flat(on.heights))
   leveled = @patches.count(patch => patch.is_leveled(on))
-  damaged = @patches.count(patch => not patch.is_whole(on))
+  broken = @patches.count(patch => not patch.is_whole(on))
   match @finding {
     :read => shown > 0 and shown * 4 >= @patches.size * 3
-    :lost => flat * 4 > @patches.size and damaged * 4 > @patches.size
-    :hidden => (plain == 0 or plain * 4 < @patches.size * 3) and leveled * 4 <= @patches.size
+    :lost => flat * 4 > @patches.size and broken * 4 > @patches.size
+    :hidden | :damaged =>
+      (plain == 0 or plain * 4 < @patches.size * 3) and leveled * 4 <= @patches.size
   }
+}
+
+spec fn Clue.is_pressed_down(self, as_new: Heights, on: Desk) -> Bool {
+  any cell in @area { on.heights[cell] < as_new[cell] }
 }
 
 // The least graphite that stands out against clean paper.
@@ -214,11 +282,12 @@ pub spec fn Evidence.is_true_to(self, as_new: Heights, on: Desk) -> Bool {
   every clue in @clues { clue.is_true_to(as_new, on) }
 }
 
-// A clue isn't read unless the pencil has been used, or lost unless the paper beside one of its
-// lines is lower than when it was new.
+// A clue isn't read unless the pencil has been used, or damaged or lost unless some of its paper is
+// lower than when it was new.
 spec fn Clue.is_true_to(self, as_new: Heights, on: Desk) -> Bool {
   @is_dented_in(as_new) and match @finding {
     :hidden => true
+    :damaged => @is_pressed_down(as_new, on)
     :read => on.on_pencil < desk.supply
     :lost => any patch in @patches {
       any cell in patch.banks { on.heights[cell] < as_new[cell] }
@@ -227,7 +296,7 @@ spec fn Clue.is_true_to(self, as_new: Heights, on: Desk) -> Bool {
 }
 
 pub proof fn looking_invents_nothing(note: Evidence, before: Evidence, as_new: Heights, on: Desk) {
-  require before.is_true_to(as_new, on) and note.follows_from(before, on)
+  require before.is_true_to(as_new, on) and note.follows_from(before, as_new, on)
   require is_no_higher(on.heights, as_new)
 
   claim note.is_true_to(as_new, on)
@@ -238,12 +307,12 @@ pub proof fn looking_invents_nothing(note: Evidence, before: Evidence, as_new: H
 }
 
 proof fn clue_stays_true(clue: Clue, before: Clue, as_new: Heights, on: Desk) {
-  require before.is_true_to(as_new, on) and clue.follows_from(before, on)
+  require before.is_true_to(as_new, on) and clue.follows_from(before, as_new, on)
   require is_no_higher(on.heights, as_new)
 
   claim clue.is_true_to(as_new, on)
 
-  if before.finding is :hidden and clue.finding is :lost {
+  if before.finding.is_unread() and clue.finding is :lost {
     if clue.patches.first_where(patch => patch.is_flat(on.heights)) is some(patch) {
       flat_means_pressed(patch, as_new, on.heights)
     }

@@ -18,14 +18,14 @@ fn dented(depth: u8) -> Heights {
 
 fn clue_on(heights: Heights) -> Clue { Evidence.of(line, paper.dents_of([line]), heights).clues[0] }
 
-fn Clue.finding_on(take self, on: Desk) -> Finding {
-  @examine(on)
+fn Clue.finding_on(take self, as_new: Heights, on: Desk) -> Finding {
+  @examine(as_new, on)
   @finding
 }
 
 test "a dent that's lost in the grain of a new page isn't called crushed" {
   heights = dented(each(0, 5, 6))
-  expect clue_on(heights).finding_on(Desk(heights)) == :hidden
+  expect clue_on(heights).finding_on(heights, Desk(heights)) == :hidden
 }
 
 // Goes over the line's first patches and their banks.
@@ -40,14 +40,14 @@ fn shade_along(edit on: Desk, patches: Int, pressure: Pressure) {
 fn finding_after(depth: u8, patches: Int, pressure: Pressure) -> Finding {
   var on = Desk(dented(depth))
   shade_along(edit on, patches, pressure)
-  clue_on(dented(depth)).finding_on(on)
+  clue_on(dented(depth)).finding_on(dented(depth), on)
 }
 
 test finding_after {
   60, 6, 30  => :hidden
   60, 8, 30  => :read
   10, 10, 60 => :hidden
-  60, 1, 100 => :hidden
+  60, 1, 100 => :damaged
   60, 3, 100 => :lost
 }
 
@@ -57,9 +57,21 @@ test "a word that has been read isn't lost, and one that's lost isn't read on an
   shade_along(edit crushed, 10, 100)
 
   var early = clue_on(dented(60)), late = clue_on(dented(60))
-  early.examine(shaded)
-  late.examine(crushed)
-  expect early.finding_on(crushed) == :read and late.finding_on(shaded) == :lost
+  early.examine(dented(60), shaded)
+  late.examine(dented(60), crushed)
+  expect early.finding_on(dented(60), crushed) == :read
+  expect late.finding_on(dented(60), shaded) == :lost
+}
+
+test "a damaged word can still be read, or crushed" {
+  var on = Desk(dented(60)), clue = clue_on(dented(60))
+  shade_along(edit on, 1, 100)
+  clue.examine(dented(60), on)
+  expect clue.finding == :damaged
+
+  (pressure, finding) = each((30, Finding.read), (100, Finding.lost))
+  shade_along(edit on, 10, pressure)
+  expect clue.finding_on(dented(60), on) == finding
 }
 
 // These fall in a small square, so that a cell is often near a line's side or end.
@@ -71,7 +83,7 @@ fn distance_to(from: Vec2, to: Vec2, at: Vec2) -> F32 {
   (from + heading * along - at).length()
 }
 
-test "a micron off any cell near a line takes away its ordinary blank, and one further off doesn't" (
+test "a word is damaged by a micron off any cell near its line, and not by one further off" (
   ends: [(Near, Near); 2],
   places: [(Near, Near); 20],
   is_lost_in_grain: Bool,
@@ -85,9 +97,9 @@ test "a micron off any cell near a line takes away its ordinary blank, and one f
   for (x, y) in places {
     var heights = as_new
     heights[y * 800 + x] -= 1
-    is_blank = clue.finding_on(Desk(heights)) == :hidden
+    finding = clue.finding_on(as_new, Desk(heights))
     distance = distance_to(points[0], points[1], vec2(F32(x), F32(y)))
-    if distance <= 6.0 { expect not is_blank }
-    if distance > 8.0 { expect is_blank }
+    if distance <= 6.0 { expect finding == :damaged }
+    if distance > 8.0 { expect finding == :hidden }
   }
 }

@@ -22,10 +22,10 @@ pub type Game {
   pub readonly draft: Draft? = none,
   story_number: Size = 0,
   is_players: Bool = false,
-  as_new: ProofOnly<Heights>,
+  as_new: Heights,
 }
-  // No word is read on a page that has had no graphite, or called crushed where nothing has pressed
-  // the paper down.
+  // No word is read on a page that has had no graphite, or called damaged or crushed where nothing
+  // has pressed the paper down.
   claim every note in @evidence { note.is_true_to(@as_new, @desk) }
   claim is_no_higher(@desk.heights, @as_new)
   claim every pub method { @can_follow(old self) }
@@ -51,7 +51,7 @@ pub fn Game.of(take story: Story, grain: u16) -> Game {
   dents = paper.dents_of(story.notes)
   heights = paper.heights_of(dents, grain)
   evidence = story.notes.map(note => Evidence.of(note, dents, heights))
-  Game { story, as_new: proof_only(heights), desk: Desk(heights), evidence }
+  Game { story, as_new: heights, desk: Desk(heights), evidence }
 }
 
 // The page below has the dents of what the player wrote, or else those of the next story.
@@ -81,7 +81,7 @@ fn Game.turn_to(edit self, take story: Story) {
   }
 }
 
-fn Game.has_more_to_read(self) -> Bool { @evidence.any(note => note.has_any(:hidden)) }
+fn Game.has_more_to_read(self) -> Bool { @evidence.any(note => note.has_more_to_read()) }
 
 fn Game.has_ink(self) -> Bool { @draft is some(writing) and not writing.lines.is_empty() }
 
@@ -132,14 +132,14 @@ pub fn Game.turn_pencil(edit self) {
   @pencil_turns += 1
 }
 
-// Looks over the page for clues that have come up, or been crushed.
+// Looks over the page for clues that have come up, or been damaged or crushed.
 pub fn Game.examine(edit self) {
   claim identical(self, Game { ..old self, evidence: @evidence })
   claim @evidence.size == old @evidence.size
-    and every k, note in @evidence { note.follows_from((old @evidence)[k], @desk) }
+    and every k, note in @evidence { note.follows_from((old @evidence)[k], @as_new, @desk) }
   claim every note in @evidence { note.hides_no_harm(@as_new, @desk) }
 
-  for edit note in @evidence { note.examine(@desk) }
+  for edit note in @evidence { note.examine(@as_new, @desk) }
   prove every k, note in @evidence { note.is_true_to(@as_new, @desk) } by {
     clues.looking_invents_nothing(note, (old @evidence)[k], @as_new, @desk)
   }

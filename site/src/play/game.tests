@@ -40,7 +40,7 @@ test "only the words that have been shaded are read" {
 test "patient shading reveals every note of every story, with graphite to spare" {
   var playing = Game.of(stories.numbered(each(0..4)), 9)
   for _ in 0..3 { playing.work(:pencil, 22) }
-  expect playing.clues_that_are(:hidden) == "" and playing.clues_that_are(:lost) == ""
+  expect playing.evidence.all(note => note.is_all(:read))
   expect playing.desk.on_pencil > desk.supply / 2
 }
 
@@ -101,6 +101,9 @@ test "a sheet that's inked all over dents no line, so nothing is read or crushed
 
   playing.work(:pencil, 30, bottom: 200)
   expect playing.clues_that_are(:hidden) == "your own hand"
+
+  playing.work(:pencil, 100, bottom: 200)
+  expect playing.clues_that_are(:damaged) == "your own hand" and playing.is_under_way()
 }
 
 test "putting the pen down without writing goes on to the next story" {
@@ -143,7 +146,7 @@ test "a word that heavy taps push down with its dent whole isn't given up, and c
   }
 
   playing.examine()
-  expect playing.clues_that_are(:lost) == ""
+  expect playing.clues_that_are(:lost) == "" and playing.evidence[6].clues[0].finding == :damaged
 
   playing.work(:putty, 100, right: 360)
   for _ in 0..3 { playing.work(:pencil, 15, right: 360) }

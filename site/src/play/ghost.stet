@@ -27,7 +27,7 @@ pub type Ghost { chores: List<Chore>, page_number: Size, activity: Activity = :r
 pub fn Ghost.new(playing: Game) -> Ghost {
   var chores = List<Chore>(), has_shown_off = false
   for k, note in playing.story.notes {
-    if not playing.evidence[k].has_any(:hidden) { continue }
+    if not playing.evidence[k].has_more_to_read() { continue }
     chores.append(ways_to_read(note, k))
     if note.kind is :drawing and note.sheets_above >= 2 and not has_shown_off {
       chores.append(way_to_invert(note))
@@ -136,7 +136,7 @@ fn Ghost.step(edit self, edit playing: Game, seconds: F32) {
 fn Ghost.finish_chore(edit self, edit playing: Game) {
   playing.examine()
   _ = @chores.remove(0)
-  @chores.retain(chore => chore.for_note.map(k => playing.evidence[k].has_any(:hidden)) else true)
+  @chores.retain(chore => chore.for_note.map(k => playing.evidence[k].has_more_to_read()) else true)
   @activity = :reaching(0)
 }
 

@@ -70,9 +70,23 @@ test "the ghost leaves the player's page on the pad if there's a note on it that
   }
 
   _ = finish_page(edit playing)
-  expect playing.evidence[0].has_any(:hidden)
+  expect playing.evidence[0].has_any(:damaged)
 
   var helper = Ghost(playing)
   helper.work(edit playing, 90)
   expect playing.page_number == 0 and helper.chores.is_empty()
+}
+
+test "the ghost reads a damaged note" {
+  var playing = Game()
+  for at in [vec2(200, 200), vec2(260, 300), vec2(320, 200)] {
+    playing.move_hand(Pose { tool: :pen, at, is_down: true })
+  }
+
+  playing.move_hand(Pose { at: vec2(260, 300), pressure: 70, is_down: true })
+  playing.examine()
+  expect playing.evidence[0].is_all(:damaged)
+
+  _ = finish_page(edit playing)
+  expect playing.evidence[0].is_all(:read)
 }
