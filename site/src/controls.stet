@@ -1,14 +1,17 @@
 // What the player has chosen and done. Handlers leave it here, and the next frame takes it.
 import shading { Vec2, vec2 }
 import ./play/hand { Pose, Tool }
+import ./play/settings { Settings }
 import ./play/stylus
 import ./play/turn { Input }
 import ./rules/press { Pressure }
 
 pub var tool = Tool.pencil
 
+var settings = Settings()
+live setting = @settings.pressure_of(@tool)
+
 // A stylus overrides the setting, but only while it's on the paper.
-var setting: Pressure = 30
 var stylus_pressure: Pressure? = none
 pub live pressure = @stylus_pressure else @setting
 
@@ -29,11 +32,17 @@ pub fn send(input: Input) { @inputs.push(input) }
 pub fn toggle_watching() { @is_watching = not @is_watching }
 
 // Shows what the ghost is holding, and leaves that for the player to take over.
-pub fn mirror(pose: Pose) { (@tool, @setting) = (pose.tool, pose.pressure) }
+pub fn mirror(pose: Pose) {
+  @tool = pose.tool
+  @settings.set(pose.tool, pose.pressure)
+}
 
 pub fn choose(chosen: Tool) { (@tool, @is_watching) = (chosen, false) }
 
-pub fn set_pressure(wanted: Int) { (@setting, @is_watching) = (wanted.clamp(0, 100), false) }
+pub fn set_pressure(wanted: Int) {
+  @settings.set(@tool, wanted.clamp(0, 100))
+  @is_watching = false
+}
 
 pub fn add_pressure(steps: Int) { set_pressure(@setting + steps) }
 

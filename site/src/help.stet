@@ -38,7 +38,9 @@ view Advice() {
     "A " <b>"finger"</b> " pushes graphite into the dents, and " <b>"putty"</b>
     " lifts it from the ridges first. Use both, and the words turn dark on white."
   </p>
-  <p>"Pressure in the red flattens the paper. Nothing brings back what was written there."</p>
+  <p>
+    "Each tool keeps its own pressure. A pencil in the red flattens the paper, and nothing brings back a word that it has crushed."
+  </p>
   <p>
     "The card marks a word as "
     <b>"damaged"</b>

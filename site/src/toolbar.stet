@@ -54,11 +54,12 @@ action leave_page(for_pen: Bool = false) {
   }
 }
 
-table feel(pressure: Pressure) -> Str {
-  0..=19                  => "Feather"
-  20..=39                 => "Light"
-  40..=desk.safe_pressure => "Firm"
-  else                    => "Crushing"
+table feel(tool: Tool, pressure: Pressure) -> Str {
+  _       | 0..=19                  => "Feather"
+  _       | 20..=39                 => "Light"
+  _       | 40..=desk.safe_pressure => "Firm"
+  :pencil | _                       => "Crushing"
+  _       | _                       => "Hard"
 }
 
 pub view Toolbar() {
@@ -123,21 +124,20 @@ view ToolButton(tool: Tool, tip: Str, keys: Str, children: view()) {
 }
 
 view PressureSlider() {
-  <div
-    class="pressure"
-    class.crushing={controls.pressure > desk.safe_pressure}
-    style.--safe="{desk.safe_pressure}%"
-  >
+  // Only the pencil can crush, so the others are safe all the way up.
+  safe = if controls.tool is :pencil { desk.safe_pressure } else { 100 }
+
+  <div class="pressure" class.crushing={controls.pressure > safe} style.--safe="{safe}%">
     <input
       type="range"
       aria-label="Pressure"
       min="0"
       max="100"
-      data-tip="Pressure, which the wheel changes too"
+      data-tip="This tool's pressure, which the wheel changes too"
       data-tip-keys="[ ]"
       value={Int(controls.pressure)}
       on.input={controls.set_pressure(value)}
     />
-    <output>{feel(controls.pressure)}</output>
+    <output>{feel(controls.tool, controls.pressure)}</output>
   </div>
 }

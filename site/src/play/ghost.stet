@@ -91,13 +91,13 @@ pub fn Ghost.work(edit self, edit playing: Game, seconds: F32) {
   }
 }
 
-// It keeps the rules that the player does, and never crushes anything. The player may take over at
-// its pressure, so it never raises that into the red, whatever it's holding.
+// It keeps the rules that the player does, and never crushes anything. The tool that it holds is
+// left at its pressure, so it never sets one above the safe limit.
 pub spec fn is_careful_work(now: Game, before: Game) -> Bool {
   now.can_follow(before)
     and now.is_unharmed_since(before)
     and now.has_kept_track(before)
-    and now.hand.pose.pressure <= max(before.hand.pose.pressure, desk.safe_pressure)
+    and (now.hand.pose.pressure <= desk.safe_pressure or identical(now.hand.pose, before.hand.pose))
 }
 
 fn Ghost.step(edit self, edit playing: Game, seconds: F32) {

@@ -68,7 +68,7 @@ test "a player who takes the pencil while the ghost is erasing crushes nothing" 
     }
   }
 
-  // The slider stays where the ghost left it.
+  // The ghost's pressure is safe even for a pencil.
   pressure = playing.hand.pose.pressure
   Turn { inputs: stroke(:pencil, pressure, 520), pressure, seconds: 0.1 }.play(
     edit playing,
