@@ -155,6 +155,44 @@ test "the ghost sets the pressure of the tool that it holds, and of no other" {
   expect settings(tab) == ["35", "30", "75"]
 }
 
+test "a tool that's held still marks the page only when it's pressed harder than before" {
+  set_time_limit(5m)
+  tab = open_desk()
+  point(tab, 400, 60)
+  tab.pointer_down()
+  wait(300ms)
+  landed = ledger(tab)[1]
+
+  // The pressure is back where it was before the next frame.
+  for pressure in ["60", "30"] { tab.type("Pressure", pressure) }
+  wait(300ms)
+  pressed = ledger(tab)[1]
+  expect pressed > landed > 0
+
+  tab.type("Pressure", "60")
+  wait(300ms)
+  tab.pointer_up()
+  tab.type("Pressure", "100")
+  wait(300ms)
+  expect ledger(tab)[1] == pressed
+}
+
+test "a pencil that was let go while the ghost had the tools isn't pressed into the paper" {
+  set_time_limit(5m)
+  tab = open_desk()
+  point(tab, 600, 392)
+  tab.pointer_down()
+  wait(300ms)
+  landed = ledger(tab)
+
+  // All of this comes between two frames.
+  tab.press("w")
+  tab.pointer_up()
+  tab.type("Pressure", "100")
+  wait(300ms)
+  expect ledger(tab) == landed and tab.texts(css(".verdict")) == ["0 of 7 recovered."]
+}
+
 test "the keyboard alone can move a tool and shade with it" {
   set_time_limit(5m)
   tab = open_desk()

@@ -24,6 +24,7 @@ var wheel_carry = 0.0
 
 // The pointer that's holding the tool down. Any other finger on the screen is ignored meanwhile.
 var holder: Int? = none
+pub live is_held_down = @holder is not none
 
 pub fn take_inputs() -> List<Input> { replace(edit @inputs, []) }
 
@@ -42,6 +43,7 @@ pub fn choose(chosen: Tool) { (@tool, @is_watching) = (chosen, false) }
 pub fn set_pressure(wanted: Int) {
   @settings.set(@tool, wanted.clamp(0, 100))
   @is_watching = false
+  if @is_held_down { send(:press(@tool, @pressure)) }
 }
 
 pub fn add_pressure(steps: Int) { set_pressure(@setting + steps) }
@@ -91,5 +93,5 @@ pub fn pointer_move(event: PointerEvent) {
 
   if event.pen and @holder is not none { @stylus_pressure = stylus.pressure_for(event.pressure) }
   at = vec2(F32(event.client_x), F32(event.client_y))
-  send(:move(Pose { tool: @tool, at, pressure: @pressure, is_down: @holder is not none }))
+  send(:move(Pose { tool: @tool, at, pressure: @pressure, is_down: @is_held_down }))
 }

@@ -84,6 +84,7 @@ fn take_turn(edit playing: Game, edit helper: Ghost?, seconds: F32, place: Place
     is_watching: controls.is_watching,
     tool: controls.tool,
     pressure: controls.pressure,
+    is_held_down: controls.is_held_down,
     seconds,
   }
 

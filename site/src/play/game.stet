@@ -118,11 +118,13 @@ pub fn Game.move_hand(edit self, pose: Pose) {
   if pose.is_down and not pose.is_ghostly and @desk.on_pencil < desk.supply { @is_players = true }
 }
 
-// The hand takes up a tool where it is, without waiting for the pointer to move.
-pub fn Game.hold(edit self, tool: Tool, pressure: Pressure) {
-  claim Pose { ..old @hand.pose, tool, pressure }.can_crush() or @is_unharmed_since(old self)
+// The hand takes up a tool where it is, without waiting for the pointer to move. That never puts it
+// to the paper, but may lift it.
+pub fn Game.hold(edit self, tool: Tool, pressure: Pressure, stays_down: Bool = true) {
+  claim (stays_down and Pose { ..old @hand.pose, tool, pressure }.can_crush())
+    or @is_unharmed_since(old self)
 
-  @move_hand(Pose { ..@hand.pose, tool, pressure })
+  @move_hand(Pose { ..@hand.pose, tool, pressure, is_down: @hand.pose.is_down and stays_down })
 }
 
 pub fn Game.lift_hand(edit self) { @move_hand(Pose { ..@hand.pose, is_down: false }) }

@@ -17,11 +17,13 @@ pub data Pose {
   is_ghostly: Bool = false,
 }
 
-// `until_dab` is how much further the tool has to travel before its next dab. `changed` covers all
-// the dabs since it was last taken.
+// `until_dab` is how much further the tool has to travel before its next dab, and `hardest` is the
+// highest pressure that it has had since it landed or last moved. `changed` covers all the dabs
+// since it was last taken.
 pub type Hand {
   pub readonly pose: Pose = Pose { at: vec2(400, 300) },
   until_dab: F32 = 0.0,
+  hardest: Pressure = 0,
   dabs: u16 = 0,
   pub readonly changed: Region? = none,
 }
@@ -56,20 +58,48 @@ spec fn Pose.accounts_for(self, on: Desk, before: Desk) -> Bool {
 
 pub fn is_on_page(at: Vec2) -> Bool { 0 <= at.x < F32(columns) and 0 <= at.y < F32(rows) }
 
-// Dabs are spaced by distance, so a stroke leaves the same mark however quickly it's made.
+// A stylus is never held quite still, so a tool hasn't moved until it's over another cell.
+fn Pose.has_stayed(self, from: Pose) -> Bool {
+  from.is_down and from.tool == @tool and from.at.map(shading.round) == @at.map(shading.round)
+}
+
+// Dabs are spaced by distance, so a stroke leaves the same mark however quickly it's made. A tool
+// that stays in one place dabs each time that it's pressed harder than before.
 pub fn Hand.move(edit self, edit on: Desk, to: Pose) {
   claim identical(@pose, to) and to.accounts_for(on, old on)
   claim if not to.is_down or to.tool is :pen { identical(on, old on) }
   claim @has_kept_track(on, old self, old on)
 
+  spec has_stayed = to.is_down and to.tool is not :pen and to.has_stayed(old @pose)
+  claim if to.is_down and to.tool is not :pen {
+    @hardest == if has_stayed { max(old @hardest, to.pressure) } else { to.pressure }
+  }
+
+  // A tool that's held still does nothing until it's pressed harder, and then a pencil in the red
+  // crushes just as one dab does.
+  spec is_still = has_stayed and to.at == old @pose.at
+  spec under_tip = spot_at(to.at).cell()
+  claim if is_still and to.pressure <= old @hardest { identical(on, old on) }
+  claim if is_still and to.pressure > old @hardest and to.can_crush() and is_on_page(to.at) {
+    on.heights[under_tip] == desk.crushed((old on.heights)[under_tip], to.pressure)
+  }
+
   from = replace(edit @pose, to)
   if not to.is_down or to.tool is :pen { return }
+  if not to.has_stayed(from) {
+    @hardest = to.pressure
+  } else if to.pressure > @hardest {
+    @hardest = to.pressure
+    @dab(edit on, to.at, vec2(1, 0))
+  }
+
   if not from.is_down or from.tool != to.tool {
     @dab(edit on, to.at, vec2(1, 0))
     @until_dab = @spacing(on)
     return
   }
 
+  if to.at == from.at { return }
   span = to.at - from.at
   heading = span.normalize_or_zero()
   while @until_dab < span.length() {

@@ -7,15 +7,18 @@ import ./ghost { Ghost }
 import ./hand { Pose, Tool }
 
 // Each move has its own tool and pressure, since a stylus reports several in a frame. A step is
-// a key's move, whose place is measured from wherever the hand is.
-pub type Input = move(Pose) | step(Pose) | turn_pencil | tear_off
+// a key's move, whose place is measured from wherever the hand is. A press is a change of pressure
+// while the player is holding the tool down.
+pub type Input = move(Pose) | step(Pose) | press(Tool, Pressure) | turn_pencil | tear_off
 
-// `tool` and `pressure` are what the controls are set to now, after all of the inputs.
+// `tool` and `pressure` are what the controls are set to now, after all of the inputs, and
+// `is_held_down` is whether a pointer is still on the paper.
 pub data Turn {
   inputs: List<Input> = [],
   is_watching: Bool = false,
   tool: Tool = :pencil,
   pressure: Pressure = 30,
+  is_held_down: Bool = false,
   seconds: F32,
 }
 
@@ -26,6 +29,8 @@ pub fn Turn.play(self, edit playing: Game, edit helper: Ghost?) {
   claim @can_turn_page(old playing) or playing.is_same_page(old playing)
 
   for input in @inputs {
+    invariant playing.can_follow(old playing) and playing.has_kept_track(old playing)
+    invariant @can_crush() or playing.is_unharmed_since(old playing)
     invariant @can_turn_page(old playing)
       or (playing.is_same_page(old playing) and not playing.has_pen())
 
@@ -37,6 +42,7 @@ pub fn Turn.play(self, edit playing: Game, edit helper: Ghost?) {
         playing.move_hand(pose)
       }
       :step(pose) => take_step(edit playing, pose)
+      :press(tool, pressure) => if helper is none { playing.hold(tool, pressure) }
     }
   }
 
@@ -48,7 +54,7 @@ pub fn Turn.play(self, edit playing: Game, edit helper: Ghost?) {
   if edit helper is some(unseen) {
     unseen.work(edit playing, @seconds)
   } else {
-    playing.hold(@tool, @pressure)
+    playing.hold(@tool, @pressure, stays_down: @is_held_down)
   }
 }
 
@@ -68,12 +74,19 @@ fn take_step(edit playing: Game, step: Pose) {
 // Whether the player has asked for another page, had the pen, or left the pad to the ghost.
 pub spec fn Turn.can_turn_page(self, before: Game) -> Bool {
   @is_watching or before.has_pen() or @tool is :pen or any input in @inputs {
-    input is :tear_off or ((input is :move(pose) | :step(pose)) and pose.tool is :pen)
+    input is :tear_off | :press(:pen, _)
+      or ((input is :move(pose) | :step(pose)) and pose.tool is :pen)
   }
 }
 
-// Whether the player has had the pencil in the red.
+// Whether the player has had the pencil on the paper, and in the red.
 pub spec fn Turn.can_crush(self) -> Bool {
-  (not @is_watching and @tool is :pencil and @pressure > desk.safe_pressure)
-    or any input in @inputs { (input is :move(pose) | :step(pose)) and pose.can_crush() }
+  (not @is_watching and @is_held_down and @tool is :pencil and @pressure > desk.safe_pressure)
+    or any input in @inputs {
+      match input {
+        :move(pose) | :step(pose) => pose.can_crush()
+        :press(tool, pressure) => tool is :pencil and pressure > desk.safe_pressure
+        :turn_pencil | :tear_off => false
+      }
+    }
 }

@@ -47,10 +47,8 @@ test "the player's first press draws no line from where the ghost was" {
   expect playing.hand.pose.is_down
 
   before = playing.desk.on_paper()
-  Turn { inputs: stroke(:pencil, 30, 550)[..1].map(input => input), seconds: 0.1 }.play(
-    edit playing,
-    edit helper,
-  )
+  inputs = stroke(:pencil, 30, 550)[..1].map(input => input)
+  Turn { inputs, is_held_down: true, seconds: 0.1 }.play(edit playing, edit helper)
   expect helper is none and playing.hand.pose.is_down
   expect 0 < playing.desk.on_paper() - before < 10_000
 }
@@ -87,4 +85,43 @@ test "a step starts from the nearest place on the page, stops at its edge, and e
   expect playing.hand.pose.at == vec2(0, 599) and not playing.hand.pose.is_down
   expect playing.desk.coats[592 * 800..593 * 800].any(coat => coat > 0)
   expect playing.desk.coats[..570 * 800].all(coat => coat == 0)
+}
+
+test "pressing harder in one place shades and then crushes, and nothing else there does" {
+  new = Game()
+  var playing = Game(), helper: Ghost? = none
+  held = Turn { is_held_down: true, seconds: 0.1 }
+  landing = Input.move(Pose { at: vec2(400, 60), is_down: true })
+  Turn { ..held, inputs: [landing] }.play(edit playing, edit helper)
+  landed = playing.desk.on_paper()
+
+  Turn { ..held, pressure: 60 }.play(edit playing, edit helper)
+  expect playing.desk.on_paper() > landed and playing.desk.heights == new.desk.heights
+
+  Turn { ..held, pressure: 100 }.play(edit playing, edit helper)
+  expect lowering(playing, new, 400, 60) > 0
+
+  crushed = copy playing.desk
+  for pressure in [40, 100, 100] { Turn { ..held, pressure }.play(edit playing, edit helper) }
+  expect playing.desk == crushed
+
+  Turn { inputs: [:move(Pose { at: vec2(500, 60) })], seconds: 0.1 }.play(edit playing, edit helper)
+  Turn { pressure: 100, seconds: 0.1 }.play(edit playing, edit helper)
+  expect playing.desk == crushed
+}
+
+test "a press that comes while the ghost has the pencil on the paper crushes nothing" {
+  var playing = Game(), helper: Ghost? = none
+  Turn { is_watching: true, seconds: 2 }.play(edit playing, edit helper)
+  expect playing.hand.pose.is_down
+
+  pressing = Turn {
+    inputs: [:press(:pencil, 100)],
+    pressure: 100,
+    is_held_down: true,
+    seconds: 0.1,
+  }
+
+  pressing.play(edit playing, edit helper)
+  expect helper is none and playing.desk.heights == Game().desk.heights
 }
