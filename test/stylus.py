@@ -12,8 +12,9 @@ import sys
 import tempfile
 import threading
 
-# This runs in the page. Events that are sent with no wait between them all arrive in one frame.
-STEPS = """(async () => {
+# Steps run in the page, after this. Events that are sent with no wait between them all arrive in
+# one frame.
+HELPERS = """
   const find = selector => document.querySelector(selector)
   const until = async condition => {
     while (!condition()) await new Promise(requestAnimationFrame)
@@ -33,15 +34,23 @@ STEPS = """(async () => {
     }
     send("pointerup", left, bottom, 0, pointerType)
   }
+  const slider = () => find("input[type=range]")
+  const setPressure = pressure => {
+    slider().value = pressure
+    slider().dispatchEvent(new Event("input", { bubbles: true }))
+  }
   const seen = {}
   const look = async (name, steps) => {
     const before = onPaper()
     steps()
     await until(() => onPaper() !== before)
-    seen[name] = [find("input[type=range]").value, find(".verdict").textContent]
+    seen[name] = [slider().value, find(".verdict").textContent]
   }
 
   await until(() => onPaper() === "0")
+"""
+
+STEPS = """
   await look("a mouse", () => scrub(700, 560, 720, 570, 1, "mouse"))
   await look("a light stroke, and then a jab elsewhere", () => {
     scrub(40, 255, 310, 360, 0.55)
@@ -54,8 +63,7 @@ STEPS = """(async () => {
     scrub(270, 505, 340, 545, 0.95)
     send("pointerdown", 760, 130, 0.2)
   })
-  return seen
-})()"""
+"""
 
 # The pressure on the slider, and the card's verdict.
 EXPECTED = {
@@ -67,6 +75,40 @@ EXPECTED = {
         "1 of 7 recovered. 1 crushed for good.",
     ],
 }
+
+# The first stroke runs through "Sell the watch.", and the last press is on "Sell".
+FORCE_STEPS = """
+  setPressure(80)
+  await look("it lands lightly", () => send("pointerdown", 435, 402, 0.3))
+  await look("it goes on at half force", () => send("pointermove", 700, 385, 0.5))
+  await look("it lifts", () => {
+    send("pointermove", 750, 382, 0.5)
+    send("pointerup", 750, 382, 0)
+  })
+  await look("it lands at half force", () => send("pointerdown", 760, 90, 0.5))
+  await look("it goes on lightly", () => send("pointermove", 760, 130, 0.3))
+  await look("it presses in one place, and eases", () => {
+    send("pointerup", 760, 130, 0)
+    send("pointerdown", 470, 400, 0.2)
+    send("pointermove", 470, 400, 0.9)
+    send("pointermove", 470, 400, 0.2)
+  })
+"""
+
+FORCE_EXPECTED = {
+    "it lands lightly": ["9", "0 of 7 recovered."],
+    "it goes on at half force": ["25", "0 of 7 recovered."],
+    "it lifts": ["80", "0 of 7 recovered."],
+    "it lands at half force": ["80", "0 of 7 recovered."],
+    "it goes on lightly": ["9", "0 of 7 recovered."],
+    "it presses in one place, and eases": ["4", "0 of 7 recovered. 1 damaged."],
+}
+
+HALF_FORCE_STROKE = """
+  setPressure(45)
+  await look("a stroke", () => scrub(40, 255, 310, 360, 0.5, "%s"))
+  seen.graphite = onPaper()
+"""
 
 # Gives the graphite on the paper, once the ledger has had time to catch up.
 ON_PAPER = """(async () => {
@@ -141,6 +183,11 @@ class Chromium:
         self.process.wait()
 
 
+def take_steps(browser, address, steps):
+    """Returns what they saw, on a new page."""
+    return browser.run(browser.open(address), "(async () => {%s%s return seen })()" % (HELPERS, steps))
+
+
 def lose_a_release(browser, tab):
     """Drags, and then moves on with the button up, as happens when a menu takes the release.
 
@@ -178,13 +225,19 @@ def main():
         browser = Chromium(program, profile)
         try:
             address = f"http://127.0.0.1:{server.server_port}/"
-            seen = browser.run(browser.open(address), STEPS)
+            seen = take_steps(browser, address, STEPS)
+            seen_of_force = take_steps(browser, address, FORCE_STEPS)
+            by_stylus = take_steps(browser, address, HALF_FORCE_STROKE % "pen")
+            by_mouse = take_steps(browser, address, HALF_FORCE_STROKE % "mouse")
             at_first, dragged, hovered = lose_a_release(browser, browser.open(address))
         finally:
             browser.close()
 
-    if seen != EXPECTED:
-        sys.exit(f"expected {json.dumps(EXPECTED, indent=2)}\nbut saw {json.dumps(seen, indent=2)}")
+    for saw, expected in [(seen, EXPECTED), (seen_of_force, FORCE_EXPECTED), (by_stylus, by_mouse)]:
+        if saw != expected:
+            sys.exit(f"expected {json.dumps(expected, indent=2)}\nbut saw {json.dumps(saw, indent=2)}")
+    if by_stylus.get("a stroke", [None])[0] != "45":
+        sys.exit(f"the slider should stay at 45, but saw {by_stylus}")
     if not at_first != dragged == hovered:
         sys.exit(f"only the drag should shade, but the paper had {at_first}, {dragged}, {hovered}")
 

@@ -11,7 +11,7 @@ pub var tool = Tool.pencil
 var settings = Settings()
 live setting = @settings.pressure_of(@tool)
 
-// A stylus overrides the setting, but only while it's on the paper.
+// A stylus that feels force overrides the setting, but only while it's on the paper.
 var stylus_pressure: Pressure? = none
 pub live pressure = @stylus_pressure else @setting
 
@@ -91,7 +91,10 @@ pub fn pointer_up(event: PointerEvent) {
 pub fn pointer_move(event: PointerEvent) {
   if @is_watching or (@holder is some(id) and id != event.id) { return }
 
-  if event.pen and @holder is not none { @stylus_pressure = stylus.pressure_for(event.pressure) }
+  if event.pen and @is_held_down {
+    @stylus_pressure = stylus.felt_pressure(@stylus_pressure, event.pressure)
+  }
+
   at = vec2(F32(event.client_x), F32(event.client_y))
   send(:move(Pose { tool: @tool, at, pressure: @pressure, is_down: @is_held_down }))
 }
