@@ -28,6 +28,7 @@ aside { grid-area: cards; position: relative; display: flex; flex-direction: col
 aside > header { display: flex; justify-content: space-between; align-items: center; }
 h1 { margin: 0; font: italic 1.65rem/1.1 var(--font-heading); color: #f3e3bd; text-shadow: 2px 3px 6px #000; }
 
+dialog:has(dl.shortcuts) { width: min(44rem, 100vw - 2rem); max-width: none; }
 dialog dl.shortcuts { display: grid; grid-template-columns: repeat(auto-fit, minmax(11rem, 1fr)); column-gap: 1.5rem; font-size: 0.85rem; }
 
 .toolbar { grid-area: toolbar; position: relative; }
