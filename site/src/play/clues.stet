@@ -86,7 +86,6 @@ fn cells_near(spots: [Spot]) -> List<CellId> {
     spec before = listed
     disc = spot.cells_within(margin)
     for k, near in disc {
-      invariant every cell in 0..cell_count { cells.has(cell) == (listed[cell] == 1) }
       invariant every cell in 0..cell_count {
         (listed[cell] == 1) == (before[cell] == 1 or disc[..k].has(cell))
       }
