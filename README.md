@@ -24,9 +24,10 @@ under the tool, and a ledger counts the graphite.
 ## How it behaves
 
 - **A damaged word may or may not come up.** A word or drawing that's neither read nor crushed is
-  damaged once any paper in or beside its lines is lower than when the page was new. Its blank says so.
-  It can still be read or crushed, and it counts as unread for the ghost and before a page is torn off.
-  The verdict counts the notes that have a damaged word and no crushed one.
+  damaged once any paper in or beside its lines is lower than when the page was new. "Beside" is within
+  about seven cells. Its blank is amber, and a screen reader hears "damaged". It can still be read or
+  crushed, and it counts as unread for the ghost and for the question before tearing. The verdict
+  counts the notes that have a damaged word and no crushed one.
 - **Each tool keeps its own pressure,** which starts at 30 and lasts from page to page. The controls
   show and change that of the tool in hand, and the ghost sets that of the tool it holds. Above 60 the
   pencil is "Crushing", and the others are "Hard".
@@ -78,16 +79,27 @@ where it goes and that there is some. How much is only tested, as is a finger ge
 - No cell of the same page ever rises, and no graphite goes back on the pencil.
 - A lifted hand changes nothing, except that picking up the pen or putting it down turns to an
   untouched page. Writing with the pen changes no cell of the page that's showing.
-- Nothing is crushed unless the player has the pencil above 60. The ghost never crushes anything, or
-  raises the pressure above 60 with any tool.
+- Nothing is crushed unless the player is holding the pencil down above 60. The ghost never crushes
+  anything, or holds any tool above 60.
+- A tool that's held quite still changes nothing until it's pressed harder than it has been there. A
+  pencil in the red then lowers the cell under its tip by just one dab. That a lighter pencil, the
+  finger and the putty dab then is only tested.
 - The page turns only if the player asks for the next, has the pen, or is watching the ghost.
 - A page that the player has shaded, or whose note they wrote, counts as their work until it has nothing
   more to read. No step of the ghost tears off such a page. Asking the player first is only tested.
 - Every cell that changes is in the region that the picture is next told to copy.
-- A stylus gives a safe pressure up to 78% of its force, and a crushing one from 79%.
 
 These stop at `Turn.play` in play/turn.stet. Turning the browser's events into its inputs, placing dabs
 along a stroke, and copying a region to the GPU are only tested. So is that a stroke makes any dabs.
+
+### Proved of the pressure
+
+- Each tool's setting starts at 30, and changing one never changes another.
+- A stylus's force is ignored just while it has reported nothing but exactly half. Otherwise it gives a
+  safe pressure up to 78% of its force, and a crushing one from 79%.
+
+That the controls go to the setting of the tool in hand, and that each stroke of a stylus starts
+afresh, is only tested.
 
 ### Proved of the card
 
@@ -100,11 +112,14 @@ A word or a drawing is judged by short lengths of its lines, each a groove with 
 - **It's called crushed only where the paper was flattened.** In more than a quarter of its lengths, the
   paper beside the groove must on average be no more than 5 microns above the groove, as that lies
   now. Some of that paper must be lower than when the page was new.
+- **A look never leaves an ordinary blank for a word whose paper has been pressed down,** and no word is
+  marked damaged whose paper is as new. A word's paper takes in every groove and bank that it's judged by.
 - A look at the page does read a word if three quarters of its lengths are clean dents in paper that
   has 22 units, and does give it up if more than a quarter are wholly flattened.
 - Only a look changes a page's card, and never a word that has been read, or given up as crushed.
 
-Finding a word's lengths is only tested, and so is showing the card.
+Finding a word's lengths, and the rest of the paper beside its lines, is only tested. So are showing the
+card and counting its verdict.
 
 ### Only tested
 
@@ -114,9 +129,10 @@ Finding a word's lengths is only tested, and so is showing the card.
   for the pad, shading, dents, scars, ink, each tool, a torn page and the loupe.
 - That ink follows the pen to the page's edge, that every tool works from the keyboard, and that the
   buttons fit a phone.
-- That each point of a stylus's stroke is made at its own pressure, which isn't left for the mouse, and
-  that the tool lifts if a button's release goes unreported. test/stylus.py sends those events to the
-  built page in Chromium, when `stet test` is given `--scripts`.
+- That each point of a stylus's stroke is made at its own pressure, which isn't left for the mouse, that
+  one at half force sheds just what a mouse does, and that the tool lifts if a button's release goes
+  unreported. test/stylus.py sends those events to the built page in Chromium, when `stet test` is
+  given `--scripts`.
 
 A few conditions on types, such as a pressure's range, are checked at run time wherever they aren't
 proved. No proof says that a call can't panic, or that it ends. The page has only been run on
@@ -131,7 +147,7 @@ There are no images or meshes, and the handwriting is an alphabet of pen strokes
 |-|-|
 | rules/ | the grid, how a tool sits on the paper, and the proved `Desk` |
 | writing/ | the alphabet, the sketches and the stories, and the paper that they dent |
-| play/ | the hand, the reading of clues, the pen's draft, the ghost, and a frame's turn |
+| play/ | the hand and its pressures, the reading of clues, the pen's draft, the ghost, and a frame's turn |
 | draw/ | the shaders, starting from painter.stet |
 | app.stet and its neighbors | the markup, the input, and the loop in frames.stet |
 
