@@ -130,9 +130,9 @@ card and counting its verdict.
 - That ink follows the pen to the page's edge, that every tool works from the keyboard, and that the
   buttons fit a phone.
 - That each point of a stylus's stroke is made at its own pressure, which isn't left for the mouse, that
-  one at half force sheds just what a mouse does, and that the tool lifts if a button's release goes
-  unreported. test/stylus.py sends those events to the built page in Chromium, when `stet test` is
-  given `--scripts`.
+  one at half force sheds just what a mouse does, that a press or a release between two frames counts,
+  and that the tool lifts if a button's release goes unreported. test/stylus.py sends those events to
+  the built page in Chromium, when `stet test` is given `--scripts`.
 
 A few conditions on types, such as a pressure's range, are checked at run time wherever they aren't
 proved. No proof says that a call can't panic, or that it ends. The page has only been run on

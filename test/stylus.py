@@ -1,6 +1,6 @@
 #!/usr/bin/env python3
-"""Draws on the built page in ways that a page test has no step for: with a stylus, and with a
-mouse whose release is never reported."""
+"""Draws on the built page in ways that a page test has no step for: with a stylus, with a mouse
+whose release is never reported, and with several changes between two frames."""
 import functools
 import http.server
 import json
@@ -102,6 +102,25 @@ FORCE_EXPECTED = {
     "it lands at half force": ["80", "0 of 7 recovered."],
     "it goes on lightly": ["9", "0 of 7 recovered."],
     "it presses in one place, and eases": ["4", "0 of 7 recovered. 1 damaged."],
+}
+
+QUICK_STEPS = """
+  await look("it rests on a word", () => send("pointerdown", 470, 400, 0.5, "mouse"))
+  find("[aria-label=Watch]").click()
+  send("pointerup", 470, 400, 0, "mouse")
+  setPressure(100)
+  for (let k = 0; k < 3; k++) await new Promise(requestAnimationFrame)
+  await look("it was let go just after Watch, and then set to 100", () => {
+    setPressure(30)
+    send("pointerdown", 480, 400, 0.5, "mouse")
+  })
+  await look("it's pressed and eased", () => [100, 30].forEach(setPressure))
+"""
+
+QUICK_EXPECTED = {
+    "it rests on a word": ["30", "0 of 7 recovered."],
+    "it was let go just after Watch, and then set to 100": ["30", "0 of 7 recovered."],
+    "it's pressed and eased": ["30", "0 of 7 recovered. 1 damaged."],
 }
 
 HALF_FORCE_STROKE = """
@@ -227,13 +246,19 @@ def main():
             address = f"http://127.0.0.1:{server.server_port}/"
             seen = take_steps(browser, address, STEPS)
             seen_of_force = take_steps(browser, address, FORCE_STEPS)
+            seen_quickly = take_steps(browser, address, QUICK_STEPS)
             by_stylus = take_steps(browser, address, HALF_FORCE_STROKE % "pen")
             by_mouse = take_steps(browser, address, HALF_FORCE_STROKE % "mouse")
             at_first, dragged, hovered = lose_a_release(browser, browser.open(address))
         finally:
             browser.close()
 
-    for saw, expected in [(seen, EXPECTED), (seen_of_force, FORCE_EXPECTED), (by_stylus, by_mouse)]:
+    for saw, expected in [
+        (seen, EXPECTED),
+        (seen_of_force, FORCE_EXPECTED),
+        (seen_quickly, QUICK_EXPECTED),
+        (by_stylus, by_mouse),
+    ]:
         if saw != expected:
             sys.exit(f"expected {json.dumps(expected, indent=2)}\nbut saw {json.dumps(saw, indent=2)}")
     if by_stylus.get("a stroke", [None])[0] != "45":

@@ -163,7 +163,6 @@ test "a tool that's held still marks the page only when it's pressed harder than
   wait(300ms)
   landed = ledger(tab)[1]
 
-  // The pressure is back where it was before the next frame.
   for pressure in ["60", "30"] { tab.type("Pressure", pressure) }
   wait(300ms)
   pressed = ledger(tab)[1]
@@ -175,22 +174,6 @@ test "a tool that's held still marks the page only when it's pressed harder than
   tab.type("Pressure", "100")
   wait(300ms)
   expect ledger(tab)[1] == pressed
-}
-
-test "a pencil that was let go while the ghost had the tools isn't pressed into the paper" {
-  set_time_limit(5m)
-  tab = open_desk()
-  point(tab, 600, 392)
-  tab.pointer_down()
-  wait(300ms)
-  landed = ledger(tab)
-
-  // All of this comes between two frames.
-  tab.press("w")
-  tab.pointer_up()
-  tab.type("Pressure", "100")
-  wait(300ms)
-  expect ledger(tab) == landed and tab.texts(css(".verdict")) == ["0 of 7 recovered."]
 }
 
 test "the keyboard alone can move a tool and shade with it" {
