@@ -12,8 +12,8 @@ pages holds a small mystery, whose last secret is in its faintest note.
   they turn a note dark on white.
 - **Pressure** comes from the slider, the wheel, and `[` and `]`. A firm pencil drowns the faint notes,
   which putty can mend. One in the red flattens them for good, and no other tool can.
-- **The pen** writes a note of your own. Pick up the pencil, and that sheet is torn off, leaving its
-  dents for someone else to find.
+- **The pen** makes a mystery of your own, on up to five sheets. Pick up the pencil, and they're torn
+  off, leaving their dents for someone else to find. "Copy link" sends it to a friend.
 - **Watch** hands the tools to a ghost, which works through page after page. It has them when the page
   opens, unless you've asked your browser for reduced motion.
 - **With the keyboard,** Tab to the pad. The arrows move the tool, and Shift puts it to the paper.
@@ -39,9 +39,39 @@ under the tool, and a ledger counts the graphite.
   until it reports any other force in that stroke. The page can't tell the two apart, so one that does
   feel force, and happens to land at exactly half, starts at the setting too, even if that's in the red.
 - **Graphite is counted for each page.** A new page brings a new pencil, a clean finger and fresh putty.
-- **A page that has all been read is torn off without asking.** If you've worked on a page or written
-  its note, and some of it is unread, you're asked first, and the ghost leaves it on the pad.
+- **A page that has all been read is torn off without asking,** unless you made it, since your sheets
+  would go with it. If you've worked on a page or were sent it, and some of it is unread, you're asked
+  first, and the ghost leaves it on the pad. The ghost never tears off a made or received mystery.
 - **Nothing is saved** when you leave or reload.
+
+### Making a mystery
+
+- **Each sheet** holds one drawing in ink, with a caption of up to 30 characters, and one typed note of
+  up to 60. The note starts where you put it, and wraps between words at the page's right edge.
+- **The title** has up to 20 characters, and the setting and the ending up to 120 each. Any of these,
+  or a caption, that's left blank takes the wording of "THE SHEET BELOW".
+- **Typing is refused** if it's too long, and a note or title also if the handwriting lacks one of its
+  characters, or it won't fit on the page. The handwriting has A to Z in both cases, the digits and
+  `. , : ! ? ' -`, and takes a curly apostrophe for a plain one. A character is a Unicode code point,
+  and spaces at either end don't count. What's refused stays in its field, with the reason.
+- **Another tool, "Watch" or "Next page" tears off the sheets,** unless something stands refused. The
+  last is 1 page up, and those with no ink or note don't count. If they're all like that, the next story
+  comes. The card lists the nearest first, and a sheet's words before its drawing.
+- **"Edit"** goes back to the sheets as you left them, and drops your shading without asking. The pen
+  starts a new mystery instead, after asking.
+
+### Links
+
+- **A link holds the whole mystery** after its `#`, and none of your shading. It's at most 16,000
+  characters long, and nothing goes to a server.
+- **It isn't secret.** Its words can't be read at a glance, but anyone who has the link can decode them.
+- **There's no link** if there's too much ink, or if a word or drawing leaves the card no line to judge.
+  **Other words aren't promised to come up:** one that lies under another sheet's lines may never be
+  read. So try a mystery before you send it.
+- **A link opens on an untouched page,** with the pencil in hand and the ghost stopped. In an open tab it
+  asks first, if it would take away your work or your sheets.
+- **A damaged link** is one that's cut short, mistyped, or holds a mystery that would have been given no
+  link. It says so, and leaves the page as it was.
 
 ## The rules
 
