@@ -35,6 +35,26 @@ pub fn Style.write(self, text: Str) -> List<Figure> {
   figures
 }
 
+// One figure for each word. A word that would reach the column `right` starts a new line, unless
+// it's the first.
+pub fn Style.write_wrapped(self, text: Str, right: F32) -> List<Figure> {
+  var figures = List<Figure>(), cursor = Vec2.zero()
+  for word in text.words() {
+    var written = @write_word(word, edit cursor)
+    if not figures.is_empty() and Bounds.around(written).high.x >= right {
+      cursor = vec2(0, cursor.y - line_height)
+      written = @write_word(word, edit cursor)
+    }
+
+    figures.push(Figure { text: word, strokes: written })
+    cursor.x += word_gap
+  }
+
+  figures
+}
+
+pub fn can_write(letter: Char) -> Bool { letter == ' ' or alphabet.path_of(letter) is not none }
+
 fn Style.write_word(self, word: Str, edit cursor: Vec2) -> List<Stroke> {
   var written = List<Stroke>()
   for letter in word.chars {

@@ -26,3 +26,12 @@ test "every letter in the alphabet has a path that fits its line" {
 
   expect letters == 26 + 26 + 10 + 7
 }
+
+test "a word that would reach the right edge starts a new line, under the first" {
+  corners = printed.write_wrapped("LL L LL L", 160).map(figure => Bounds.around(figure.strokes).low)
+  expect is_near(corners[1], vec2(100, 212)) and is_near(corners[2], vec2(100, 252))
+
+  // The second word ends at 161.6.
+  expect printed.write_wrapped("LL L", 162) == printed.write("LL L")
+  expect printed.write_wrapped("LLLLLL", 160) == printed.write("LLLLLL")
+}
