@@ -7,6 +7,7 @@ import shading { Quad, Rgba, Vec2, black }
 import ../play/game { Game }
 import ../play/hand { Tool }
 import ../rules/desk { Desk }
+import ../writing/ink
 import ./finger { Finger }
 import ./leaving { Flight }
 import ./loupe { Loupe }
@@ -19,7 +20,7 @@ import ./room { Room }
 import ./shapes { box, coverage }
 import ./sheet { Sheet }
 
-// `roll` is how far the pencil is seen to have turned, and `inked` is how many of the draft's lines
+// `roll` is how far the pencil is seen to have turned, and `inked` is how many of the draft's marks
 // are on the sheet already.
 pub type Painter {
   sheet: Sheet,
@@ -44,9 +45,10 @@ pub fn Painter.catch_up(edit self, edit playing: Game, seconds: F32) {
   }
 
   if playing.take_changes() is some(changed) { @sheet.update(playing.desk, changed) }
-  if playing.draft is some(writing) and writing.lines.size > @inked {
-    @sheet.add_ink(writing.lines[@inked..], pen.ink_color, 1.5)
-    @inked = writing.lines.size
+  if playing.draft is some(writing) and writing.sheet().marks.size > @inked {
+    marks = writing.sheet().marks
+    @sheet.add_ink(ink.strokes_of(marks[max(@inked - 1, 0)..]), pen.ink_color, 1.5)
+    @inked = marks.size
   }
 
   // The tool that's in the hand is drawn last, so that it passes over those on the desk.

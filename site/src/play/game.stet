@@ -1,11 +1,12 @@
 // One page of the pad, and the hand that's working on it.
 import ../rules/desk { Desk }
 import ../rules/press { Heights, Pressure, is_no_higher }
+import ../writing/mystery
 import ../writing/notes { Story }
 import ../writing/paper
 import ../writing/stories
 import ./clues { Evidence }
-import ./draft { Draft }
+import ./draft { Draft, Revision }
 import ./hand { Hand, Pose, Tool }
 import ./region { Region }
 
@@ -37,8 +38,8 @@ pub type Game {
   claim every pub method except [move_hand, hold] { @is_unharmed_since(old self) }
   // The player's work stays under way until a look finds nothing more to read, and ink passes that
   // on to the sheet below.
-  claim every pub method except [examine] {
-    if old @has_ink() or (old @is_under_way() and @is_same_page(old self)) { @is_under_way() }
+  claim every pub method except [examine, revise] {
+    if old @has_dents() or (old @is_under_way() and @is_same_page(old self)) { @is_under_way() }
   }
   // The picture is told of every cell that changes.
   claim every pub method except [take_changes] { @has_kept_track(old self) }
@@ -54,44 +55,71 @@ pub fn Game.of(take story: Story, grain: u16) -> Game {
   Game { story, as_new: heights, desk: Desk(heights), evidence }
 }
 
-// The page below has the dents of what the player wrote, or else those of the next story.
+// The page below has the dents of what the player wrote, or else those of the next story. Sheets
+// stay on the pad while anything on them is refused.
 pub fn Game.tear_off(edit self) {
-  claim @page_number == old @page_number + 1 and @is_untouched()
+  claim if old @stands_refused() {
+    identical(self, old self)
+  } else {
+    @page_number == old @page_number + 1 and @is_untouched()
+  }
 
-  if @draft.take() is some(written) and not written.lines.is_empty() {
-    @turn_to(written.story())
+  if @stands_refused() { return }
+  if @draft.take() is some(written) and written.has_dents() {
+    @turn_to(mystery.story_of(written.finished()), mystery.grain)
     @is_players = true
   } else {
     @story_number += 1
-    @turn_to(stories.numbered(@story_number))
+    @turn_to(stories.numbered(@story_number), @next_grain())
   }
 }
 
+fn Game.next_grain(self) -> u16 { u16.wrap(@page_number + 1) }
+
 // Each page comes with a new pencil, a clean finger and fresh putty.
-fn Game.turn_to(edit self, take story: Story) {
+fn Game.turn_to(edit self, take story: Story, grain: u16) {
   claim @page_number == old @page_number + 1 and @is_untouched()
 
-  page_number = @page_number + 1
   self = Game {
-    ..Game.of(story, u16.wrap(page_number)),
+    ..Game.of(story, grain),
     hand: @hand,
     pencil_turns: @pencil_turns,
-    page_number,
+    page_number: @page_number + 1,
     story_number: @story_number,
   }
 }
 
 fn Game.has_more_to_read(self) -> Bool { @evidence.any(note => note.has_more_to_read()) }
 
-fn Game.has_ink(self) -> Bool { @draft is some(writing) and not writing.lines.is_empty() }
+fn Game.has_dents(self) -> Bool { @draft is some(writing) and writing.has_dents() }
+
+fn Game.stands_refused(self) -> Bool {
+  @draft is some(writing) and writing.first_refused() is not none
+}
 
 // Whether tearing off the page would throw away some of the player's work.
-pub fn Game.is_under_way(self) -> Bool { @has_ink() or (@is_players and @has_more_to_read()) }
+pub fn Game.is_under_way(self) -> Bool {
+  (@draft is some(writing) and writing.has_work()) or (@is_players and @has_more_to_read())
+}
+
+pub fn Game.revise(edit self, change: Revision) {
+  claim identical(self, Game { ..old self, draft: @draft })
+
+  if edit @draft is some(writing) { writing.revise(change) }
+}
+
+// The pen can't be put down while anything is refused.
+pub fn Game.can_take_up(self, tool: Tool) -> Bool { tool is :pen or not @stands_refused() }
 
 // Taking up the pen starts a fresh sheet, and putting it down tears that sheet away.
 pub fn Game.move_hand(edit self, pose: Pose) {
-  claim @is_same_page(old self) == ((pose.tool is :pen) == (old @draft is not none))
-  claim identical(@hand.pose, pose)
+  claim if old @can_take_up(pose.tool) {
+    @is_same_page(old self) == ((pose.tool is :pen) == (old @draft is not none))
+      and identical(@hand.pose, pose)
+  } else {
+    identical(self, old self)
+  }
+
   claim pose.can_crush() or @is_unharmed_since(old self)
 
   // A lifted hand changes nothing, unless it picks up the pen or puts it down.
@@ -106,8 +134,9 @@ pub fn Game.move_hand(edit self, pose: Pose) {
     @is_under_way() or not @has_more_to_read()
   }
 
+  if not @can_take_up(pose.tool) { return }
   if pose.tool is :pen and @draft is none {
-    @turn_to(draft.blank_sheet())
+    @turn_to(draft.blank_sheet(), @next_grain())
     @draft = Draft()
   } else if pose.tool is not :pen and @draft is not none {
     @tear_off()

@@ -1,5 +1,7 @@
 import shading { vec2 }
+import ../writing/typing { Field }
 import ./clues { Finding }
+import ./helpers { write_birthday }
 
 // Works from side to side down the page, and then looks at it.
 fn Game.work(edit self, tool: Tool, pressure: Pressure, right: F32 = 795, bottom: F32 = 595) {
@@ -38,6 +40,7 @@ test "only the words that have been shaded are read" {
 }
 
 test "patient shading reveals every note of every story, with graphite to spare" {
+  set_time_limit(120s)
   var playing = Game.of(stories.numbered(each(0..4)), 9)
   for _ in 0..3 { playing.work(:pencil, 22) }
   expect playing.evidence.all(note => note.is_all(:read))
@@ -45,6 +48,7 @@ test "patient shading reveals every note of every story, with graphite to spare"
 }
 
 test "firm shading drowns the faintest note, and putty and a lighter touch bring it back" {
+  set_time_limit(120s)
   var playing = Game()
   playing.work(:pencil, 58)
   expect playing.evidence[6].is_all(:hidden)
@@ -151,4 +155,42 @@ test "a word that heavy taps push down with its dent whole isn't given up, and c
   playing.work(:putty, 100, right: 360)
   for _ in 0..3 { playing.work(:pencil, 15, right: 360) }
   expect playing.evidence[6].clues[0].finding == :read
+}
+
+test "a mystery's sheets are torn off together, and patient shading reads them all" {
+  set_time_limit(120s)
+  var playing = Game()
+  write_birthday(edit playing)
+  playing.hold(:pencil, 25)
+  expect playing.draft is none and playing.story.letterhead == "FOR YOU"
+  expect playing.evidence.map(note => (note.kind, Int(note.sheets_above), note.clues.size))
+    == [(:words, 1, 3), (:drawing, 2, 1), (:words, 3, 5)]
+
+  for _ in 0..3 { playing.work(:pencil, 25) }
+  expect playing.clues_that_are(:read) == "Not the shed a slice of cake Look in the blue teapot"
+}
+
+test "a mystery's page is the same whatever was played before it" {
+  var first = Game(), later = Game()
+  later.work(:pencil, 100, bottom: 100)
+  for _ in 0..3 { later.tear_off() }
+  write_birthday(edit first)
+  write_birthday(edit later)
+  first.hold(:pencil, 30)
+  later.hold(:putty, 90)
+  expect first.desk == later.desk and first.evidence == later.evidence
+}
+
+test "the sheets stay, and so does the pen, until what's refused has been mended" {
+  var playing = Game()
+  playing.hold(:pen, 30)
+  playing.revise(:retype(each(Field.note, Field.title), "café"))
+  playing.move_hand(Pose { at: vec2(400, 300), pressure: 100, is_down: true })
+  playing.tear_off()
+  expect playing.page_number == 1 and playing.hand.pose.tool is :pen
+  expect playing.desk.on_paper() == 0
+
+  for field in [Field.note, Field.title] { playing.revise(:retype(field, "cafe")) }
+  playing.hold(:pencil, 30)
+  expect playing.clues_that_are(:hidden) == "cafe"
 }

@@ -1,14 +1,14 @@
 import ../rules/grid { Column, Row }
 
-pub fn typed(note: Str, x: Column, y: Row) -> Sheet { Sheet { note, start: Spot { x, y } } }
+fn typed(note: Str, x: Column, y: Row) -> Sheet { Sheet { note, start: Spot { x, y } } }
 
-pub fn drawn(caption: Str, corners: [(Column, Row)]) -> Sheet {
+fn drawn(caption: Str, corners: [(Column, Row)]) -> Sheet {
   var marks = List<Mark>()
   for k, (x, y) in corners { marks.push(Mark { at: Spot { x, y }, is_joined: k > 0 }) }
   Sheet { start: Spot { x: 0, y: 0 }, caption, marks }
 }
 
-pub fn birthday() -> Mystery {
+fn birthday() -> Mystery {
   Manuscript {
     title: "FOR YOU",
     ending: "Happy birthday!",
