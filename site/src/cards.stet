@@ -1,4 +1,6 @@
 // The cards that lie beside the pad.
+import icons { Icon }
+import ./controls
 import ./report { Entry, Word }
 import ./rules/desk
 import ./rules/press { Flat }
@@ -13,7 +15,17 @@ pub view CaseCard() {
       for k, entry in case.entries key k { <EntryRow entry={entry}/> }
     </ol>
     <p class="verdict" role="status">{case.verdict}</p>
+    if report.is_own {
+      <footer>
+        <button on.click={edit_sheets()}><Icon name={icons.pen_line}/>"Edit"</button>
+      </footer>
+    }
   </section>
+}
+
+fn edit_sheets() {
+  controls.choose(:pen)
+  Window.focus("desk")
 }
 
 view EntryRow(entry: Entry) {

@@ -38,6 +38,9 @@ pub fn mirror(pose: Pose) {
   @settings.set(pose.tool, pose.pressure)
 }
 
+// The game has the last word on which tool is in hand.
+pub fn keep(held: Tool) { @tool = held }
+
 pub fn choose(chosen: Tool) { (@tool, @is_watching) = (chosen, false) }
 
 pub fn set_pressure(wanted: Int) {

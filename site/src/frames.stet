@@ -3,6 +3,7 @@ import browser
 import gpu
 import graphics
 import ./controls
+import ./departures
 import ./draw/painter { Painter }
 import ./placement { Placement }
 import ./play/game { Game }
@@ -61,9 +62,9 @@ fn run_on_this_gpu(canvas: HTMLCanvasElement, edit playing: Game, edit helper: G
     // A hidden tab gets no frames, so the gap is limited.
     seconds = F32(min(now - last_frame, 250.0) / 1000.0)
     last_frame = now
-    place = Placement.measure()
+    (place, page_number) = (Placement.measure(), playing.page_number)
     take_turn(edit playing, edit helper, seconds, place)
-    if now >= next_report {
+    if now >= next_report or playing.page_number != page_number {
       next_report = now + report_interval
       playing.examine()
       report.publish(playing)
@@ -88,7 +89,8 @@ fn take_turn(edit playing: Game, edit helper: Ghost?, seconds: F32, place: Place
     seconds,
   }
 
-  this_turn.play(edit playing, edit helper)
+  if this_turn.play(edit playing, edit helper) is some(to) { departures.leave(to, must_ask: true) }
+  controls.keep(playing.hand.pose.tool)
   if controls.is_watching { controls.mirror(playing.hand.pose) }
 }
 

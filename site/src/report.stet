@@ -20,7 +20,8 @@ pub data Findings { title: Text, setting: Text, entries: List<Entry>, verdict: T
 
 pub var findings: Findings? = none
 pub var holdings: List<Holding> = []
-pub var is_under_way = false
+pub var has_stake = false
+pub var is_own = false
 pub var pencil_flat: Flat? = none
 
 pub fn publish(playing: Game) {
@@ -31,7 +32,8 @@ pub fn publish(playing: Game) {
     verdict: verdict_on(playing),
   }
 
-  @is_under_way = playing.is_under_way()
+  @has_stake = playing.has_stake()
+  @is_own = playing.torn_sheets is not none
   on = playing.desk
   @pencil_flat = on.flat
   @holdings = [

@@ -1,9 +1,8 @@
 // The buttons under the pad, and the keys that do the same things.
 import icons { Icon }
-import widgets/dialog
 import widgets/shortcuts { Command }
 import ./controls
-import ./report
+import ./departures
 import ./play/hand { Tool }
 import ./rules/desk
 import ./rules/press { Pressure }
@@ -24,33 +23,15 @@ pub const commands: List<Command<Action>> = [
 
 pub fn perform(chosen: Action) {
   match chosen {
-    :choose(:pen) => leave_page(for_pen: true)
+    :choose(:pen) => if controls.tool is not :pen { departures.leave(:fresh_sheets) }
     :choose(tool) => controls.choose(tool)
     :lighter => controls.add_pressure(-5)
     :heavier => controls.add_pressure(5)
     :turn_pencil => controls.send(:turn_pencil)
     :toggle_watching => controls.toggle_watching()
-    :tear_off => leave_page()
-  }
-}
-
-action leave_page(for_pen: Bool = false) {
-  skip if running
-
-  // A sheet of ink is meant to be torn off, and its dents stay.
-  if report.is_under_way and controls.tool is not :pen {
-    detail = "There are notes on it that haven't been read."
-    if not await dialog.confirm("Tear off this page?", detail: detail, accept: "Tear it off") {
-      return
-    }
-  }
-
-  if for_pen {
-    controls.choose(:pen)
-  } else if controls.tool is :pen {
-    controls.choose(:pencil)
-  } else {
-    controls.send(:tear_off)
+    // The sheets are meant to be torn off, and their dents stay.
+    :tear_off if controls.tool is :pen => controls.choose(:pencil)
+    :tear_off => departures.leave(:next_page)
   }
 }
 

@@ -51,9 +51,11 @@ pub fn Draft.revise(edit self, change: Revision) {
   @revisions += 1
 }
 
+pub fn Draft.lift_pen(edit self) { @nib = none }
+
 pub fn Draft.follow(edit self, pose: Pose) {
   if not pose.is_down {
-    @nib = none
+    @lift_pen()
     return
   }
 

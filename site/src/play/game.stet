@@ -1,7 +1,7 @@
 // One page of the pad, and the hand that's working on it.
 import ../rules/desk { Desk }
 import ../rules/press { Heights, Pressure, is_no_higher }
-import ../writing/mystery
+import ../writing/mystery { Mystery, story_of }
 import ../writing/notes { Story }
 import ../writing/paper
 import ../writing/stories
@@ -12,7 +12,8 @@ import ./region { Region }
 
 // `page_number` counts the pages that have been torn off, and `story_number` the stories among
 // them. There's a draft for as long as the hand holds the pen. `as_new` is the paper before any
-// tool had touched it. A page `is_players` if they've worked on its graphite, or made its dents.
+// tool had touched it. A page `is_players` if they've worked on its graphite, or if its dents are
+// those of a `mystery`. If they made that themselves, `torn_sheets` are as they left them.
 pub type Game {
   pub readonly story: Story,
   pub readonly desk: Desk,
@@ -21,6 +22,8 @@ pub type Game {
   pub readonly pencil_turns: Size = 0,
   pub readonly page_number: Size = 0,
   pub readonly draft: Draft? = none,
+  pub readonly mystery: Mystery? = none,
+  pub readonly torn_sheets: Draft? = none,
   story_number: Size = 0,
   is_players: Bool = false,
   as_new: Heights,
@@ -65,13 +68,30 @@ pub fn Game.tear_off(edit self) {
   }
 
   if @stands_refused() { return }
+  if edit @draft is some(writing) { writing.lift_pen() }
   if @draft.take() is some(written) and written.has_dents() {
-    @turn_to(mystery.story_of(written.finished()), mystery.grain)
-    @is_players = true
+    @turn_to_mystery(written.finished())
+    @torn_sheets = written
   } else {
     @story_number += 1
     @turn_to(stories.numbered(@story_number), @next_grain())
   }
+}
+
+fn Game.turn_to_mystery(edit self, take made: Mystery) {
+  @turn_to(story_of(made), mystery.grain)
+  (@mystery, @is_players) = (made, true)
+}
+
+// Whatever was on the pad is gone, and the pen is in hand.
+pub fn Game.start_afresh(edit self) {
+  @turn_to_draft(Draft())
+  @hand.move(edit @desk, Pose { ..@hand.pose, tool: :pen, is_down: false })
+}
+
+fn Game.turn_to_draft(edit self, take writing: Draft) {
+  @turn_to(draft.blank_sheet(), @next_grain())
+  @draft = writing
 }
 
 fn Game.next_grain(self) -> u16 { u16.wrap(@page_number + 1) }
@@ -102,16 +122,24 @@ pub fn Game.is_under_way(self) -> Bool {
   (@draft is some(writing) and writing.has_work()) or (@is_players and @has_more_to_read())
 }
 
+// Whether the player has to be asked before they leave it. Their sheets count even once they've
+// been read.
+pub fn Game.has_stake(self) -> Bool { @is_under_way() or @torn_sheets is not none }
+
 pub fn Game.revise(edit self, change: Revision) {
   claim identical(self, Game { ..old self, draft: @draft })
 
   if edit @draft is some(writing) { writing.revise(change) }
 }
 
-// The pen can't be put down while anything is refused.
-pub fn Game.can_take_up(self, tool: Tool) -> Bool { tool is :pen or not @stands_refused() }
+// The pen can't be put down while anything is refused, or picked up where that would lose a page.
+pub fn Game.can_take_up(self, tool: Tool) -> Bool {
+  if tool is not :pen { return not @stands_refused() }
+  @draft is not none or @torn_sheets is not none or not @is_under_way()
+}
 
-// Taking up the pen starts a fresh sheet, and putting it down tears that sheet away.
+// Taking up the pen goes back to the player's sheets, or else starts a fresh one. Putting it down
+// tears them away.
 pub fn Game.move_hand(edit self, pose: Pose) {
   claim if old @can_take_up(pose.tool) {
     @is_same_page(old self) == ((pose.tool is :pen) == (old @draft is not none))
@@ -136,8 +164,7 @@ pub fn Game.move_hand(edit self, pose: Pose) {
 
   if not @can_take_up(pose.tool) { return }
   if pose.tool is :pen and @draft is none {
-    @turn_to(draft.blank_sheet(), @next_grain())
-    @draft = Draft()
+    @turn_to_draft(@torn_sheets.take() else Draft())
   } else if pose.tool is not :pen and @draft is not none {
     @tear_off()
   }

@@ -194,3 +194,36 @@ test "the sheets stay, and so does the pen, until what's refused has been mended
   playing.hold(:pencil, 30)
   expect playing.clues_that_are(:hidden) == "cafe"
 }
+
+test "the pen goes back to the sheets as they were left, and finishing again gives a new page" {
+  set_time_limit(120s)
+  var playing = Game()
+  write_birthday(edit playing)
+  left = copy playing.draft
+  playing.hold(:pencil, 100)
+  as_made = copy playing.desk
+  playing.work(:pencil, 100, right: 200)
+
+  playing.hold(:pen, 30)
+  expect playing.draft == left
+  playing.hold(:pencil, 30)
+  expect playing.desk == as_made
+
+  playing.hold(:pen, 30)
+  playing.revise(:retype(:note, "Not the attic"))
+  playing.hold(:pencil, 30)
+  expect playing.clues_that_are(:hidden) == "Not the attic a slice of cake Look in the blue teapot"
+}
+
+test "a pen that was down when its sheets were torn off draws no line from there on going back" {
+  var playing = Game()
+  for pose in [
+    Pose { tool: :pen, at: vec2(100, 100), is_down: true },
+    Pose { at: vec2(100, 100) },
+    Pose { tool: :pen, at: vec2(500, 100), is_down: true },
+  ] {
+    playing.move_hand(pose)
+  }
+
+  expect playing.draft?.sheet().marks.map(mark => mark.is_joined) == [false, false]
+}

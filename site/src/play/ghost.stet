@@ -141,12 +141,14 @@ fn Ghost.finish_chore(edit self, edit playing: Game) {
 }
 
 // It moves the pencil out of the way for a while, and then goes on to the next page. If it has
-// failed to read some of the player's page, it leaves that for them.
+// failed to read some of the player's page, it leaves that for them, as it does any mystery.
 fn Ghost.admire(edit self, edit playing: Game, seconds: F32) {
   spent = if @activity is :admiring(so_far) { so_far } else { 0 }
   drift(edit playing, Pose { at: vec2(770, 570) }, seconds)
   @activity = :admiring(spent + seconds)
-  if spent > seconds_to_admire and not playing.is_under_way() { playing.tear_off() }
+  if spent > seconds_to_admire and not playing.has_stake() and playing.mystery is none {
+    playing.tear_off()
+  }
 }
 
 // Carries the tool toward a place, above the paper.

@@ -1,5 +1,6 @@
 import ../rules/desk
 import ../writing/stories
+import ./helpers { write_birthday }
 
 // Returns the seconds that it took to run out of chores.
 fn finish_page(edit playing: Game) -> Int {
@@ -89,4 +90,18 @@ test "the ghost reads a damaged note" {
 
   _ = finish_page(edit playing)
   expect playing.evidence[0].is_all(:read)
+}
+
+test "the ghost solves a mystery, and never tears it off" {
+  set_time_limit(120s)
+  var playing = Game()
+  write_birthday(edit playing)
+  var helper = Ghost(playing)
+  helper.work(edit playing, 1)
+  _ = finish_page(edit playing)
+  expect playing.evidence.size == 3 and playing.evidence.all(note => note.is_all(:read))
+
+  helper = Ghost(playing)
+  helper.work(edit playing, 60)
+  expect playing.story.letterhead == "FOR YOU"
 }

@@ -1,4 +1,5 @@
 import shading { vec2 }
+import ./helpers { type_note }
 
 fn stroke(tool: Tool, pressure: Pressure, y: F32) -> List<Input> {
   [
@@ -16,14 +17,14 @@ test "each stroke in a frame keeps its own pressure, whatever the last one's was
   before = Game()
   var playing = Game(), helper: Ghost? = none
   inputs = stroke(:pencil, 60, 400) + stroke(:pencil, 100, 450)
-  Turn { inputs, pressure: each(0, 100), seconds: 0.1 }.play(edit playing, edit helper)
+  _ = Turn { inputs, pressure: each(0, 100), seconds: 0.1 }.play(edit playing, edit helper)
   expect playing.desk.coats[400 * 800 + 150] > 0 and lowering(playing, before, 150, 400) == 0
   expect lowering(playing, before, 150, 450) > 50
 }
 
 test "a hard rub just before the ghost takes over isn't made with the ghost's pencil" {
   var playing = Game(), helper: Ghost? = none
-  Turn { inputs: stroke(:finger, 100, 400), is_watching: true, seconds: 0.1 }.play(
+  _ = Turn { inputs: stroke(:finger, 100, 400), is_watching: true, seconds: 0.1 }.play(
     edit playing,
     edit helper,
   )
@@ -33,7 +34,7 @@ test "a hard rub just before the ghost takes over isn't made with the ghost's pe
 
 test "a line of ink just before the ghost takes over dents the sheet that it shades" {
   var playing = Game(), helper: Ghost? = none
-  Turn { inputs: stroke(:pen, 30, 400), is_watching: true, seconds: 0.1 }.play(
+  _ = Turn { inputs: stroke(:pen, 30, 400), is_watching: true, seconds: 0.1 }.play(
     edit playing,
     edit helper,
   )
@@ -43,12 +44,12 @@ test "a line of ink just before the ghost takes over dents the sheet that it sha
 
 test "the player's first press draws no line from where the ghost was" {
   var playing = Game(), helper: Ghost? = none
-  Turn { is_watching: true, seconds: 2 }.play(edit playing, edit helper)
+  _ = Turn { is_watching: true, seconds: 2 }.play(edit playing, edit helper)
   expect playing.hand.pose.is_down
 
   before = playing.desk.on_paper()
   inputs = stroke(:pencil, 30, 550)[..1].map(input => input)
-  Turn { inputs, is_held_down: true, seconds: 0.1 }.play(edit playing, edit helper)
+  _ = Turn { inputs, is_held_down: true, seconds: 0.1 }.play(edit playing, edit helper)
   expect helper is none and playing.hand.pose.is_down
   expect 0 < playing.desk.on_paper() - before < 10_000
 }
@@ -57,18 +58,18 @@ test "a player who takes the pencil while the ghost is erasing crushes nothing" 
   set_time_limit(120s)
   var playing = Game(), helper: Ghost? = none
   drowning = List.filled_by(30, k => F32(130 + k * 2)).flat_map(y => stroke(:pencil, 60, y + 360))
-  Turn { inputs: drowning, seconds: 0.1 }.play(edit playing, edit helper)
+  _ = Turn { inputs: drowning, seconds: 0.1 }.play(edit playing, edit helper)
 
   // The first putty turns a drawing dark on white, and the second mends the drowned one.
   for tool in [Tool.putty, Tool.pencil, Tool.putty] {
     while playing.hand.pose.tool != tool {
-      Turn { is_watching: true, seconds: 0.25 }.play(edit playing, edit helper)
+      _ = Turn { is_watching: true, seconds: 0.25 }.play(edit playing, edit helper)
     }
   }
 
   // The ghost's pressure is safe even for a pencil.
   pressure = playing.hand.pose.pressure
-  Turn { inputs: stroke(:pencil, pressure, 520), pressure, seconds: 0.1 }.play(
+  _ = Turn { inputs: stroke(:pencil, pressure, 520), pressure, seconds: 0.1 }.play(
     edit playing,
     edit helper,
   )
@@ -78,7 +79,7 @@ test "a player who takes the pencil while the ghost is erasing crushes nothing" 
 test "a step starts from the nearest place on the page, stops at its edge, and ends lifted" {
   var playing = Game(), helper: Ghost? = none
   step = Input.step(Pose { at: vec2(0, 10), is_down: true })
-  Turn { inputs: [:move(Pose { at: vec2(-300, 585) }), step, step], seconds: 0.1 }.play(
+  _ = Turn { inputs: [:move(Pose { at: vec2(-300, 585) }), step, step], seconds: 0.1 }.play(
     edit playing,
     edit helper,
   )
@@ -92,27 +93,33 @@ test "pressing harder in one place shades and then crushes, and nothing else the
   var playing = Game(), helper: Ghost? = none
   held = Turn { is_held_down: true, seconds: 0.1 }
   landing = Input.move(Pose { at: vec2(400, 60), is_down: true })
-  Turn { ..held, inputs: [landing] }.play(edit playing, edit helper)
+  _ = Turn { ..held, inputs: [landing] }.play(edit playing, edit helper)
   landed = playing.desk.on_paper()
 
-  Turn { ..held, pressure: 60 }.play(edit playing, edit helper)
+  _ = Turn { ..held, pressure: 60 }.play(edit playing, edit helper)
   expect playing.desk.on_paper() > landed and playing.desk.heights == new.desk.heights
 
-  Turn { ..held, pressure: 100 }.play(edit playing, edit helper)
+  _ = Turn { ..held, pressure: 100 }.play(edit playing, edit helper)
   expect lowering(playing, new, 400, 60) > 0
 
   crushed = copy playing.desk
-  for pressure in [40, 100, 100] { Turn { ..held, pressure }.play(edit playing, edit helper) }
+  for pressure in [40, 100, 100] {
+    _ = Turn { ..held, pressure }.play(edit playing, edit helper)
+  }
+
   expect playing.desk == crushed
 
-  Turn { inputs: [:move(Pose { at: vec2(500, 60) })], seconds: 0.1 }.play(edit playing, edit helper)
-  Turn { pressure: 100, seconds: 0.1 }.play(edit playing, edit helper)
+  _ = Turn { inputs: [:move(Pose { at: vec2(500, 60) })], seconds: 0.1 }.play(
+    edit playing,
+    edit helper,
+  )
+  _ = Turn { pressure: 100, seconds: 0.1 }.play(edit playing, edit helper)
   expect playing.desk == crushed
 }
 
 test "a press that comes while the ghost has the pencil on the paper crushes nothing" {
   var playing = Game(), helper: Ghost? = none
-  Turn { is_watching: true, seconds: 2 }.play(edit playing, edit helper)
+  _ = Turn { is_watching: true, seconds: 2 }.play(edit playing, edit helper)
   expect playing.hand.pose.is_down
 
   pressing = Turn {
@@ -122,6 +129,63 @@ test "a press that comes while the ghost has the pencil on the paper crushes not
     seconds: 0.1,
   }
 
-  pressing.play(edit playing, edit helper)
+  _ = pressing.play(edit playing, edit helper)
   expect helper is none and playing.desk.heights == Game().desk.heights
+}
+
+// What each of these holds would be lost with the page.
+type Stake = shading | draft | unread_mystery | read_mystery
+
+fn game_with(stake: Stake) -> Game {
+  var playing = Game()
+  if stake is not :shading {
+    playing.hold(:pen, 30)
+    type_note(edit playing, "Hi", 120, 400)
+  }
+
+  if stake is :unread_mystery { playing.hold(:pencil, 30) }
+  if stake is :shading | :read_mystery {
+    for y in 350..420 by 4 {
+      playing.move_hand(Pose { at: vec2(F32(100 + y / 4 % 2 * 100), F32(y)), is_down: true })
+    }
+  }
+
+  playing.lift_hand()
+  playing.examine()
+  playing
+}
+
+test "leaving the player's work or their sheets waits until they've agreed, even once it's read" {
+  (stake, to) = (each(Stake.all), each(Departure.next_page, Departure.fresh_sheets))
+  var playing = game_with(stake), helper: Ghost? = none
+  expect playing.is_under_way() == (stake is not :read_mystery)
+
+  before = copy playing
+  unasked = Turn {
+    inputs: [:leave(to, is_agreed: false)],
+    tool: before.hand.pose.tool,
+    seconds: 0.1,
+  }
+
+  expect unasked.play(edit playing, edit helper) == to and playing == before
+
+  agreed = Turn { ..unasked, inputs: [:leave(to, is_agreed: true)] }
+  expect agreed.play(edit playing, edit helper) is none and playing.page_number > before.page_number
+}
+
+test "the pen isn't taken up unasked from a page that the player is shading" {
+  var playing = game_with(:shading), helper: Ghost? = none
+  _ = Turn { inputs: stroke(:pen, 30, 100), tool: :pen, seconds: 0.1 }.play(
+    edit playing,
+    edit helper,
+  )
+  expect playing.page_number == 0 and playing.hand.pose.tool is :pencil
+}
+
+test "starting afresh puts the pen in hand, over one empty sheet" {
+  var playing = game_with(:read_mystery), helper: Ghost? = Ghost(playing)
+  starting = Turn { inputs: [:leave(:fresh_sheets, is_agreed: true)], tool: :pen, seconds: 0.1 }
+  page_number = playing.page_number
+  _ = starting.play(edit playing, edit helper)
+  expect playing.page_number == page_number + 1 and not playing.has_stake()
 }

@@ -1,0 +1,27 @@
+// Leaves the page that's on the pad, once the player has agreed to lose whatever goes with it.
+import widgets/dialog
+import ./controls
+import ./play/turn { Departure }
+import ./report
+
+// The report may be a moment behind. If there was more to lose than it showed, the game stays where
+// it is, and this is called again with `must_ask`.
+pub action leave(to: Departure, must_ask: Bool = false) {
+  restart if running
+
+  is_asked = must_ask or report.has_stake
+  if is_asked and not await dialog.confirm("Tear off this page?", detail: loss(), accept: "Tear it off") {
+    return
+  }
+
+  controls.send(:leave(to, is_agreed: is_asked))
+  if to is :fresh_sheets { controls.choose(:pen) }
+}
+
+fn loss() -> Text {
+  if report.is_own {
+    "The sheets that you wrote will go with it."
+  } else {
+    "There are notes on it that haven't been read."
+  }
+}
