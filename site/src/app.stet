@@ -2,6 +2,7 @@
 import browser
 import widgets/dialog
 import widgets/shortcuts
+import widgets/toasts
 import widgets/tooltips
 import ./cards { CaseCard, Ledger, LoupeCard }
 import ./controls
@@ -48,6 +49,7 @@ view Page() {
       <Ledger/>
     </aside>
     <tooltips.Tooltips/>
+    <toasts.ToastList/>
     <dialog.ConfirmDialog/>
   </main>
 }

@@ -1,6 +1,8 @@
 // The cards that lie beside the pad.
 import icons { Icon }
 import ./controls
+import ./drafting
+import ./editor { Editor }
 import ./report { Entry, Word }
 import ./rules/desk
 import ./rules/press { Flat }
@@ -11,6 +13,7 @@ pub view CaseCard() {
   <section class="case" aria-label="Recovered notes">
     <h2>{case.title}</h2>
     <p class="setting">{case.setting}</p>
+    if drafting.shown is some(writing) { <Editor writing={writing}/> }
     <ol>
       for k, entry in case.entries key k { <EntryRow entry={entry}/> }
     </ol>

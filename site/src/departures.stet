@@ -10,7 +10,8 @@ pub action leave(to: Departure, must_ask: Bool = false) {
   restart if running
 
   is_asked = must_ask or report.has_stake
-  if is_asked and not await dialog.confirm("Tear off this page?", detail: loss(), accept: "Tear it off") {
+  if is_asked
+      and not await dialog.confirm("Tear off this page?", detail: loss(), accept: "Tear it off") {
     return
   }
 

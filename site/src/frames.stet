@@ -4,6 +4,7 @@ import gpu
 import graphics
 import ./controls
 import ./departures
+import ./drafting
 import ./draw/painter { Painter }
 import ./placement { Placement }
 import ./play/game { Game }
@@ -46,7 +47,7 @@ pub fn run(canvas: HTMLCanvasElement) {
 
   loop {
     _ = await Window.next_frame()
-    _ = controls.take_inputs()
+    controls.drop_strokes()
     playing.lift_hand()
     if @has_gpu == true { await run_on_this_gpu(canvas, edit playing, edit helper) }
   }
@@ -64,7 +65,12 @@ fn run_on_this_gpu(canvas: HTMLCanvasElement, edit playing: Game, edit helper: G
     last_frame = now
     (place, page_number) = (Placement.measure(), playing.page_number)
     take_turn(edit playing, edit helper, seconds, place)
-    if now >= next_report or playing.page_number != page_number {
+    if playing.page_number != page_number {
+      drafting.open(playing.draft)
+      next_report = now
+    }
+
+    if now >= next_report {
       next_report = now + report_interval
       playing.examine()
       report.publish(playing)

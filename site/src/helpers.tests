@@ -78,6 +78,56 @@ pub fn scrub(tab: BrowserTab, left: F64, top: F64, right: F64, bottom: F64, stro
   wait(300ms)
 }
 
+pub fn take_pen(tab: BrowserTab) {
+  tab.click("Pen")
+  wait(200ms)
+}
+
+pub fn type_note(tab: BrowserTab, note: Str, x: Int, y: Int) {
+  tab.type("Across", "{x}")
+  tab.type("Down", "{y}")
+  tab.type("Note", note)
+}
+
+pub fn draw(tab: BrowserTab, corners: [(F64, F64)]) {
+  for k, (x, y) in corners {
+    point(tab, x, y)
+    if k == 0 { tab.pointer_down() }
+  }
+
+  tab.pointer_up()
+}
+
+// The third of its four sheets is empty, and the pen is still in hand.
+pub fn write_birthday(tab: BrowserTab) {
+  take_pen(tab)
+  type_note(tab, "Look in the blue teapot", 60, 500)
+  tab.click("Add a sheet")
+  draw(tab, [(500, 200), (700, 200), (600, 350), (500, 200)])
+  tab.type("Caption", "a slice of cake")
+  for _ in 0..2 { tab.click("Add a sheet") }
+  type_note(tab, "Not the shed", 60, 140)
+  tab.type("Title", "FOR YOU")
+  tab.type("Ending", "Happy birthday!")
+}
+
+pub fn take_pencil(tab: BrowserTab) {
+  tab.click("Pencil")
+  wait(200ms)
+}
+
+// Each row of the card, as its kind, its number of blanks and how far up it was.
+pub fn card_rows(tab: BrowserTab) -> List<Text> {
+  var found = List<Text>()
+  for k, place in tab.texts(css(".case li small")) {
+    row = ".case li:nth-child({k + 1})"
+    kind = tab.attribute(css(row), "class") else ""
+    found.push("{kind} {tab.count(css("{row} .blank"))}, {place}")
+  }
+
+  found
+}
+
 // The units of graphite that the ledger shows on the pencil, the paper, the finger and the putty.
 pub fn ledger(tab: BrowserTab) -> List<Int> {
   tab.texts(css(".ledger dd"))

@@ -3,6 +3,7 @@ import icons { Icon }
 import widgets/shortcuts { Command }
 import ./controls
 import ./departures
+import ./drafting
 import ./play/hand { Tool }
 import ./rules/desk
 import ./rules/press { Pressure }
@@ -13,7 +14,7 @@ pub const commands: List<Command<Action>> = [
   Command { id: :choose(:pencil), label: "Pencil", keys: "1" },
   Command { id: :choose(:finger), label: "Finger", keys: "2" },
   Command { id: :choose(:putty), label: "Putty", keys: "3" },
-  Command { id: :choose(:pen), label: "Pen, on a fresh sheet", keys: "4" },
+  Command { id: :choose(:pen), label: "Pen, for a new mystery", keys: "4" },
   Command { id: :lighter, label: "Press lighter", keys: "[" },
   Command { id: :heavier, label: "Press harder", keys: "]" },
   Command { id: :turn_pencil, label: "Turn the pencil", keys: "t" },
@@ -24,13 +25,13 @@ pub const commands: List<Command<Action>> = [
 pub fn perform(chosen: Action) {
   match chosen {
     :choose(:pen) => if controls.tool is not :pen { departures.leave(:fresh_sheets) }
-    :choose(tool) => controls.choose(tool)
+    :choose(tool) => if drafting.can_put_pen_down() { controls.choose(tool) }
     :lighter => controls.add_pressure(-5)
     :heavier => controls.add_pressure(5)
     :turn_pencil => controls.send(:turn_pencil)
-    :toggle_watching => controls.toggle_watching()
+    :toggle_watching => if drafting.can_put_pen_down() { controls.toggle_watching() }
     // The sheets are meant to be torn off, and their dents stay.
-    :tear_off if controls.tool is :pen => controls.choose(:pencil)
+    :tear_off if controls.tool is :pen => perform(:choose(:pencil))
     :tear_off => departures.leave(:next_page)
   }
 }
@@ -55,7 +56,7 @@ pub view Toolbar() {
       <ToolButton tool={:putty} tip="Lifts graphite, from the ridges first" keys="3">
         <Icon name={icons.eraser}/>"Putty"
       </ToolButton>
-      <ToolButton tool={:pen} tip="Write a note of your own, on a fresh sheet" keys="4">
+      <ToolButton tool={:pen} tip="Make a mystery of your own" keys="4">
         <Icon name={icons.pen_line}/>"Pen"
       </ToolButton>
     </div>

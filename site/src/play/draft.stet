@@ -119,8 +119,8 @@ pub fn Draft.finished(self) -> Mystery {
 pub fn blank_sheet() -> Story {
   Story {
     letterhead: "A FRESH SHEET",
-    setting: "Write or draw whatever you like. The pen dents the sheet below.",
-    ending: "Then pick up the pencil, and this sheet is torn away.",
+    setting: "Draw or type on up to five sheets. They dent the one below, and the first is faintest.",
+    ending: "Then pick up the pencil, and they're all torn away.",
     notes: [],
   }
 }

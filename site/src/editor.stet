@@ -1,0 +1,102 @@
+// The fields on the card while the player has the pen.
+import icons { Icon }
+import widgets/dialog
+import widgets/tabs
+import ./drafting { revise }
+import ./play/draft { Draft }
+import ./rules/grid { Spot, columns, rows }
+import ./writing/mystery { most_sheets }
+import ./writing/typing { Field }
+
+pub view Editor(writing: Draft) {
+  count = writing.manuscript.sheets.size
+
+  <div class="editor">
+    <div class="sheets">
+      <tabs.Tabs
+        id="sheets"
+        aria-label="Sheets"
+        items={List.filled_by(count, number => Size(number))}
+        selected={writing.showing}
+        on.select={revise(:show(value))}
+      >
+        view label(number) { <span class="sr-only">"Sheet "</span> "{number + 1}" }
+      </tabs.Tabs>
+      <button aria-label="Add a sheet" disabled={count == most_sheets} on.click={add_sheet()}>
+        <Icon name={icons.plus}/>"Add"
+      </button>
+      <button aria-label="Clear this sheet" on.click={clear_sheet()}>"Clear"</button>
+    </div>
+    <tabs.Panel id="sheets">
+      <Typed writing={writing} field={:note} hint="Type a note"/>
+      <NoteStart start={writing.sheet().start}/>
+      <Typed writing={writing} field={:caption} hint={mystery.wording_for(:caption)}/>
+    </tabs.Panel>
+    for field in [Field.title, Field.setting, Field.ending] {
+      <Typed writing={writing} field={field} hint={mystery.wording_for(field)}/>
+    }
+  </div>
+}
+
+// The focus goes to the note, so that whatever is typed next isn't taken for shortcuts.
+fn add_sheet() {
+  revise(:add_sheet)
+  Window.focus("note")
+}
+
+action clear_sheet() {
+  skip if running
+
+  detail = "Its ink, its caption and its note will be gone."
+  if await dialog.confirm("Clear this sheet?", detail: detail, accept: "Clear it") {
+    revise(:clear_sheet)
+    Window.focus("note")
+  }
+}
+
+view Typed(writing: Draft, field: Field, hint: Str) {
+  live refusal = writing.refusal(field, writing.sheet())
+
+  <div class="typed">
+    <label for={field.name}>{field.label}</label>
+    <textarea
+      id={field.name}
+      rows="1"
+      autocomplete="off"
+      placeholder={hint}
+      aria-invalid={@refusal is not none}
+      aria-describedby="refusal-{field.name}"
+      value={writing.manuscript.text_in(field, writing.sheet())}
+      on.input={revise(:retype(field, value))}
+      on.keydown.enter.prevent={}
+    ></textarea>
+    <p id="refusal-{field.name}" class="refusal" aria-live="polite">
+      if @refusal is some(refusal) { {refusal.reason(field)} }
+    </p>
+  </div>
+}
+
+view NoteStart(start: Spot) {
+  <div class="start" role="group" aria-label="Where the note starts">
+    <label>
+      "Across"
+      <input
+        type="number"
+        min="0"
+        max={columns - 1}
+        value={Int(start.x)}
+        on.change={revise(:place_note(Spot.nearest(value, start.y)))}
+      />
+    </label>
+    <label>
+      "Down"
+      <input
+        type="number"
+        min="0"
+        max={rows - 1}
+        value={Int(start.y)}
+        on.change={revise(:place_note(Spot.nearest(start.x, value)))}
+      />
+    </label>
+  </div>
+}

@@ -1,0 +1,121 @@
+import test_tabs { BrowserTab, css, role, wait }
+import ./helpers {
+  card_rows, draw, open_desk, scrub, take_pen, take_pencil, type_note, write_birthday,
+}
+
+with test_tabs
+
+const flowerpot = "The key is under the third flowerpot from the door"
+
+fn refusals(tab: BrowserTab) -> List<Text> {
+  tab.texts(css(".refusal")).filter(text => not text.is_empty())
+}
+
+test "a mystery is written on several sheets, read on the page below, and edited again" {
+  set_time_limit(5m)
+  tab = open_desk()
+  write_birthday(tab)
+  take_pencil(tab)
+  expect tab.texts(css(".case h2")) == ["FOR YOU"]
+  expect card_rows(tab) == ["words 3, 1 page up", "drawing 1, 2 pages up", "words 5, 3 pages up"]
+  expect tab.texts(css(".verdict")) == ["0 of 3 recovered."]
+
+  tab.type("Pressure", "25")
+  scrub(tab, 40, 90, 330, 160, 14)
+  scrub(tab, 480, 180, 720, 370, 36)
+  scrub(tab, 40, 450, 560, 530, 20)
+  expect tab.texts(css(".verdict")) == ["Happy birthday!"]
+
+  // It has all been read, but the sheets would go with it.
+  for button in ["Next page", "Pen"] {
+    tab.click(button)
+    expect tab.is_visible("The sheets that you wrote will go with it.")
+    tab.click("Cancel")
+  }
+
+  tab.click("Edit")
+  wait(200ms)
+  expect tab.count(role(:tab)) == 4 and tab.attribute("Pen", "aria-pressed") == "true"
+  expect ["Note", "Down", "Title"].map(field => tab.value(field))
+    == ["Not the shed", "140", "FOR YOU"]
+  tab.click(role(:tab, "Sheet 2"))
+  expect tab.value("Note") == "" and tab.value("Caption") == "a slice of cake"
+
+  tab.click("Clear this sheet")
+  tab.click("Clear it")
+  take_pencil(tab)
+  expect card_rows(tab) == ["words 3, 1 page up", "words 5, 2 pages up"]
+}
+
+test "what's refused is kept with its reason, and the sheets stay until it's mended" {
+  set_time_limit(5m)
+  tab = open_desk()
+  take_pen(tab)
+  type_note(tab, flowerpot, 60, 590)
+  expect refusals(tab) == ["That won't fit on the page. Move it, or shorten it."]
+  type_note(tab, "this / that", 60, 300)
+  expect refusals(tab) == ["The handwriting has no \"/\"."]
+
+  tab.type("Note", "café")
+  for way_out in ["Pencil", "Watch", "Next page"] {
+    tab.click("Add a sheet")
+    tab.click(way_out)
+    wait(200ms)
+    expect tab.attribute("Pen", "aria-pressed") == "true" and tab.is_focused("Note")
+    expect tab.value("Note") == "café" and refusals(tab) == ["The handwriting has no \"é\"."]
+  }
+
+  // The key that was refused isn't typed into the note.
+  tab.press_in(css("#desk"), "1")
+  expect tab.value("Note") == "café" and tab.has_text(css(".toasts"), "Mend the note")
+
+  tab.type("Note", flowerpot)
+  take_pencil(tab)
+  expect card_rows(tab) == ["words 10, 1 page up"]
+}
+
+test "typing sets off no shortcut, and there's no sixth sheet" {
+  set_time_limit(5m)
+  tab = open_desk()
+  take_pen(tab)
+  for field in ["Note", "Caption", "Title", "Setting", "Ending"] { tab.type(field, "It’s 1 now") }
+  tab.type("Across", "123")
+  wait(200ms)
+  expect tab.attribute("Pen", "aria-pressed") == "true" and refusals(tab).is_empty()
+
+  for _ in 0..4 { tab.click("Add a sheet") }
+  expect tab.count(role(:tab)) == 5 and tab.is_disabled("Add a sheet") and tab.is_focused("Note")
+
+  take_pencil(tab)
+  scrub(tab, 100, 70, 360, 135, 14)
+  expect tab.texts(css(".read")) == ["It's", "1", "now"]
+    and tab.texts(css(".case h2")) == ["It's 1 now"]
+}
+
+test "one line gives the sheet below, and empty sheets give the next story" {
+  set_time_limit(5m)
+  tab = open_desk()
+  take_pen(tab)
+  tab.click("Add a sheet")
+  take_pencil(tab)
+  expect tab.texts(css(".case h2")) == ["THINGS TO DO"] and not tab.is_visible("Edit")
+
+  take_pen(tab)
+  draw(tab, [(300, 200), (300, 240)])
+  take_pencil(tab)
+  expect tab.texts(css(".case h2")) == ["THE SHEET BELOW"]
+    and card_rows(tab) == ["drawing 1, 1 page up"]
+  scrub(tab, 260, 190, 340, 250, 12)
+  expect tab.texts(css(".read")) == ["your own hand"]
+}
+
+test "what's typed while the GPU is lost isn't lost with it" {
+  set_time_limit(5m)
+  tab = open_desk()
+  take_pen(tab)
+  tab.lose_gpu(missing_for: 1s)
+  tab.type("Note", "Still here")
+  wait(5s)
+  take_pencil(tab)
+  expect card_rows(tab) == ["words 2, 1 page up"]
+}
