@@ -28,6 +28,12 @@ aside { grid-area: cards; position: relative; display: flex; flex-direction: col
 aside > header { display: flex; justify-content: space-between; align-items: center; }
 h1 { margin: 0; font: italic 1.65rem/1.1 var(--font-heading); color: #f3e3bd; text-shadow: 2px 3px 6px #000; }
 
+/* The card's buttons come from several files. */
+.case button { color: inherit; font-size: 0.85rem; border: 1px solid #5c504088; background: #fff6dc55; box-shadow: none; }
+.case button:hover { background: #fff6dcaa; }
+.case button:is([aria-selected=true], [aria-pressed=true]) { color: #fbe9bd; border-color: #7c1f1a; background: #7c1f1a; }
+.case :focus-visible { outline: 2px solid #7c1f1a; outline-offset: 1px; }
+
 dialog:has(dl.shortcuts) { width: min(44rem, 100vw - 2rem); max-width: none; }
 dialog dl.shortcuts { display: grid; grid-template-columns: repeat(auto-fit, minmax(11rem, 1fr)); column-gap: 1.5rem; font-size: 0.85rem; }
 

@@ -6,6 +6,8 @@ import widgets/toasts
 import widgets/tooltips
 import ./cards { CaseCard, Ledger, LoupeCard }
 import ./controls
+import ./drafting
+import ./editor { Caret }
 import ./frames
 import ./help { HelpButton }
 import ./toolbar { Toolbar }
@@ -38,6 +40,8 @@ view Page() {
           <p class="alert">"This page needs WebGPU."</p>
         } else if controls.is_watching {
           <p class="invitation">"Drag on the page to take over. Shade lightly."</p>
+        } else if drafting.shown is some(writing) {
+          <Caret writing={writing}/>
         }
       </div>
     </div>

@@ -15,9 +15,6 @@ h2 { margin: 0; font: 600 0.72rem/1.4 var(--font-sans); letter-spacing: 0.13em; 
 .case li { display: flex; gap: 0.5rem; justify-content: space-between; align-items: baseline; margin: 0; padding: 0.22rem 0; border-bottom: 1px solid #4a6a8040; }
 .case small { flex: none; font-size: 0.66rem; color: #5c5040; }
 .case footer { display: flex; flex-wrap: wrap; gap: 0.4rem; align-items: center; margin-top: 0.6rem; }
-.case button { color: inherit; font-size: 0.85rem; border: 1px solid #5c504088; background: #fff6dc55; box-shadow: none; }
-.case button:hover { background: #fff6dcaa; }
-.case :focus-visible { outline: 2px solid #7c1f1a; outline-offset: 1px; }
 
 .transcript { font: 0.78rem/1.3 ui-monospace, monospace; }
 .drawing .transcript::before { content: "sketch: "; color: #5c5040; }

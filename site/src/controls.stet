@@ -1,5 +1,7 @@
 // What the player has chosen and done. Handlers leave it here, and the next frame takes it.
 import shading { Vec2, vec2 }
+import ./drafting
+import ./placement { Placement }
 import ./play/hand { Pose, Tool }
 import ./play/settings { Settings }
 import ./play/stylus
@@ -91,6 +93,7 @@ pub fn pointer_down(event: PointerEvent) {
 pub fn pointer_up(event: PointerEvent) {
   if @holder != event.id { return }
   (@holder, @stylus_pressure) = (none, none)
+  drafting.finish_placing()
   pointer_move(event)
 }
 
@@ -102,5 +105,8 @@ pub fn pointer_move(event: PointerEvent) {
   }
 
   at = vec2(F32(event.client_x), F32(event.client_y))
-  send(:move(Pose { tool: @tool, at, pressure: @pressure, is_down: @is_held_down }))
+  if drafting.is_placing and @is_held_down { drafting.place_note(Placement.measure().to_cells(at)) }
+
+  is_down = @is_held_down and not drafting.is_placing
+  send(:move(Pose { tool: @tool, at, pressure: @pressure, is_down }))
 }

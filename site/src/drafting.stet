@@ -1,12 +1,29 @@
 // The page's copy of the draft. Each revision is made here at once, and by the game at its next
 // turn, so that a field never lags behind the typing. New ink only goes to the game.
+import shading { Vec2 }
 import widgets/toasts
 import ./controls
 import ./play/draft { Draft, Revision }
+import ./play/hand
+import ./writing/paper
 
 pub var shown: Draft? = none
 
-pub fn open(take writing: Draft?) { @shown = writing }
+// Whether the next press on the pad says where the note starts, in place of drawing.
+pub var is_placing = false
+
+pub fn open(take writing: Draft?) { (@shown, @is_placing) = (writing, false) }
+
+pub fn toggle_placing() { @is_placing = not @is_placing }
+
+pub fn place_note(at: Vec2) {
+  if hand.is_on_page(at) { revise(:place_note(paper.spot_at(at))) }
+}
+
+pub fn finish_placing() {
+  if @is_placing { Window.focus("note") }
+  @is_placing = false
+}
 
 pub fn revise(change: Revision) {
   if edit @shown is some(writing) {

@@ -27,7 +27,7 @@ pub view Editor(writing: Draft) {
       </button>
       <button aria-label="Clear this sheet" on.click={clear_sheet()}>"Clear"</button>
     </div>
-    <tabs.Panel id="sheets">
+    <tabs.Panel id="sheets" class="fields">
       <Typed writing={writing} field={:note} hint="Type a note"/>
       <NoteStart start={writing.sheet().start}/>
       <Typed writing={writing} field={:caption} hint={mystery.wording_for(:caption)}/>
@@ -79,7 +79,7 @@ view Typed(writing: Draft, field: Field, hint: Str) {
 view NoteStart(start: Spot) {
   <div class="start" role="group" aria-label="Where the note starts">
     <label>
-      "Across"
+      <span>"Across"</span>
       <input
         type="number"
         min="0"
@@ -89,7 +89,7 @@ view NoteStart(start: Spot) {
       />
     </label>
     <label>
-      "Down"
+      <span>"Down"</span>
       <input
         type="number"
         min="0"
@@ -98,5 +98,30 @@ view NoteStart(start: Spot) {
         on.change={revise(:place_note(Spot.nearest(start.x, value)))}
       />
     </label>
+    <button
+      class="icon"
+      aria-label="Place the note"
+      aria-pressed={drafting.is_placing}
+      data-tip="Choose on the page where the note starts"
+      on.click={drafting.toggle_placing()}
+    >
+      <Icon name={icons.locate_fixed}/>
+    </button>
   </div>
+}
+
+// It stands on the page where the note starts, until there's a note to show that.
+pub view Caret(writing: Draft) {
+  start = writing.sheet().start
+
+  if drafting.is_placing {
+    <p class="invitation" role="status">"Press where the note should start."</p>
+  }
+  if drafting.is_placing or writing.sheet().note.is_blank() {
+    <span
+      class="caret"
+      style.left="{F64(start.x) * 100.0 / F64(columns)}%"
+      style.top="{F64(start.y) * 100.0 / F64(rows)}%"
+    ></span>
+  }
 }

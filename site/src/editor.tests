@@ -1,6 +1,7 @@
-import test_tabs { BrowserTab, css, role, wait }
+import test_tabs { BrowserTab, TestColor, css, role, wait }
 import ./helpers {
-  card_rows, draw, open_desk, scrub, take_pen, take_pencil, type_note, write_birthday,
+  card_rows, color, draw, is_blue, open_desk, settle, scrub, take_pen, take_pencil, type_note,
+  write_birthday,
 }
 
 with test_tabs
@@ -118,4 +119,66 @@ test "what's typed while the GPU is lost isn't lost with it" {
   wait(5s)
   take_pencil(tab)
   expect card_rows(tab) == ["words 2, 1 page up"]
+}
+
+// The darkest pixel of a short row, which crosses an upright line if there's one near that place.
+fn darkest(tab: BrowserTab, x: F64, y: F64) -> TestColor {
+  List.filled_by(14, k => color(tab, x - 7 + F64(k), y)).min_by(seen => seen.r)
+    else panic("no pixels")
+}
+
+// The ink is drawn on the sheet just once, so the GPU has to be drawing then.
+fn watch(tab: BrowserTab, steps: fn()) {
+  tab.set_gpu_drawing(true)
+  steps()
+  wait(100ms)
+}
+
+test "a note shows in ink as it's typed, the other sheets show faintly, and finishing leaves none" {
+  set_time_limit(10m)
+  tab = open_desk()
+  take_pen(tab)
+  type_note(tab, "", 100, 300)
+  draw(tab, [(300, 200), (300, 400)])
+  wait(1500ms)
+  watch(tab, () => tab.type("Note", "L"))
+  expect is_blue(darkest(tab, 103, 283)) and is_blue(darkest(tab, 300, 283))
+
+  bare = darkest(tab, 200, 283).r
+  watch(tab, () => tab.click("Add a sheet"))
+  expect 150 < darkest(tab, 103, 283).r < bare - 12 and 150 < darkest(tab, 300, 283).r < bare - 12
+
+  tab.set_gpu_drawing(false)
+  tab.click(role(:tab, "Sheet 1"))
+  watch(tab, () => tab.type("Note", "Lé"))
+  refused = darkest(tab, 103, 283)
+  expect refused.r > refused.b + 40 and refused.b < 150 and is_blue(darkest(tab, 300, 283))
+
+  tab.set_gpu_drawing(false)
+  tab.type("Note", "L")
+  watch(tab, () => tab.click("Pencil"))
+  settle(tab)
+  expect darkest(tab, 103, 283).r > bare - 12 and darkest(tab, 300, 283).r > bare - 12
+}
+
+test "on a phone the fields fit, and a finger can place the note without drawing" {
+  set_time_limit(5m)
+  tab = open_desk()
+  tab.resize(320, 640)
+  take_pen(tab)
+  for _ in 0..4 { tab.click("Add a sheet") }
+  expect not tab.overflows_horizontally(css("aside, .case"))
+
+  tab.click("Place the note")
+  page = tab.bounding_box(css("#page"))
+  tab.finger_down(css("#desk"), page.x + 20.0, page.y + 20.0)
+  tab.finger_move(css("#desk"), page.x + page.width / 4.0, page.y + page.height / 2.0)
+  tab.finger_up()
+  expect [tab.value("Across"), tab.value("Down")] == ["200", "300"]
+  expect (tab.bounding_box(css(".caret")).x - page.x - page.width / 4.0).abs() < 1.0
+  expect tab.attribute("Place the note", "aria-pressed") == "false"
+
+  tab.type("Note", "Here")
+  take_pencil(tab)
+  expect card_rows(tab) == ["words 1, 1 page up"]
 }

@@ -66,7 +66,7 @@ fn run_on_this_gpu(canvas: HTMLCanvasElement, edit playing: Game, edit helper: G
     (place, page_number) = (Placement.measure(), playing.page_number)
     take_turn(edit playing, edit helper, seconds, place)
     if playing.page_number != page_number {
-      drafting.open(playing.draft)
+      drafting.open(copy playing.draft)
       next_report = now
     }
 

@@ -7,8 +7,8 @@ import shading { Quad, Rgba, Vec2, black }
 import ../play/game { Game }
 import ../play/hand { Tool }
 import ../rules/desk { Desk }
-import ../writing/ink
 import ./finger { Finger }
+import ./inking { Inked }
 import ./leaving { Flight }
 import ./loupe { Loupe }
 import ./pad { page_size }
@@ -20,15 +20,14 @@ import ./room { Room }
 import ./shapes { box, coverage }
 import ./sheet { Sheet }
 
-// `roll` is how far the pencil is seen to have turned, and `inked` is how many of the draft's marks
-// are on the sheet already.
+// `roll` is how far the pencil is seen to have turned.
 pub type Painter {
   sheet: Sheet,
   page_number: Size,
   leaving: (Sheet, Flight)? = none,
   tools: List<Prop> = Tool.all.map(tool => Prop(tool)),
   roll: F32 = 0.0,
-  inked: Size = 0,
+  inked: Inked = Inked(),
 }
 
 pub fn Painter.new(playing: Game) -> Painter {
@@ -40,16 +39,12 @@ pub fn Painter.catch_up(edit self, edit playing: Game, seconds: F32) {
   if edit @leaving is some((_, flight)) { flight.advance(seconds) }
   if @leaving is some((_, flight)) and flight.is_over() { @leaving = none }
   if playing.page_number != @page_number {
-    (@page_number, @inked) = (playing.page_number, 0)
+    (@page_number, @inked) = (playing.page_number, Inked())
     @leaving = (replace(edit @sheet, Sheet(playing.desk, playing.story.letterhead)), Flight {})
   }
 
   if playing.take_changes() is some(changed) { @sheet.update(playing.desk, changed) }
-  if playing.draft is some(writing) and writing.sheet().marks.size > @inked {
-    marks = writing.sheet().marks
-    @sheet.add_ink(ink.strokes_of(marks[max(@inked - 1, 0)..]), pen.ink_color, 1.5)
-    @inked = marks.size
-  }
+  if playing.draft is some(writing) { @inked.catch_up(@sheet, writing) }
 
   // The tool that's in the hand is drawn last, so that it passes over those on the desk.
   for edit prop in @tools { prop.follow(playing.hand.pose, seconds) }

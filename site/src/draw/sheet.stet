@@ -33,8 +33,14 @@ pub fn Sheet.new(on: Desk, letterhead: Str) -> Sheet {
   }
 
   sheet.update(on, region.whole_page)
-  sheet.add_ink(centered(letterhead), letterhead_color, 0.8)
+  sheet.reprint(letterhead)
   sheet
+}
+
+// Leaves nothing in ink but this letterhead.
+pub fn Sheet.reprint(self, letterhead: Str) {
+  @ink.redraw(shading.transparent, (edit _) => {})
+  @add_ink(centered(letterhead), letterhead_color, 0.8)
 }
 
 pub fn Sheet.update(self, on: Desk, changed: Region) {
@@ -65,6 +71,7 @@ pub fn Sheet.add_ink(self, lines: [Stroke], color: Rgb, radius: F32) {
     for k, to in line { segments.push(Segment { from: line[max(k - 1, 0)], to }) }
   }
 
+  if segments.is_empty() { return }
   @ink.redraw(none, (edit pass) => {
     pass.camera = shading.Camera2d { top_left: Vec2.zero(), size: page_size }
     pass.draw_quads(
