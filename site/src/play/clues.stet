@@ -65,6 +65,8 @@ fn Clue.of(figure: Figure, dents: Dents, heights: Heights) -> Clue {
   Clue { text: figure.text, patches, area }
 }
 
+pub fn Clue.has_line(self) -> Bool { not @patches.is_empty() }
+
 fn spots_along(stroke: Stroke) -> List<Spot> {
   var spots = strokes.stations(stroke, 2.0).map(station => spot_at(station.at))
   if stroke.last() is some(end) { spots.push(spot_at(end)) }

@@ -24,3 +24,14 @@ pub fn add_line(edit marks: List<Mark>, from: Spot, to: Spot) {
   if marks.last()?.at != from { marks.push(Mark { at: from, is_joined: false }) }
   if to != from { marks.push(Mark { at: to, is_joined: true }) }
 }
+
+// How long its lines are, where a step to any of a cell's eight neighbors counts as one.
+pub fn cells_crossed(marks: [Mark]) -> Int {
+  var total = 0
+  for k in 1..marks.size {
+    (from, to) = (marks[k - 1].at, marks[k].at)
+    if marks[k].is_joined { total += max((to.x - from.x).abs(), (to.y - from.y).abs()) }
+  }
+
+  total
+}
