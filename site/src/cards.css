@@ -7,6 +7,7 @@ h2 { margin: 0; font: 600 0.72rem/1.4 var(--font-sans); letter-spacing: 0.13em; 
   border-radius: 3px;
   box-shadow: 5px 9px 18px #000a;
   rotate: 0.6deg;
+  overflow-wrap: anywhere;
 }
 .case h2 { color: #7c1f1a; padding-bottom: 0.35rem; border-bottom: 1px solid #7c1f1a88; }
 .case p { margin: 0.45rem 0 0; font: italic 0.88rem/1.3 var(--font-heading); }
@@ -14,7 +15,6 @@ h2 { margin: 0; font: 600 0.72rem/1.4 var(--font-sans); letter-spacing: 0.13em; 
 .case ol { margin: 0.4rem 0 0; padding: 0; list-style: none; }
 .case li { display: flex; gap: 0.5rem; justify-content: space-between; align-items: baseline; margin: 0; padding: 0.22rem 0; border-bottom: 1px solid #4a6a8040; }
 .case small { flex: none; font-size: 0.66rem; color: #5c5040; }
-.case footer { display: flex; flex-wrap: wrap; gap: 0.4rem; align-items: center; margin-top: 0.6rem; }
 
 .transcript { font: 0.78rem/1.3 ui-monospace, monospace; }
 .drawing .transcript::before { content: "sketch: "; color: #5c5040; }

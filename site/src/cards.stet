@@ -1,11 +1,10 @@
 // The cards that lie beside the pad.
-import icons { Icon }
-import ./controls
 import ./drafting
 import ./editor { Editor }
 import ./report { Entry, Word }
 import ./rules/desk
 import ./rules/press { Flat }
+import ./sharing { Sharing }
 
 pub view CaseCard() {
   case = report.findings else return
@@ -18,17 +17,8 @@ pub view CaseCard() {
       for k, entry in case.entries key k { <EntryRow entry={entry}/> }
     </ol>
     <p class="verdict" role="status">{case.verdict}</p>
-    if report.is_own {
-      <footer>
-        <button on.click={edit_sheets()}><Icon name={icons.pen_line}/>"Edit"</button>
-      </footer>
-    }
+    <Sharing/>
   </section>
-}
-
-fn edit_sheets() {
-  controls.choose(:pen)
-  Window.focus("desk")
 }
 
 view EntryRow(entry: Entry) {

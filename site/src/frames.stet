@@ -12,6 +12,7 @@ import ./play/ghost { Ghost }
 import ./play/hand { Pose }
 import ./play/turn { Input, Turn }
 import ./report
+import ./sharing
 
 // The ghost has been at work for this many seconds when the page opens.
 const head_start: F32 = 5.2
@@ -67,6 +68,7 @@ fn run_on_this_gpu(canvas: HTMLCanvasElement, edit playing: Game, edit helper: G
     take_turn(edit playing, edit helper, seconds, place)
     if playing.page_number != page_number {
       drafting.open(copy playing.draft)
+      sharing.offer_page(playing)
       next_report = now
     }
 

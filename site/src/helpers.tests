@@ -116,6 +116,14 @@ pub fn take_pencil(tab: BrowserTab) {
   wait(200ms)
 }
 
+// The link, from its path on.
+pub fn copy_link(tab: BrowserTab) -> Text {
+  tab.click("Copy link")
+  expect tab.is_visible("Copied.")
+  (_, code) = (tab.copied() else panic("nothing was copied")).cut('#')
+  "/#{code else panic("the link has no #")}"
+}
+
 // Each row of the card, as its kind, its number of blanks and how far up it was.
 pub fn card_rows(tab: BrowserTab) -> List<Text> {
   var found = List<Text>()
