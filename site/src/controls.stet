@@ -89,10 +89,12 @@ pub fn pointer_down(event: PointerEvent) {
   pointer_move(event)
 }
 
+pub fn let_go() { (@holder, @stylus_pressure) = (none, none) }
+
 // A menu may take the release, and then the canvas only hears that it has lost the pointer.
 pub fn pointer_up(event: PointerEvent) {
   if @holder != event.id { return }
-  (@holder, @stylus_pressure) = (none, none)
+  let_go()
   drafting.finish_placing()
   pointer_move(event)
 }

@@ -1,6 +1,7 @@
 // Leaves the page that's on the pad, once the player has agreed to lose whatever goes with it.
 import widgets/dialog
 import ./controls
+import ./drafting
 import ./play/turn { Departure }
 import ./report
 
@@ -10,19 +11,31 @@ pub action leave(to: Departure, must_ask: Bool = false) {
   restart if running
 
   is_asked = must_ask or report.has_stake
-  if is_asked
-      and not await dialog.confirm("Tear off this page?", detail: loss(), accept: "Tear it off") {
-    return
-  }
+  if is_asked and not await ask(to) { return }
 
   controls.send(:leave(to, is_agreed: is_asked))
-  if to is :fresh_sheets { controls.choose(:pen) }
+  match to {
+    :next_page => {}
+    :fresh_sheets => controls.choose(:pen)
+    :received(_) => {
+      controls.let_go()
+      controls.choose(:pencil)
+    }
+  }
 }
 
-fn loss() -> Text {
-  if report.is_own {
+fn ask(to: Departure) -> Bool {
+  loss = if report.is_own or drafting.shown is not none {
     "The sheets that you wrote will go with it."
   } else {
     "There are notes on it that haven't been read."
   }
+
+  title = if to is :received(_) {
+    "Tear off this page, and open the link?"
+  } else {
+    "Tear off this page?"
+  }
+
+  await dialog.confirm(title, detail: loss, accept: "Tear it off")
 }

@@ -2,6 +2,7 @@
 import browser
 import gpu
 import graphics
+import ./arrivals
 import ./controls
 import ./departures
 import ./drafting
@@ -41,7 +42,7 @@ task find_gpu {
 
 // The game outlasts any one GPU, so that the player's shading isn't lost with it.
 pub fn run(canvas: HTMLCanvasElement) {
-  var playing = Game(), helper: Ghost? = none
+  var playing = arrivals.first_page(), helper: Ghost? = none
   if controls.is_watching {
     take_turn(edit playing, edit helper, head_start, Placement.measure())
   }
@@ -57,6 +58,7 @@ pub fn run(canvas: HTMLCanvasElement) {
 fn run_on_this_gpu(canvas: HTMLCanvasElement, edit playing: Game, edit helper: Ghost?) {
   this_gpu = @gpus_found
   var artist = Painter(playing), next_report = 0.0, last_frame = await Window.next_frame()
+  var page_shown: Size? = none
   loop {
     now = await Window.next_frame()
     if @has_gpu != true or @gpus_found != this_gpu { return }
@@ -64,12 +66,13 @@ fn run_on_this_gpu(canvas: HTMLCanvasElement, edit playing: Game, edit helper: G
     // A hidden tab gets no frames, so the gap is limited.
     seconds = F32(min(now - last_frame, 250.0) / 1000.0)
     last_frame = now
-    (place, page_number) = (Placement.measure(), playing.page_number)
+    place = Placement.measure()
     take_turn(edit playing, edit helper, seconds, place)
-    if playing.page_number != page_number {
+    if page_shown != playing.page_number {
       drafting.open(copy playing.draft)
       sharing.offer_page(playing)
-      next_report = now
+      arrivals.follow_page(playing)
+      (page_shown, next_report) = (playing.page_number, now)
     }
 
     if now >= next_report {

@@ -2,13 +2,13 @@
 import test_tabs { BrowserTab, TestColor, css, open_blank_tab, wait }
 
 // A player who asks for reduced motion gets an untouched page, with no ghost.
-pub fn open_desk(with_ghost: Bool = false) -> BrowserTab {
+pub fn open_desk(with_ghost: Bool = false, address: Str = "/") -> BrowserTab {
   tab = open_blank_tab()
   tab.add_gpu()
   tab.set_reduced_motion(not with_ghost)
   tab.resize(1100, 640)
   tab.set_frame_rate(10)
-  tab.visit("/")
+  tab.visit(address)
   wait(300ms)
   tab.set_gpu_drawing(false)
   tab

@@ -10,10 +10,11 @@ import ./draft { Draft, Revision }
 import ./hand { Hand, Pose, Tool }
 import ./region { Region }
 
-// `page_number` counts the pages that have been torn off, and `story_number` the stories among
-// them. There's a draft for as long as the hand holds the pen. `as_new` is the paper before any
-// tool had touched it. A page `is_players` if they've worked on its graphite, or if its dents are
-// those of a `mystery`. If they made that themselves, `torn_sheets` are as they left them.
+// `page_number` counts the pages that have been torn off, and `stories_seen` the stories that have
+// been on the pad. There's a draft for as long as the hand holds the pen. `as_new` is the paper
+// before any tool had touched it. A page `is_players` if they've worked on its graphite, or if its
+// dents are those of a `mystery`. If they made that themselves, `torn_sheets` are as they left
+// them.
 pub type Game {
   pub readonly story: Story,
   pub readonly desk: Desk,
@@ -24,7 +25,7 @@ pub type Game {
   pub readonly draft: Draft? = none,
   pub readonly mystery: Mystery? = none,
   pub readonly torn_sheets: Draft? = none,
-  story_number: Size = 0,
+  stories_seen: Size = 1,
   is_players: Bool = false,
   as_new: Heights,
 }
@@ -48,6 +49,16 @@ pub type Game {
   claim every pub method except [take_changes] { @has_kept_track(old self) }
 
 pub fn Game.new() -> Game { Game.of(stories.numbered(0), 0) }
+
+// A tab that opens on a link has all the stories still to come.
+pub fn Game.receiving(take sent: Mystery) -> Game {
+  Game {
+    ..Game.of(story_of(sent), mystery.grain),
+    mystery: sent,
+    is_players: true,
+    stories_seen: 0,
+  }
+}
 
 pub fn Game.of(take story: Story, grain: u16) -> Game {
   claim result.is_untouched()
@@ -73,14 +84,20 @@ pub fn Game.tear_off(edit self) {
     @turn_to_mystery(written.finished())
     @torn_sheets = written
   } else {
-    @story_number += 1
-    @turn_to(stories.numbered(@story_number), @next_grain())
+    @turn_to(stories.numbered(@stories_seen), @next_grain())
+    @stories_seen += 1
   }
 }
 
 fn Game.turn_to_mystery(edit self, take made: Mystery) {
   @turn_to(story_of(made), mystery.grain)
   (@mystery, @is_players) = (made, true)
+}
+
+// Whatever was on the pad is gone, and the pencil is in hand, above the paper.
+pub fn Game.receive(edit self, take sent: Mystery) {
+  @turn_to_mystery(sent)
+  @hand.move(edit @desk, Pose { ..@hand.pose, tool: :pencil, is_down: false })
 }
 
 // Whatever was on the pad is gone, and the pen is in hand.
@@ -105,7 +122,7 @@ fn Game.turn_to(edit self, take story: Story, grain: u16) {
     hand: @hand,
     pencil_turns: @pencil_turns,
     page_number: @page_number + 1,
-    story_number: @story_number,
+    stories_seen: @stories_seen,
   }
 }
 

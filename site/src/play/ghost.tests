@@ -92,12 +92,13 @@ test "the ghost reads a damaged note" {
   expect playing.evidence[0].is_all(:read)
 }
 
-test "the ghost solves a mystery, and never tears it off" {
+test "the ghost solves a made or received mystery, and never tears it off" {
   set_time_limit(120s)
   var playing = Game()
   write_birthday(edit playing)
   var helper = Ghost(playing)
   helper.work(edit playing, 1)
+  if each(false, true) and playing.mystery is some(made) { playing = Game.receiving(made) }
   _ = finish_page(edit playing)
   expect playing.evidence.size == 3 and playing.evidence.all(note => note.is_all(:read))
 

@@ -1,6 +1,7 @@
 // What one frame does to the game: first what the player did since the last, and then the ghost.
 import ../rules/desk
 import ../rules/press { Pressure }
+import ../writing/mystery { Mystery }
 import ../writing/paper { point_of, spot_at }
 import ./draft { Revision }
 import ./game { Game }
@@ -19,7 +20,7 @@ pub type Input =
   | leave(Departure, is_agreed: Bool)
 
 // The ways to leave a page. One `is_agreed` if the player has been asked, and has said yes.
-pub type Departure = next_page | fresh_sheets
+pub type Departure = next_page | fresh_sheets | received(Mystery)
 
 // `tool` and `pressure` are what the controls are set to now, after all of the inputs, and
 // `is_held_down` is whether a pointer is still on the paper.
@@ -50,6 +51,7 @@ pub fn Turn.play(self, edit playing: Game, edit helper: Ghost?) -> Departure? {
       :leave(to, false) if playing.has_stake() => waiting = to
       :leave(:next_page, _) => playing.tear_off()
       :leave(:fresh_sheets, _) => playing.start_afresh()
+      :leave(:received(sent), _) => playing.receive(sent)
       :revise(change) => playing.revise(change)
       :turn_pencil => playing.turn_pencil()
       :move(pose) => {

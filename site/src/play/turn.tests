@@ -1,4 +1,6 @@
 import shading { vec2 }
+import ../rules/grid { Spot }
+import ../writing/mystery { Manuscript, Sheet }
 import ./helpers { type_note }
 
 fn stroke(tool: Tool, pressure: Pressure, y: F32) -> List<Input> {
@@ -133,10 +135,16 @@ test "a press that comes while the ghost has the pencil on the paper crushes not
   expect helper is none and playing.desk.heights == Game().desk.heights
 }
 
+fn hello() -> Mystery {
+  Manuscript { sheets: [Sheet { note: "Hello", start: Spot { x: 60, y: 300 } }] }
+}
+
 // What each of these holds would be lost with the page.
-type Stake = shading | draft | unread_mystery | read_mystery
+type Stake = shading | draft | unread_mystery | read_mystery | received
 
 fn game_with(stake: Stake) -> Game {
+  if stake is :received { return Game.receiving(hello()) }
+
   var playing = Game()
   if stake is not :shading {
     playing.hold(:pen, 30)
@@ -156,7 +164,10 @@ fn game_with(stake: Stake) -> Game {
 }
 
 test "leaving the player's work or their sheets waits until they've agreed, even once it's read" {
-  (stake, to) = (each(Stake.all), each(Departure.next_page, Departure.fresh_sheets))
+  (stake, to) = (
+    each(Stake.all),
+    each(Departure.next_page, Departure.fresh_sheets, Departure.received(hello())),
+  )
   var playing = game_with(stake), helper: Ghost? = none
   expect playing.is_under_way() == (stake is not :read_mystery)
 

@@ -75,7 +75,7 @@ pub fn Obstacle.reason(self) -> Text {
   }
 }
 
-fn encode(written: Manuscript) -> Text {
+pub fn encode(written: Manuscript) -> Text {
   body = bytes.encode(Parcel {
     title: written.title,
     setting: written.setting,

@@ -1,4 +1,5 @@
 import shading { vec2 }
+import ../play/hand { Pose }
 import ../play/helpers { draw, type_note, write_birthday }
 import ../writing/ink { Mark }
 import ../writing/typing { Field }
@@ -27,6 +28,23 @@ test "a link holds its mystery, but doesn't show its words" {
   write_birthday(edit playing)
   link = finish(edit playing)
   expect mystery_in(code_in(link)) == playing.mystery and not link.contains("teapot")
+}
+
+test "a link opens its maker's page as it was when new, whatever either of them has played" {
+  var maker = Game(), friend = Game()
+  write_birthday(edit maker)
+  sent = mystery_in(code_in(finish(edit maker))) else panic("it didn't open")
+  for _ in 0..3 { friend.tear_off() }
+  for at in [vec2(60, 500), vec2(500, 480)] {
+    friend.move_hand(Pose { at, pressure: 100, is_down: true })
+  }
+
+  friend.receive(sent)
+  friend.hold(:pencil, 100)
+  for opened in [friend, Game.receiving(sent)] {
+    expect opened.desk == maker.desk and opened.evidence == maker.evidence
+    expect opened.story == maker.story and opened.torn_sheets is none and opened.has_stake()
+  }
 }
 
 test "whatever is written is read back" (written: Manuscript) {
