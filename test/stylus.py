@@ -1,6 +1,7 @@
 #!/usr/bin/env python3
 """Draws on the built page in ways that a page test has no step for: with a stylus, with a mouse
 whose release is never reported, and with several changes between two frames."""
+import contextlib
 import functools
 import http.server
 import json
@@ -232,7 +233,9 @@ def lose_a_release(browser, tab):
     return totals
 
 
-def main():
+@contextlib.contextmanager
+def built_page():
+    """Gives a browser, and the address at which the built page is served."""
     signal.signal(signal.SIGALRM, lambda *_: sys.exit("the page didn't answer in five minutes"))
     signal.alarm(300)
 
@@ -243,15 +246,19 @@ def main():
     with tempfile.TemporaryDirectory(ignore_cleanup_errors=True) as profile:
         browser = Chromium(program, profile)
         try:
-            address = f"http://127.0.0.1:{server.server_port}/"
-            seen = take_steps(browser, address, STEPS)
-            seen_of_force = take_steps(browser, address, FORCE_STEPS)
-            seen_quickly = take_steps(browser, address, QUICK_STEPS)
-            by_stylus = take_steps(browser, address, HALF_FORCE_STROKE % "pen")
-            by_mouse = take_steps(browser, address, HALF_FORCE_STROKE % "mouse")
-            at_first, dragged, hovered = lose_a_release(browser, browser.open(address))
+            yield browser, f"http://127.0.0.1:{server.server_port}/"
         finally:
             browser.close()
+
+
+def main():
+    with built_page() as (browser, address):
+        seen = take_steps(browser, address, STEPS)
+        seen_of_force = take_steps(browser, address, FORCE_STEPS)
+        seen_quickly = take_steps(browser, address, QUICK_STEPS)
+        by_stylus = take_steps(browser, address, HALF_FORCE_STROKE % "pen")
+        by_mouse = take_steps(browser, address, HALF_FORCE_STROKE % "mouse")
+        at_first, dragged, hovered = lose_a_release(browser, browser.open(address))
 
     for saw, expected in [
         (seen, EXPECTED),
@@ -267,4 +274,5 @@ def main():
         sys.exit(f"only the drag should shade, but the paper had {at_first}, {dragged}, {hovered}")
 
 
-main()
+if __name__ == "__main__":
+    main()
