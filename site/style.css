@@ -35,6 +35,7 @@ h1 { margin: 0; font: italic 1.65rem/1.1 var(--font-heading); color: #f3e3bd; te
 .case :focus-visible { outline: 2px solid #7c1f1a; outline-offset: 1px; }
 
 dialog:has(dl.shortcuts) { width: min(44rem, 100vw - 2rem); max-width: none; }
+dialog h2:focus-visible { outline: none; }
 dialog dl.shortcuts { display: grid; grid-template-columns: repeat(auto-fit, minmax(11rem, 1fr)); column-gap: 1.5rem; font-size: 0.85rem; }
 
 .toolbar { grid-area: toolbar; position: relative; }

@@ -27,7 +27,8 @@ pub view HelpButton() {
 }
 
 view Advice() {
-  <h2>"How it works"</h2>
+  // The focus starts here, so that the advice opens at its top.
+  <h2 tabindex="-1" autofocus>"How it works"</h2>
   <p>"The pages above this one are gone, but their writing dented it."</p>
   <p>
     "A light "
@@ -52,5 +53,20 @@ view Advice() {
     " move the tool, and holding "
     <b>"Shift"</b>
     " puts it to the paper."
+  </p>
+  <h3>"A mystery of your own"</h3>
+  <p>
+    "The "
+    <b>"pen"</b>
+    " starts a mystery of up to five sheets. Each can hold a drawing, with a caption, and a typed note. Set where the note starts with Across and Down, or press the target beside them and then the page. The first sheet leaves the faintest dents."
+  </p>
+  <p>
+    "Pick up another tool to tear the sheets off, and try it. Words that lie under other lines may not come up. "
+    <b>"Edit"</b>
+    " takes you back to your sheets."
+  </p>
+  <p>
+    <b>"Copy link"</b>
+    " gives a link that opens the same page for a friend, with none of your shading. The whole mystery is in the link, and nothing is saved, so copy it before you leave. Its words can't be read at a glance, but they aren't secret."
   </p>
 }
