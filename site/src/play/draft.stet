@@ -33,6 +33,13 @@ fn new_sheet(number: Size) -> Sheet { Sheet { start: Spot.nearest(60, 120 + numb
 pub fn Draft.sheet(self) -> read Sheet { @manuscript.sheets[@showing] }
 
 pub fn Draft.revise(edit self, change: Revision) {
+  // No sheet is ever removed, only the one on top is changed, and only clearing takes its ink.
+  claim @manuscript.sheets.size >= old @manuscript.sheets.size
+    and every k, was in old @manuscript.sheets {
+      (k == old @showing or @manuscript.sheets[k] == was)
+        and (change is :clear_sheet or @manuscript.sheets[k].marks == was.marks)
+    }
+
   match change {
     :retype(:note, text) => @manuscript.sheets[@showing].note = text
     :retype(:caption, text) => @manuscript.sheets[@showing].caption = text
@@ -54,6 +61,10 @@ pub fn Draft.revise(edit self, change: Revision) {
 pub fn Draft.lift_pen(edit self) { @nib = none }
 
 pub fn Draft.follow(edit self, pose: Pose) {
+  claim @has_all_of(old self)
+  claim if old @has_dents() { @has_dents() }
+  claim if old @has_work() { @has_work() }
+
   if not pose.is_down {
     @lift_pen()
     return
@@ -114,6 +125,23 @@ pub fn Draft.finished(self) -> Mystery {
       caption: if sheet.marks.is_empty() { "" } else { Field.caption.tidied(sheet.caption) },
     }),
   }
+}
+
+// Nothing has changed, except that there may be more ink.
+pub spec fn Draft.has_all_of(self, before: Draft) -> Bool {
+  opaque
+  (now, was) = (@manuscript, before.manuscript)
+  (now.title, now.setting, now.ending) == (was.title, was.setting, was.ending)
+    and now.sheets.size == was.sheets.size
+    and every k, sheet in now.sheets {
+      Sheet { ..sheet, marks: was.sheets[k].marks } == was.sheets[k]
+        and was.sheets[k].marks.is_prefix_of(sheet.marks)
+    }
+}
+
+pub proof fn keeping_adds_up(last: Draft, middle: Draft, first: Draft) {
+  claim last.has_all_of(last)
+  claim if last.has_all_of(middle) and middle.has_all_of(first) { last.has_all_of(first) }
 }
 
 pub fn blank_sheet() -> Story {

@@ -40,10 +40,18 @@ pub type Game {
     if @is_same_page(old self) { identical(@evidence, old @evidence) }
   }
   claim every pub method except [move_hand, hold] { @is_unharmed_since(old self) }
-  // The player's work stays under way until a look finds nothing more to read, and ink passes that
-  // on to the sheet below.
+  // The player's work stays under way until a look finds nothing more to read, and a mystery is
+  // their work from the start.
   claim every pub method except [examine, revise] {
-    if old @has_dents() or (old @is_under_way() and @is_same_page(old self)) { @is_under_way() }
+    if old @is_under_way() and @is_same_page(old self) { @is_under_way() }
+  }
+  claim if @mystery is none { @torn_sheets is none } else { @is_players and @draft is none }
+  claim every pub method {
+    if @is_same_page(old self) { @has_same_dents(old self) }
+  }
+  // Only the player's leaving a page, or their revisions, can take anything from their sheets.
+  claim every pub method except [tear_off, receive, start_afresh, revise] {
+    @has_kept_sheets(old self)
   }
   // The picture is told of every cell that changes.
   claim every pub method except [take_changes] { @has_kept_track(old self) }
@@ -52,6 +60,8 @@ pub fn Game.new() -> Game { Game.of(stories.numbered(0), 0) }
 
 // A tab that opens on a link has all the stories still to come.
 pub fn Game.receiving(take sent: Mystery) -> Game {
+  claim result.is_new_page_of(sent) and result.torn_sheets is none
+
   Game {
     ..Game.of(story_of(sent), mystery.grain),
     mystery: sent,
@@ -78,6 +88,11 @@ pub fn Game.tear_off(edit self) {
     @page_number == old @page_number + 1 and @is_untouched()
   }
 
+  claim if old @draft is not none { @has_kept_sheets(old self) }
+  claim if old @has_dents() and not old @stands_refused() {
+    @mystery is some(made) and @is_new_page_of(made)
+  }
+
   if @stands_refused() { return }
   if edit @draft is some(writing) { writing.lift_pen() }
   if @draft.take() is some(written) and written.has_dents() {
@@ -90,12 +105,17 @@ pub fn Game.tear_off(edit self) {
 }
 
 fn Game.turn_to_mystery(edit self, take made: Mystery) {
+  claim @is_new_page_of(made)
+
   @turn_to(story_of(made), mystery.grain)
   (@mystery, @is_players) = (made, true)
 }
 
 // Whatever was on the pad is gone, and the pencil is in hand, above the paper.
 pub fn Game.receive(edit self, take sent: Mystery) {
+  claim @is_new_page_of(old sent) and @torn_sheets is none
+  claim @hand.pose.tool is :pencil and not @hand.pose.is_down
+
   @turn_to_mystery(sent)
   @hand.move(edit @desk, Pose { ..@hand.pose, tool: :pencil, is_down: false })
 }
@@ -116,6 +136,7 @@ fn Game.next_grain(self) -> u16 { u16.wrap(@page_number + 1) }
 // Each page comes with a new pencil, a clean finger and fresh putty.
 fn Game.turn_to(edit self, take story: Story, grain: u16) {
   claim @page_number == old @page_number + 1 and @is_untouched()
+  claim @has_page_of(Game.of(old story, grain))
 
   self = Game {
     ..Game.of(story, grain),
@@ -232,6 +253,48 @@ pub fn Game.take_changes(edit self) -> Region? {
 pub spec fn Game.is_same_page(self, before: Game) -> Bool { @page_number == before.page_number }
 
 pub spec fn Game.has_pen(self) -> Bool { @draft is not none or @hand.pose.tool is :pen }
+
+pub spec fn Game.is_received(self) -> Bool { @mystery is not none and @torn_sheets is none }
+
+spec fn Game.has_same_dents(self, before: Game) -> Bool {
+  @mystery == before.mystery
+    and (@torn_sheets is none) == (before.torn_sheets is none)
+    and (@draft is none) == (before.draft is none)
+}
+
+// The player's own sheets, whether they're on the pad or torn off.
+spec fn Game.sheets(self) -> Draft? {
+  if @draft is none { @torn_sheets } else { @draft }
+}
+
+pub spec fn Game.has_kept_sheets(self, before: Game) -> Bool {
+  opaque
+  if before.sheets() is some(was) and was.has_dents() {
+    @sheets() is some(now) and now.has_dents() and now.has_all_of(was)
+  }
+}
+
+pub proof fn keeping_adds_up(last: Game, middle: Game, first: Game) {
+  claim last.has_kept_sheets(last)
+  claim if last.has_kept_sheets(middle) and middle.has_kept_sheets(first) {
+    last.has_kept_sheets(first)
+  }
+
+  if last.sheets() is some(c) and middle.sheets() is some(b) and first.sheets() is some(a) {
+    draft.keeping_adds_up(c, b, a)
+  }
+}
+
+// The page depends on the mystery, and on nothing that was played before.
+pub spec fn Game.is_new_page_of(self, made: Mystery) -> Bool {
+  @mystery == made and @is_untouched() and @has_page_of(Game.of(story_of(made), mystery.grain))
+}
+
+spec fn Game.has_page_of(self, other: Game) -> Bool {
+  identical(@story, other.story)
+    and identical(@desk, other.desk)
+    and identical(@evidence, other.evidence)
+}
 
 // The pencil is whole, the paper is as new, and the card is blank.
 pub spec fn Game.is_untouched(self) -> Bool {

@@ -83,6 +83,7 @@ fn way_to_invert(note: Note) -> List<Chore> {
 
 pub fn Ghost.work(edit self, edit playing: Game, seconds: F32) {
   claim is_careful_work(playing, old playing)
+  claim spares_mysteries(playing, old playing)
 
   steps = (seconds / longest_step).ceil().to_int_clamped(1, 10_000)
   for _ in 0..steps {
@@ -100,8 +101,15 @@ pub spec fn is_careful_work(now: Game, before: Game) -> Bool {
     and (now.hand.pose.pressure <= desk.safe_pressure or identical(now.hand.pose, before.hand.pose))
 }
 
+// It never tears off a mystery, even one that has been read, or loses the player's sheets.
+pub spec fn spares_mysteries(now: Game, before: Game) -> Bool {
+  now.has_kept_sheets(before)
+    and (before.mystery is none or (now.is_same_page(before) and now.mystery is not none))
+}
+
 fn Ghost.step(edit self, edit playing: Game, seconds: F32) {
   claim is_careful_work(playing, old playing)
+  claim spares_mysteries(playing, old playing)
 
   // It never tears off the player's work, except to get from the ink to the dents.
   claim if old playing.is_under_way() and old playing.draft is none {

@@ -40,13 +40,24 @@ pub fn Turn.play(self, edit playing: Game, edit helper: Ghost?) -> Departure? {
   claim @can_crush() or playing.is_unharmed_since(old playing)
   claim @can_turn_page(old playing) or playing.is_same_page(old playing)
 
+  // Nothing takes the player's sheets or an unread mystery unasked.
+  spec is_unread = old playing.is_received() and old playing.is_under_way()
+  claim @has_agreed() or @has_revised() or playing.has_kept_sheets(old playing)
+  claim @has_agreed() or not is_unread or playing.is_same_page(old playing)
+
   var waiting: Departure? = none
   for input in @inputs {
     invariant playing.can_follow(old playing) and playing.has_kept_track(old playing)
     invariant @can_crush() or playing.is_unharmed_since(old playing)
     invariant @can_turn_page(old playing)
       or (playing.is_same_page(old playing) and not playing.has_pen())
+    invariant @has_agreed() or @has_revised() or playing.has_kept_sheets(old playing)
+    invariant @has_agreed()
+      or not is_unread
+      or (playing.is_same_page(old playing) and playing.is_received() and playing.is_under_way())
 
+    spec before = playing
+    proof game.keeping_adds_up(before, before, before)
     match input {
       :leave(to, false) if playing.has_stake() => waiting = to
       :leave(:next_page, _) => playing.tear_off()
@@ -56,24 +67,34 @@ pub fn Turn.play(self, edit playing: Game, edit helper: Ghost?) -> Departure? {
       :turn_pencil => playing.turn_pencil()
       :move(pose) => {
         if helper.take() is not none { playing.lift_hand() }
+        spec lifted = playing
         playing.move_hand(pose)
+        proof game.keeping_adds_up(lifted, before, before)
+        proof game.keeping_adds_up(playing, lifted, before)
       }
       :step(pose) => take_step(edit playing, pose)
       :press(tool, pressure) => if helper is none { playing.hold(tool, pressure) }
     }
+
+    prove input is :leave(_, true) | :revise(_) or playing.has_kept_sheets(before)
+    proof game.keeping_adds_up(playing, before, old playing)
   }
 
+  spec after_inputs = playing
   if @is_watching != (helper is not none) {
     playing.lift_hand()
     helper = if @is_watching { Ghost(playing) } else { none }
   }
 
+  spec handed_over = playing
+  proof game.keeping_adds_up(handed_over, after_inputs, old playing)
   if edit helper is some(unseen) {
     unseen.work(edit playing, @seconds)
   } else {
     playing.hold(@tool, @pressure, stays_down: @is_held_down)
   }
 
+  proof game.keeping_adds_up(playing, handed_over, old playing)
   waiting
 }
 
@@ -81,6 +102,7 @@ pub fn Turn.play(self, edit playing: Game, edit helper: Ghost?) -> Departure? {
 fn take_step(edit playing: Game, step: Pose) {
   claim playing.can_follow(old playing) and playing.has_kept_track(old playing)
   claim step.can_crush() or playing.is_unharmed_since(old playing)
+  claim playing.has_kept_sheets(old playing)
 
   from = point_of(spot_at(playing.hand.pose.at).cell())
   to = point_of(spot_at(from + step.at).cell())
@@ -88,6 +110,14 @@ fn take_step(edit playing: Game, step: Pose) {
   playing.move_hand(Pose { ..step, at: from })
   playing.move_hand(Pose { ..step, at: to })
   playing.lift_hand()
+}
+
+pub spec fn Turn.has_agreed(self) -> Bool {
+  any input in @inputs { input is :leave(_, true) }
+}
+
+pub spec fn Turn.has_revised(self) -> Bool {
+  any input in @inputs { input is :revise(_) }
 }
 
 // Whether the player has asked for another page, had the pen, or left the pad to the ghost.
