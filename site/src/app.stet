@@ -12,6 +12,9 @@ import ./frames
 import ./help { HelpButton }
 import ./toolbar { Toolbar }
 
+// The game is only told that the player has agreed to leave a page once they've said yes.
+claim before controls.send(input) { input is not :leave(_, true) or dialog.confirm returned true }
+
 view Page() {
   var keys = shortcuts.Listener()
 

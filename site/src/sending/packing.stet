@@ -13,8 +13,12 @@ const first_far = 16_384
 const corner = Spot { x: 0, y: 0 }
 
 pub fn pack(marks: [Mark]) -> List<u8> {
+  claim result == bytes_of(marks, corner)
+
   var packed = List<u8>(), from = corner
-  for mark in marks {
+  for k, mark in marks {
+    invariant bytes_of(marks, corner) == packed + bytes_of(marks[k..], from)
+
     leb128.put(edit packed, u64(number_of(mark, from)))
     from = mark.at
   }
@@ -23,8 +27,22 @@ pub fn pack(marks: [Mark]) -> List<u8> {
 }
 
 pub fn unpack(packed: [u8]) -> List<Mark>? {
+  claim never panics
+  claim terminates
+  claim every drawn: List<Mark> {
+    if packed == bytes_of(drawn, corner) { result == drawn }
+  }
+
   var marks = List<Mark>(), at = 0
   while at < packed.size {
+    invariant 0 <= at <= packed.size
+    invariant every drawn: List<Mark> {
+      if packed == bytes_of(drawn, corner) {
+        marks.is_prefix_of(drawn)
+          and packed[at..] == bytes_of(drawn[marks.size..], marks.last()?.at else corner)
+      }
+    }
+
     number = try Size.of(try leb128.read(packed, edit at))
     marks.push(try mark_of(number, marks.last()?.at else corner))
   }
@@ -32,7 +50,14 @@ pub fn unpack(packed: [u8]) -> List<Mark>? {
   marks
 }
 
+pub spec fn bytes_of(marks: [Mark], from: Spot) -> List<u8> {
+  first = marks.first() else return []
+  leb128.encoding(number_of(first, from)) + bytes_of(marks[1..], first.at)
+}
+
 fn number_of(mark: Mark, from: Spot) -> Size {
+  claim mark_of(result, from) == mark
+
   flag = if mark.is_joined { 1 } else { 0 }
   if mark.is_joined and place_in_square(mark.at, from, short_reach) is some(place) { return place }
   if place_in_square(mark.at, from, near_reach) is some(place) {

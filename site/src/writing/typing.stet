@@ -24,8 +24,16 @@ pub fn Field.tidied(self, typed: Str) -> Text {
 
 // `start` is where a note starts. A title that's short enough always fits on the letterhead.
 pub fn Field.refusal_of(self, text: Str, start: Spot) -> Refusal? {
+  claim if result is none { text.char_count() <= @most_characters }
+  claim if result is none and @is_handwritten {
+    every letter in text.chars { handwriting.can_write(letter) }
+  }
+
   if @is_handwritten {
     for letter in text.chars {
+      invariant (every any_letter in text.chars { handwriting.can_write(any_letter) })
+        == every later in _rest.chars { handwriting.can_write(later) }
+
       if not handwriting.can_write(letter) { return :lacks(letter) }
     }
   }
