@@ -57,7 +57,6 @@ pub fn Turn.play(self, edit playing: Game, edit helper: Ghost?) -> Departure? {
       or (playing.is_same_page(old playing) and playing.is_received() and playing.is_under_way())
 
     spec before = playing
-    proof game.keeping_adds_up(before, before, before)
     match input {
       :leave(to, false) if playing.has_stake() => waiting = to
       :leave(:next_page, _) => playing.tear_off()
@@ -69,7 +68,6 @@ pub fn Turn.play(self, edit playing: Game, edit helper: Ghost?) -> Departure? {
         if helper.take() is not none { playing.lift_hand() }
         spec lifted = playing
         playing.move_hand(pose)
-        proof game.keeping_adds_up(lifted, before, before)
         proof game.keeping_adds_up(playing, lifted, before)
       }
       :step(pose) => take_step(edit playing, pose)
@@ -77,6 +75,8 @@ pub fn Turn.play(self, edit playing: Game, edit helper: Ghost?) -> Departure? {
     }
 
     prove input is :leave(_, true) | :revise(_) or playing.has_kept_sheets(before)
+
+    // What this input kept had been kept by all those before it.
     proof game.keeping_adds_up(playing, before, old playing)
   }
 

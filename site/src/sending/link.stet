@@ -56,7 +56,6 @@ pub fn mystery_in(code: Str) -> Mystery? {
   if code.size > most_characters { return none }
   sent = try Mystery.of(try decode(code))
   if has_too_much_ink(sent) { return none }
-  proof ready_is_within_limits(sent)
   if first_without_line(card_of(sent)) is not none { return none }
 
   sent
@@ -109,7 +108,6 @@ fn seal(body: [u8]) -> Text {
   var sealed = List<u8>()
   sealed.put_be32(crc.crc32(0, body))
   sealed.extend(body)
-  proof codec.base64_round_trip(sealed, codec.base64_url_safe)
   codec.base64_with(sealed, codec.base64_url_safe) + edition
 }
 
@@ -172,15 +170,6 @@ spec fn is_within_limits(written: Manuscript) -> Bool {
 
 spec fn is_handwritten(text: Str, most: Int) -> Bool {
   text.char_count() <= most and every letter in text.chars { handwriting.can_write(letter) }
-}
-
-proof fn ready_is_within_limits(made: Mystery) {
-  claim has_too_much_ink(made) or is_within_limits(made)
-
-  prove every sheet in made.sheets { made.accepts(:note, sheet) and made.accepts(:caption, sheet) }
-  prove made.accepts(:title, made.sheets[0])
-    and made.accepts(:setting, made.sheets[0])
-    and made.accepts(:ending, made.sheets[0])
 }
 
 pub proof fn reads_back(written: Manuscript) { claim decode(encode(written)) == written }

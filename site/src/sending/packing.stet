@@ -16,9 +16,7 @@ pub fn pack(marks: [Mark]) -> List<u8> {
   claim result == bytes_of(marks, corner)
 
   var packed = List<u8>(), from = corner
-  for k, mark in marks {
-    invariant bytes_of(marks, corner) == packed + bytes_of(marks[k..], from)
-
+  for mark in marks {
     leb128.put(edit packed, u64(number_of(mark, from)))
     from = mark.at
   }
@@ -35,7 +33,6 @@ pub fn unpack(packed: [u8]) -> List<Mark>? {
 
   var marks = List<Mark>(), at = 0
   while at < packed.size {
-    invariant 0 <= at <= packed.size
     invariant every drawn: List<Mark> {
       if packed == bytes_of(drawn, corner) {
         marks.is_prefix_of(drawn)

@@ -26,7 +26,7 @@ pub fn Manuscript.is_ready(self) -> Bool {
     )
 }
 
-pub fn Manuscript.accepts(self, field: Field, sheet: Sheet) -> Bool {
+fn Manuscript.accepts(self, field: Field, sheet: Sheet) -> Bool {
   field.refusal_of(@text_in(field, sheet), sheet.start) is none
 }
 
