@@ -21,8 +21,14 @@ pub fn place_note(at: Vec2) {
 }
 
 pub fn finish_placing() {
-  if @is_placing { Window.focus("note") }
+  if @is_placing { focus_note() }
   @is_placing = false
+}
+
+// Whatever is typed next then isn't taken for shortcuts. On a phone it would only raise the
+// keyboard.
+pub fn focus_note() {
+  if not Window.matches_media("(pointer: coarse)") { Window.focus("note") }
 }
 
 pub fn revise(change: Revision) {

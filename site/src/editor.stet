@@ -38,10 +38,9 @@ pub view Editor(writing: Draft) {
   </div>
 }
 
-// The focus goes to the note, so that whatever is typed next isn't taken for shortcuts.
 fn add_sheet() {
   revise(:add_sheet)
-  Window.focus("note")
+  drafting.focus_note()
 }
 
 action clear_sheet() {
@@ -50,7 +49,7 @@ action clear_sheet() {
   detail = "Its ink, its caption and its note will be gone."
   if await dialog.confirm("Clear this sheet?", detail: detail, accept: "Clear it") {
     revise(:clear_sheet)
-    Window.focus("note")
+    drafting.focus_note()
   }
 }
 

@@ -182,3 +182,26 @@ test "on a phone the fields fit, and a finger can place the note without drawing
   take_pencil(tab)
   expect card_rows(tab) == ["words 1, 1 page up"]
 }
+
+test "the keyboard alone can make a mystery, copy its link and go back to its sheets" {
+  set_time_limit(5m)
+  tab = open_desk()
+  for key in ["tab", "4"] { tab.press(key) }
+  wait(200ms)
+  for _ in 0..3 { tab.press("shift+right") }
+  tab.press_in("Add a sheet", "enter")
+  for key in ["n", "o", "w", "enter", "tab", "up", "tab", "down"] { tab.press(key) }
+  tab.press_in(role(:tab, "Sheet 2"), "left")
+  expect tab.value("Note") == "" and tab.is_focused(role(:tab, "Sheet 1"))
+
+  for key in ["right", "1"] { tab.press(key) }
+  wait(200ms)
+  expect card_rows(tab) == ["words 1, 1 page up", "drawing 1, 2 pages up"]
+  tab.press_in("Copy link", "enter")
+  expect tab.is_visible("Copied.")
+
+  tab.press_in("Edit", "enter")
+  wait(200ms)
+  expect ["Note", "Across", "Down"].map(field => tab.value(field)) == ["now", "61", "219"]
+  expect tab.is_focused(css("#desk"))
+}
