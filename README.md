@@ -21,6 +21,14 @@ pages holds a small mystery, whose last secret is in its faintest note.
 Beside the pad, a card copies down each word that can be read, a loupe shows a slice through the paper
 under the tool, and a ledger counts the graphite.
 
+## Questions for the owner
+
+- **Is a limit on the length of ink all right?** A link of 16,000 characters could hold enough long lines
+  to hang the page. So there's also "too much ink" once a mystery's lines cross more than 480,000 cells,
+  which is 600 lines across the page, or 2,500 moves of 192 cells each.
+- **Should "Next page" ask about your own mystery once you've read it all?** It does, since nothing may
+  take your sheets unasked, though other pages that have been read go without asking.
+
 ## How it behaves
 
 - **A damaged word may or may not come up.** A word or drawing that's neither read nor crushed is
@@ -58,18 +66,21 @@ under the tool, and a ledger counts the graphite.
   last is 1 page up, and those with no ink or note don't count. If they're all like that, the next story
   comes. The card lists the nearest first, and a sheet's words before its drawing.
 - **"Edit"** goes back to the sheets as you left them, and drops your shading without asking. The pen
-  starts a new mystery instead, after asking.
+  starts a new mystery instead, after asking. "Clear" asks too.
+- **Ink is kept to the nearest cell,** and every mystery has the same grain of paper.
 
 ### Links
 
 - **A link holds the whole mystery** after its `#`, and none of your shading. It's at most 16,000
-  characters long, and nothing goes to a server.
+  characters long, address and all, which is room for about 3,500 to 11,000 moves of the pen. Nothing goes to
+  a server. If the browser won't copy it, the card shows it for you to copy.
 - **It isn't secret.** Its words can't be read at a glance, but anyone who has the link can decode them.
 - **There's no link** if there's too much ink, or if a word or drawing leaves the card no line to judge.
   **Other words aren't promised to come up:** one that lies under another sheet's lines may never be
   read. So try a mystery before you send it.
 - **A link opens on an untouched page,** with the pencil in hand and the ghost stopped. In an open tab it
-  asks first, if it would take away your work or your sheets.
+  asks first, if it would take away your work or your sheets. The address keeps the link for as long as
+  its mystery is on the pad, so a reload opens it afresh.
 - **A damaged link** is one that's cut short, mistyped, or holds a mystery that would have been given no
   link. It says so, and leaves the page as it was.
 
@@ -115,12 +126,39 @@ where it goes and that there is some. How much is only tested, as is a finger ge
   pencil in the red then lowers the cell under its tip by just one dab. That a lighter pencil, the
   finger and the putty dab then is only tested.
 - The page turns only if the player asks for the next, has the pen, or is watching the ghost.
-- A page that the player has shaded, or whose note they wrote, counts as their work until it has nothing
-  more to read. No step of the ghost tears off such a page. Asking the player first is only tested.
+- A page that the player has shaded, made or received counts as their work until it has nothing more to
+  read. No step of the ghost tears off such a page, or any mystery even once it's read.
+- Unless the player has agreed to leave the page, an unread mystery that they received stays on the pad.
+  Unless they've agreed or used the card's fields and buttons, sheets that hold ink or a note lose
+  nothing, whether they're on the pad or torn off. Those fields and buttons remove no sheet, change none
+  but the top one, and take no ink except by clearing.
+- The game is told that the player has agreed only after a yes in a dialog. That the dialog appears, and
+  that it guards a shaded story too, is only tested.
+- No other tool can be taken up, and the sheets aren't torn off, while the draft finds a refusal.
+  That it finds each one is only tested.
 - Every cell that changes is in the region that the picture is next told to copy.
 
 These stop at `Turn.play` in play/turn.stet. Turning the browser's events into its inputs, placing dabs
 along a stroke, and copying a region to the GPU are only tested. So is that a stroke makes any dabs.
+
+### Proved of a link
+
+- **A link that's given reads back as the very mystery that it was given for,** and is at most 16,000
+  characters long. One is given just when it fits, the ink is within its limit, and every word and
+  drawing has a line to judge.
+- **A mystery always starts on the same page,** whether it's finished or received, in a new tab or an
+  old one: the same height in every cell, no graphite, and the same blank card. A link that comes to an
+  open tab leaves the pencil in hand, off the paper, and no sheets to edit.
+- **No text opens a mystery beyond the limits:** 16,000 characters, one to five sheets that aren't empty,
+  the five lengths of typing, the handwriting's characters, the ink's length, and a line for every word
+  and drawing.
+- Turning any text into sheets ends, and never panics.
+
+The rest is only tested: that a cut or mistyped link is refused, that a note fits on the page, how long
+ink is measured, turning sheets into dents without a panic, and the way to and from the address and the
+clipboard. So is the time. The heaviest link that we could make stops the page twice, for about two
+seconds each, and an ordinary one for about a tenth of that. A test holds one link's paper fixed, so
+that a later change can't spoil links that have been sent. No second kind of browser has been tried.
 
 ### Proved of the pressure
 
@@ -157,6 +195,10 @@ card and counting its verdict.
   A note can be read in dark on white too.
 - What's shown. site/src/app.tests opens the page on a GPU, reads the cards, and looks in the picture
   for the pad, shading, dents, scars, ink, each tool, a torn page and the loupe.
+- Making a mystery: wrapping, the reasons for a refusal, the order and depth of its sheets, its wording,
+  the faint sheets, and that typing sets off no shortcut. editor.tests, sharing.tests and arrivals.tests
+  take those steps on the page, and see that no word shows before it's read. test/links.py sends the
+  heaviest link through the built page, with a clipboard that refuses.
 - That ink follows the pen to the page's edge, that every tool works from the keyboard, and that the
   buttons fit a phone.
 - That each point of a stylus's stroke is made at its own pressure, which isn't left for the mouse, that
@@ -165,7 +207,7 @@ card and counting its verdict.
   the built page in Chromium, when `stet test` is given `--scripts`.
 
 A few conditions on types, such as a pressure's range, are checked at run time wherever they aren't
-proved. No proof says that a call can't panic, or that it ends. The page has only been run on
+proved. Only the reading of a link is proved not to panic, and to end. The page has only been run on
 Chromium's software GPU, and never with a physical stylus.
 
 ## The code
@@ -176,11 +218,11 @@ There are no images or meshes, and the handwriting is an alphabet of pen strokes
 | Where | What |
 |-|-|
 | rules/ | the grid, how a tool sits on the paper, and the proved `Desk` |
-| writing/ | the alphabet, the sketches and the stories, and the paper that they dent |
+| writing/ | the alphabet, the stories and a player's mystery, and the paper that they dent |
 | play/ | the hand and its pressures, the reading of clues, the pen's draft, the ghost, and a frame's turn |
+| sending/ | a mystery as a link, whose layout is recorded in saved/ |
 | draw/ | the shaders, starting from painter.stet |
 | app.stet and its neighbors | the markup, the input, and the loop in frames.stet |
 
-It uses Stet's look, icons, dialog, tooltips and shortcuts. It leaves out toasts, which would cover the
-desk with news that the card already gives, and zoomable and gestures, which take a drag for panning
-where here it shades.
+It uses Stet's look, icons, dialog, tabs, toasts, tooltips and shortcuts. It leaves out zoomable and
+gestures, which take a drag for panning where here it shades.
