@@ -207,8 +207,8 @@ card and counting its verdict.
   the built page in Chromium, when `stet test` is given `--scripts`.
 
 A few conditions on types, such as a pressure's range, are checked at run time wherever they aren't
-proved. Only the reading of a link is proved not to panic, and to end. The page has only been run on
-Chromium's software GPU, and never with a physical stylus.
+proved. Only turning a link into sheets is proved not to panic, and to end. The page has only been run
+on Chromium's software GPU, and never with a physical stylus.
 
 ## The code
 
