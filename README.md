@@ -72,8 +72,8 @@ under the tool, and a ledger counts the graphite.
 ### Links
 
 - **A link holds the whole mystery** after its `#`, and none of your shading. It's at most 16,000
-  characters long, address and all, which is room for about 3,500 to 11,000 moves of the pen. Nothing goes to
-  a server. If the browser won't copy it, the card shows it for you to copy.
+  characters long, address and all, which is room for about 3,500 to 11,000 moves of the pen. Nothing
+  goes to a server. If the browser won't copy it, the card shows it for you to copy.
 - **It isn't secret.** Its words can't be read at a glance, but anyone who has the link can decode them.
 - **There's no link** if there's too much ink, or if a word or drawing leaves the card no line to judge.
   **Other words aren't promised to come up:** one that lies under another sheet's lines may never be

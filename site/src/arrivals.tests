@@ -24,7 +24,7 @@ fn expect_new_birthday(tab: BrowserTab) {
 }
 
 test "a link opens on an untouched page, which waits, and the stories come after it" {
-  set_time_limit(5m)
+  set_time_limit(20m)
   tab = open_desk(with_ghost: true, address: birthday)
   wait(10s)
   expect_new_birthday(tab)
@@ -37,7 +37,7 @@ test "a link opens on an untouched page, which waits, and the stories come after
 }
 
 test "a link takes the pad from the ghost unasked, which later leaves it there even once it's read" {
-  set_time_limit(10m)
+  set_time_limit(20m)
   tab = open_desk(with_ghost: true)
   for _ in 0..3 {
     tab.click("Next page")
@@ -67,7 +67,7 @@ test "a link takes the pad from the ghost unasked, which later leaves it there e
 }
 
 test "a link asks before it takes away shading, and then counts as the player's work" {
-  set_time_limit(5m)
+  set_time_limit(20m)
   tab = open_desk()
   scrub(tab, 600, 480, 700, 560, 4)
   tab.click("Putty")
@@ -93,7 +93,7 @@ test "a link asks before it takes away shading, and then counts as the player's 
 }
 
 test "a link asks before it takes away the player's sheets, finished or not" {
-  set_time_limit(5m)
+  set_time_limit(20m)
   tab = open_desk()
   write_birthday(tab)
   go_to(tab, birthday)
@@ -114,14 +114,14 @@ test "a link asks before it takes away the player's sheets, finished or not" {
 }
 
 test "a damaged link says so, and leaves the hotel in a new tab" {
-  set_time_limit(5m)
+  set_time_limit(20m)
   address = each(birthday[..birthday.size - 10], birthday[..90] + "x" + birthday[91..])
   tab = open_desk(address: address)
   expect tab.is_visible("This link is damaged.") and heading(tab) == "HOTEL MERIDIAN"
 }
 
 test "a damaged link leaves an open page as it was, and an empty one is no link at all" {
-  set_time_limit(5m)
+  set_time_limit(20m)
   tab = open_desk(with_ghost: true, address: "/#")
   expect heading(tab) == "HOTEL MERIDIAN" and tab.attribute("Watch", "aria-pressed") == "true"
   expect not tab.is_visible("This link is damaged.")

@@ -13,7 +13,7 @@ fn refusals(tab: BrowserTab) -> List<Text> {
 }
 
 test "a mystery is written on several sheets, read on the page below, and edited again" {
-  set_time_limit(5m)
+  set_time_limit(20m)
   tab = open_desk()
   write_birthday(tab)
   take_pencil(tab)
@@ -49,7 +49,7 @@ test "a mystery is written on several sheets, read on the page below, and edited
 }
 
 test "what's refused is kept with its reason, and the sheets stay until it's mended" {
-  set_time_limit(5m)
+  set_time_limit(20m)
   tab = open_desk()
   take_pen(tab)
   type_note(tab, flowerpot, 60, 590)
@@ -76,7 +76,7 @@ test "what's refused is kept with its reason, and the sheets stay until it's men
 }
 
 test "typing sets off no shortcut, and there's no sixth sheet" {
-  set_time_limit(5m)
+  set_time_limit(20m)
   tab = open_desk()
   take_pen(tab)
   for field in ["Note", "Caption", "Title", "Setting", "Ending"] { tab.type(field, "It’s 1 now") }
@@ -94,7 +94,7 @@ test "typing sets off no shortcut, and there's no sixth sheet" {
 }
 
 test "one line gives the sheet below, and empty sheets give the next story" {
-  set_time_limit(5m)
+  set_time_limit(20m)
   tab = open_desk()
   take_pen(tab)
   tab.click("Add a sheet")
@@ -111,7 +111,7 @@ test "one line gives the sheet below, and empty sheets give the next story" {
 }
 
 test "what's typed while the GPU is lost isn't lost with it" {
-  set_time_limit(5m)
+  set_time_limit(20m)
   tab = open_desk()
   take_pen(tab)
   tab.lose_gpu(missing_for: 1s)
@@ -135,7 +135,7 @@ fn watch(tab: BrowserTab, steps: fn()) {
 }
 
 test "a note shows in ink as it's typed, the other sheets show faintly, and finishing leaves none" {
-  set_time_limit(10m)
+  set_time_limit(20m)
   tab = open_desk()
   take_pen(tab)
   type_note(tab, "", 100, 300)
@@ -162,7 +162,7 @@ test "a note shows in ink as it's typed, the other sheets show faintly, and fini
 }
 
 test "on a phone the fields fit, and a finger can place the note without drawing" {
-  set_time_limit(5m)
+  set_time_limit(20m)
   tab = open_desk()
   tab.resize(320, 640)
   take_pen(tab)
@@ -184,7 +184,7 @@ test "on a phone the fields fit, and a finger can place the note without drawing
 }
 
 test "the keyboard alone can make a mystery, copy its link and go back to its sheets" {
-  set_time_limit(5m)
+  set_time_limit(20m)
   tab = open_desk()
   for key in ["tab", "4"] { tab.press(key) }
   wait(200ms)

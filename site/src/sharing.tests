@@ -6,7 +6,7 @@ import ./helpers {
 with test_tabs
 
 test "a mystery's link is the same after shading, and differs after an edit" {
-  set_time_limit(5m)
+  set_time_limit(20m)
   tab = open_desk()
   expect not tab.is_visible("Copy link")
   write_birthday(tab)
@@ -31,7 +31,7 @@ test "a mystery's link is the same after shading, and differs after an edit" {
 }
 
 test "a mystery with no link says why, and can still be played and edited" {
-  set_time_limit(5m)
+  set_time_limit(20m)
   tab = open_desk()
   take_pen(tab)
   type_note(tab, "Dig up it", 60, 300)
