@@ -186,7 +186,9 @@ pub fn Game.move_hand(edit self, pose: Pose) {
     identical(self, old self)
   }
 
+  claim pose.tool is :pen or old @has_pen() or (@is_same_page(old self) and not @has_pen())
   claim pose.can_crush() or @is_unharmed_since(old self)
+  claim @has_kept_unread(old self)
 
   // A lifted hand changes nothing, unless it picks up the pen or puts it down.
   claim if not pose.is_down or pose.tool is :pen {
@@ -255,6 +257,12 @@ pub spec fn Game.is_same_page(self, before: Game) -> Bool { @page_number == befo
 pub spec fn Game.has_pen(self) -> Bool { @draft is not none or @hand.pose.tool is :pen }
 
 pub spec fn Game.is_received(self) -> Bool { @mystery is not none and @torn_sheets is none }
+
+pub spec fn Game.has_kept_unread(self, before: Game) -> Bool {
+  if before.is_received() and before.is_under_way() {
+    @is_same_page(before) and @is_received() and @is_under_way()
+  }
+}
 
 spec fn Game.has_same_dents(self, before: Game) -> Bool {
   @mystery == before.mystery

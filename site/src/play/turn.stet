@@ -52,29 +52,15 @@ pub fn Turn.play(self, edit playing: Game, edit helper: Ghost?) -> Departure? {
     invariant @can_turn_page(old playing)
       or (playing.is_same_page(old playing) and not playing.has_pen())
     invariant @has_agreed() or @has_revised() or playing.has_kept_sheets(old playing)
-    invariant @has_agreed()
-      or not is_unread
-      or (playing.is_same_page(old playing) and playing.is_received() and playing.is_under_way())
+    invariant @has_agreed() or playing.has_kept_unread(old playing)
 
     spec before = playing
-    match input {
-      :leave(to, false) if playing.has_stake() => waiting = to
-      :leave(:next_page, _) => playing.tear_off()
-      :leave(:fresh_sheets, _) => playing.start_afresh()
-      :leave(:received(sent), _) => playing.receive(sent)
-      :revise(change) => playing.revise(change)
-      :turn_pencil => playing.turn_pencil()
-      :move(pose) => {
-        if helper.take() is not none { playing.lift_hand() }
-        spec lifted = playing
-        playing.move_hand(pose)
-        proof game.keeping_adds_up(playing, lifted, before)
-      }
-      :step(pose) => take_step(edit playing, pose)
-      :press(tool, pressure) => if helper is none { playing.hold(tool, pressure) }
+    if input is :leave(to, false) and playing.has_stake() {
+      waiting = to
+      continue
     }
 
-    prove input is :leave(_, true) | :revise(_) or playing.has_kept_sheets(before)
+    input.play(edit playing, edit helper)
 
     // What this input kept had been kept by all those before it.
     proof game.keeping_adds_up(playing, before, old playing)
@@ -98,11 +84,40 @@ pub fn Turn.play(self, edit playing: Game, edit helper: Ghost?) -> Departure? {
   waiting
 }
 
+fn Input.play(self, edit playing: Game, edit helper: Ghost?) {
+  proved require self is not :leave(_, false) or not playing.has_stake()
+
+  claim playing.can_follow(old playing) and playing.has_kept_track(old playing)
+  claim @can_crush() or playing.is_unharmed_since(old playing)
+  claim @can_turn_page()
+    or old playing.has_pen()
+    or (playing.is_same_page(old playing) and not playing.has_pen())
+  claim self is :leave(_, true) | :revise(_) or playing.has_kept_sheets(old playing)
+  claim self is :leave(_, true) or playing.has_kept_unread(old playing)
+
+  match self {
+    :leave(:next_page, _) => playing.tear_off()
+    :leave(:fresh_sheets, _) => playing.start_afresh()
+    :leave(:received(sent), _) => playing.receive(sent)
+    :revise(change) => playing.revise(change)
+    :turn_pencil => playing.turn_pencil()
+    :move(pose) => {
+      if helper.take() is not none { playing.lift_hand() }
+      spec lifted = playing
+      playing.move_hand(pose)
+      proof game.keeping_adds_up(playing, lifted, old playing)
+    }
+    :step(pose) => take_step(edit playing, pose)
+    :press(tool, pressure) => if helper is none { playing.hold(tool, pressure) }
+  }
+}
+
 // Each step is a whole stroke, so no key has to be let go to lift the tool. It stays on the page.
 fn take_step(edit playing: Game, step: Pose) {
   claim playing.can_follow(old playing) and playing.has_kept_track(old playing)
   claim step.can_crush() or playing.is_unharmed_since(old playing)
   claim playing.has_kept_sheets(old playing)
+  claim playing.has_kept_unread(old playing)
 
   from = point_of(spot_at(playing.hand.pose.at).cell())
   to = point_of(spot_at(from + step.at).cell())
@@ -122,20 +137,27 @@ pub spec fn Turn.has_revised(self) -> Bool {
 
 // Whether the player has asked for another page, had the pen, or left the pad to the ghost.
 pub spec fn Turn.can_turn_page(self, before: Game) -> Bool {
-  @is_watching or before.has_pen() or @tool is :pen or any input in @inputs {
-    input is :leave(_, _) | :press(:pen, _)
-      or ((input is :move(pose) | :step(pose)) and pose.tool is :pen)
-  }
+  @is_watching
+    or before.has_pen()
+    or @tool is :pen
+    or any input in @inputs { input.can_turn_page() }
+}
+
+spec fn Input.can_turn_page(self) -> Bool {
+  self is :leave(_, _) | :press(:pen, _)
+    or ((self is :move(pose) | :step(pose)) and pose.tool is :pen)
 }
 
 // Whether the player has had the pencil on the paper, and in the red.
 pub spec fn Turn.can_crush(self) -> Bool {
   (not @is_watching and @is_held_down and @tool is :pencil and @pressure > desk.safe_pressure)
-    or any input in @inputs {
-      match input {
-        :move(pose) | :step(pose) => pose.can_crush()
-        :press(tool, pressure) => tool is :pencil and pressure > desk.safe_pressure
-        :turn_pencil | :revise(_) | :leave(_, _) => false
-      }
-    }
+    or any input in @inputs { input.can_crush() }
+}
+
+spec fn Input.can_crush(self) -> Bool {
+  match self {
+    :move(pose) | :step(pose) => pose.can_crush()
+    :press(tool, pressure) => tool is :pencil and pressure > desk.safe_pressure
+    :turn_pencil | :revise(_) | :leave(_, _) => false
+  }
 }
