@@ -14,6 +14,7 @@ pages holds a small mystery, whose last secret is in its faintest note.
   which putty can mend. One in the red flattens them for good, and no other tool can.
 - **The pen** makes a mystery of your own, on up to five sheets. Pick up the pencil, and they're torn
   off, leaving their dents for someone else to find. "Copy link" sends it to a friend.
+- **Undo,** or Ctrl+Z or Cmd+Z, takes back your last stroke, but not what it crushed.
 - **Watch** hands the tools to a ghost, which works through page after page. It has them when the page
   opens, unless you've asked your browser for reduced motion.
 - **With the keyboard,** Tab to the pad. The arrows move the tool, and Shift puts it to the paper.
@@ -21,13 +22,11 @@ pages holds a small mystery, whose last secret is in its faintest note.
 Beside the pad, a card copies down each word that can be read, a loupe shows a slice through the paper
 under the tool, and a ledger counts the graphite.
 
-## Questions for the owner
+## A question for the owner
 
-- **Is a limit on the length of ink all right?** A link of 16,000 characters could hold enough long lines
-  to hang the page. So there's also "too much ink" once a mystery's lines cross more than 480,000 cells,
-  which is 600 lines across the page, or 2,500 moves of 192 cells each.
-- **Should "Next page" ask about your own mystery once you've read it all?** It does, since nothing may
-  take your sheets unasked, though other pages that have been read go without asking.
+- **Should "Undo" mend crushed paper?** It doesn't. The ticket wants the paper just as it was, but SPEC.md
+  says that heavy pressure crushes the evidence for good, and the ticket doesn't lift that rule. So
+  undoing a stroke in the red takes back its graphite, and leaves the paper as flat as the stroke left it.
 
 ## How it behaves
 
@@ -52,12 +51,28 @@ under the tool, and a ledger counts the graphite.
   first, and the ghost leaves it on the pad. The ghost never tears off a made or received mystery.
 - **Nothing is saved** when you leave or reload.
 
+### Undo
+
+- **It takes back one stroke,** of any tool, and there's no redo. The tool in hand and its pressure stay.
+- **A stroke runs from putting a tool down to lifting it,** and each arrow with Shift is one. If you change
+  the tool, the page or the sheet without lifting, what follows is a new stroke. One that changed nothing
+  doesn't count.
+- **Graphite goes back where it was,** except that what the pencil shed goes onto the putty. The tip stays
+  worn, the card keeps its words and marks, and the page still counts as your work.
+- **Crushed paper stays crushed.** A stroke that only crushed, as a used-up pencil's does, is still your
+  last, and leaves nothing to take back.
+- **With the pen** it takes that stroke's ink, and no typing. In a field, the keys undo typing.
+- **It's disabled** while a tool is down or the GPU is lost. After an undo, on a new page, once "Watch" has
+  been turned on, and once a sheet has been added, cleared or switched, it's disabled until your next
+  stroke. The ghost's strokes can't be undone.
+
 ### Making a mystery
 
 - **Each sheet** holds one drawing in ink, with a caption of up to 30 characters, and one typed note of
   up to 60. The note starts where you put it, and wraps between words at the page's right edge.
 - **The title** has up to 20 characters, and the setting and the ending up to 120 each. Any of these,
-  or a caption, that's left blank takes the wording of "THE SHEET BELOW".
+  or a caption, that's left blank takes the wording of "THE SHEET BELOW". A blank setting reads "Someone
+  wrote on the pages above this one, and tore them off.", in links that were sent earlier too.
 - **Typing is refused** if it's too long, and a note or title also if the handwriting lacks one of its
   characters, or it won't fit on the page. The handwriting has A to Z in both cases, the digits and
   `. , : ! ? ' -`, and takes a curly apostrophe for a plain one. A character is a Unicode code point,
@@ -76,6 +91,7 @@ under the tool, and a ledger counts the graphite.
   goes to a server. If the browser won't copy it, the card shows it for you to copy.
 - **It isn't secret.** Its words can't be read at a glance, but anyone who has the link can decode them.
 - **There's no link** if there's too much ink, or if a word or drawing leaves the card no line to judge.
+  Ink is too much if it won't fit, or if its lines cross more than 480,000 cells, which could hang the page.
   **Other words aren't promised to come up:** one that lies under another sheet's lines may never be
   read. So try a mystery before you send it.
 - **A link opens on an untouched page,** with the pencil in hand and the ghost stopped. In an open tab it
