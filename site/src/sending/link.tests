@@ -124,6 +124,12 @@ test "a link that has been sent still opens the same paper" {
   expect crc.crc32(0, Game.of(mystery.story_of(sent), mystery.grain).desk.heights) == 4_090_491_244
 }
 
+test "a link that has been sent with a blank setting takes today's wording" {
+  sent = mystery_in(sent_in_2027) else panic("it didn't open")
+  expect Game.receiving(sent).story.setting
+    == "Someone wrote on the pages above this one, and tore them off."
+}
+
 test "five full sheets give a link that opens, whether the pen's moves are short, long or apart" {
   set_time_limit(120s)
   (reach, is_lifted) = each((4, false), (170, false), (5, true))

@@ -83,6 +83,6 @@ pub table wording_for(field: Field) -> Str {
   :note    => ""
   :caption => "your own hand"
   :title   => "THE SHEET BELOW"
-  :setting => "Your note has gone. Hand the pencil to someone who didn't see it."
+  :setting => "Someone wrote on the pages above this one, and tore them off."
   :ending  => "There it is. Next time, tear off the page before you write."
 }

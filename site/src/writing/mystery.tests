@@ -31,7 +31,7 @@ test "the last sheet is nearest, and is listed first" {
   expect listed(story)
     == ["1 words: Not|the|shed", "2 drawing: a slice of cake", "3 words: Look|in|the|blue|teapot"]
   expect story.letterhead == "FOR YOU" and story.ending == "Happy birthday!"
-  expect story.setting == "Your note has gone. Hand the pencil to someone who didn't see it."
+  expect story.setting == "Someone wrote on the pages above this one, and tore them off."
 }
 
 test "a sheet's words come before its drawing, and what's left blank takes the usual wording" {
