@@ -409,3 +409,26 @@ pub fn Desk.lift(edit self, center: Spot, pressure: Pressure) {
     @on_putty += amount
   }
 }
+
+// ## Undoing
+
+// Puts the graphite back as it was on an earlier desk. A pencil can't be mended, so what it has
+// shed since then goes onto the putty.
+pub fn Desk.take_back(edit self, earlier: Desk) {
+  proved require @on_pencil <= earlier.on_pencil
+
+  claim @has_taken_back(old self, earlier)
+
+  @coats = earlier.coats
+  @on_finger = earlier.on_finger
+  @on_putty = earlier.on_putty + (earlier.on_pencil - @on_pencil)
+}
+
+// Nothing else differs from `before`, so the tip stays worn, and crushed paper stays crushed.
+pub spec fn Desk.has_taken_back(self, before: Desk, earlier: Desk) -> Bool {
+  @coats == earlier.coats
+    and @on_finger == earlier.on_finger
+    and @on_putty == earlier.on_putty + (earlier.on_pencil - before.on_pencil)
+    and (@on_pencil, @flat, @wear) == (before.on_pencil, before.flat, before.wear)
+    and @heights == before.heights
+}

@@ -142,6 +142,32 @@ test "a flattened dent doesn't show when it's erased and shaded again" {
   expect desk.relief() == 0 and desk.coat(middle) == desk.coat(bank) > 0
 }
 
+test "taking back a rub and some putty leaves the desk just as it was" {
+  var desk = grooved_desk()
+  desk.scrub(30, 20)
+  desk.rub_across(1)
+  desk.lift(middle, 10)
+  earlier = copy desk
+  desk.rub_across(20)
+  desk.lift(middle, 40)
+  expect desk.on_finger != earlier.on_finger and desk.on_putty > earlier.on_putty
+
+  desk.take_back(earlier)
+  expect desk == earlier
+}
+
+test "taking back heavy shading puts it on the putty, and mends neither the tip nor the dent" {
+  var desk = grooved_desk()
+  desk.turn_pencil()
+  earlier = copy desk
+  desk.scrub(90, 30)
+  (shed, flat) = (desk.on_paper(), desk.flat)
+
+  desk.take_back(earlier)
+  expect desk.coats == earlier.coats and desk.on_putty == shed > 0
+  expect desk.on_pencil == supply - shed and desk.flat == flat > 1 and desk.relief() == 0
+}
+
 type Use = shade(Heading) | smudge(Nudge) | lift | turn
 
 // Dabs fall in one corner of the page, so that they overlap each other and its edges.
