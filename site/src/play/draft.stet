@@ -1,7 +1,7 @@
 // What the player is writing, on the sheets above the one that they'll shade.
 import shading { Vec2 }
 import ../rules/grid { Spot }
-import ../writing/ink
+import ../writing/ink { Mark }
 import ../writing/mystery { Manuscript, Mystery, Sheet, most_sheets }
 import ../writing/notes { Story }
 import ../writing/paper { spot_at }
@@ -55,6 +55,12 @@ pub fn Draft.revise(edit self, change: Revision) {
     :show(number) => if number < @manuscript.sheets.size { @showing = number }
   }
 
+  @revisions += 1
+}
+
+// The sheet on top goes back to the ink that it had.
+pub fn Draft.restore_ink(edit self, take marks: List<Mark>) {
+  @manuscript.sheets[@showing].marks = marks
   @revisions += 1
 }
 

@@ -8,6 +8,7 @@ import ../writing/stories
 import ./clues { Evidence }
 import ./draft { Draft, Revision }
 import ./hand { Hand, Pose, Tool }
+import ./history { History }
 import ./region { Region }
 
 // `page_number` counts the pages that have been torn off, and `stories_seen` the stories that have
@@ -27,6 +28,7 @@ pub type Game {
   pub readonly torn_sheets: Draft? = none,
   stories_seen: Size = 1,
   is_players: Bool = false,
+  history: History = History(),
   as_new: Heights,
 }
   // No word is read on a page that has had no graphite, or called damaged or crushed where nothing
@@ -42,15 +44,15 @@ pub type Game {
   claim every pub method except [move_hand, hold] { @is_unharmed_since(old self) }
   // The player's work stays under way until a look finds nothing more to read, and a mystery is
   // their work from the start.
-  claim every pub method except [examine, revise] {
+  claim every pub method except [examine, revise, undo] {
     if old @is_under_way() and @is_same_page(old self) { @is_under_way() }
   }
   claim if @mystery is none { @torn_sheets is none } else { @is_players and @draft is none }
   claim every pub method {
     if @is_same_page(old self) { @has_same_dents(old self) }
   }
-  // Only the player's leaving a page, or their revisions, can take anything from their sheets.
-  claim every pub method except [tear_off, receive, start_afresh, revise] {
+  // Only the player's leaving a page, revising or undoing can take anything from their sheets.
+  claim every pub method except [tear_off, receive, start_afresh, revise, undo] {
     @has_kept_sheets(old self)
   }
   // The picture is told of every cell that changes.
@@ -165,9 +167,13 @@ pub fn Game.is_under_way(self) -> Bool {
 pub fn Game.has_stake(self) -> Bool { @is_under_way() or @torn_sheets is not none }
 
 pub fn Game.revise(edit self, change: Revision) {
-  claim identical(self, Game { ..old self, draft: @draft })
+  claim identical(self, Game { ..old self, draft: @draft, history: @history })
 
-  if edit @draft is some(writing) { writing.revise(change) }
+  if edit @draft is some(writing) {
+    was_showing = writing.showing
+    writing.revise(change)
+    if change is :clear_sheet or writing.showing != was_showing { @history = History() }
+  }
 }
 
 // The pen can't be put down while anything is refused, or picked up where that would lose a page.
@@ -209,9 +215,31 @@ pub fn Game.move_hand(edit self, pose: Pose) {
     @tear_off()
   }
 
+  @record_stroke(pose)
   if edit @draft is some(writing) { writing.follow(pose) }
   @hand.move(edit @desk, pose)
   if pose.is_down and not pose.is_ghostly and @desk.on_pencil < desk.supply { @is_players = true }
+}
+
+// This comes before the move. Changing tools on the paper lifts one, and puts the other down.
+fn Game.record_stroke(edit self, pose: Pose) {
+  if not pose.is_down or pose.tool != @hand.pose.tool { @history.end_stroke(@desk, @draft) }
+  if not pose.is_down { return }
+  if pose.is_ghostly { @history = History() } else { @history.begin_stroke(@desk, @draft) }
+}
+
+pub fn Game.can_undo(self) -> Bool { not @hand.pose.is_down and @history.before_last is not none }
+
+// Takes back the graphite or the ink of the player's last stroke.
+pub fn Game.undo(edit self) {
+  if not @can_undo() { return }
+  match @history.take_last() else never {
+    :paper(earlier) => {
+      @desk.take_back(earlier)
+      @hand.report_whole_page()
+    }
+    :ink(marks) => if edit @draft is some(writing) { writing.restore_ink(marks) }
+  }
 }
 
 // The hand takes up a tool where it is, without waiting for the pointer to move. That never puts it

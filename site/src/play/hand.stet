@@ -19,7 +19,7 @@ pub data Pose {
 
 // `until_dab` is how much further the tool has to travel before its next dab, and `hardest` is the
 // highest pressure that it has had since it landed or last moved. `changed` covers all the dabs
-// since it was last taken.
+// and undos since it was last taken.
 pub type Hand {
   pub readonly pose: Pose = Pose { at: vec2(400, 300) },
   until_dab: F32 = 0.0,
@@ -31,6 +31,8 @@ pub type Hand {
 pub fn Hand.new() -> Hand { Hand {} }
 
 pub fn Hand.take_changes(edit self) -> Region? { @changed.take() }
+
+pub fn Hand.report_whole_page(edit self) { @changed = region.whole_page }
 
 pub spec fn Hand.will_report(self, cell: CellId) -> Bool {
   @changed is some(region) and region.has(cell)
