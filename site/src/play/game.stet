@@ -172,7 +172,7 @@ pub fn Game.revise(edit self, change: Revision) {
   if edit @draft is some(writing) {
     was_showing = writing.showing
     writing.revise(change)
-    if change is :clear_sheet or writing.showing != was_showing { @history = History() }
+    if change is :clear_sheet or writing.showing != was_showing { @forget_strokes() }
   }
 }
 
@@ -225,8 +225,10 @@ pub fn Game.move_hand(edit self, pose: Pose) {
 fn Game.record_stroke(edit self, pose: Pose) {
   if not pose.is_down or pose.tool != @hand.pose.tool { @history.end_stroke(@desk, @draft) }
   if not pose.is_down { return }
-  if pose.is_ghostly { @history = History() } else { @history.begin_stroke(@desk, @draft) }
+  if pose.is_ghostly { @forget_strokes() } else { @history.begin_stroke(@desk, @draft) }
 }
+
+pub fn Game.forget_strokes(edit self) { @history = History() }
 
 pub fn Game.can_undo(self) -> Bool { not @hand.pose.is_down and @history.before_last is not none }
 

@@ -1,5 +1,4 @@
 import shading { Vec2, vec2 }
-import ../rules/desk
 import ../rules/press { Pressure }
 import ./draft { Revision }
 import ./game { Game }
@@ -111,12 +110,6 @@ test "undoing a stroke in the red takes its graphite, but the paper and its word
 
 test "a stroke that only crushes leaves nothing to take back, not even the stroke before it" {
   var playing = Game()
-  for pressure in 0..=desk.safe_pressure {
-    for _ in 0..20 {
-      drag(edit playing, :pencil, pressure, [vec2(680, 550), vec2(720, 550)])
-    }
-  }
-
   for y in 520..580 by 2 {
     for _ in 0..9 {
       drag(edit playing, :pencil, 60, [vec2(660, F32(y)), vec2(740, F32(y))])

@@ -10,12 +10,15 @@ import ./hand { Pose, Tool }
 
 // Each move has its own tool and pressure, since a stylus reports several in a frame. A step is
 // a key's move, whose place is measured from wherever the hand is. A press is a change of pressure
-// while the player is holding the tool down.
+// while the player is holding the tool down. Turning on "Watch" is an input too, so that it counts
+// even if it's turned off again before the ghost's turn.
 pub type Input =
   | move(Pose)
   | step(Pose)
   | press(Tool, Pressure)
   | turn_pencil
+  | undo
+  | start_watching
   | revise(Revision)
   | leave(Departure, is_agreed: Bool)
 
@@ -42,7 +45,7 @@ pub fn Turn.play(self, edit playing: Game, edit helper: Ghost?) -> Departure? {
 
   // Nothing takes the player's sheets or an unread mystery unasked.
   spec is_unread = old playing.is_received() and old playing.is_under_way()
-  claim @has_agreed() or @has_revised() or playing.has_kept_sheets(old playing)
+  claim @has_agreed() or @has_revised() or @has_undone() or playing.has_kept_sheets(old playing)
   claim @has_agreed() or not is_unread or playing.is_same_page(old playing)
 
   var waiting: Departure? = none
@@ -51,7 +54,10 @@ pub fn Turn.play(self, edit playing: Game, edit helper: Ghost?) -> Departure? {
     invariant @can_crush() or playing.is_unharmed_since(old playing)
     invariant @can_turn_page(old playing)
       or (playing.is_same_page(old playing) and not playing.has_pen())
-    invariant @has_agreed() or @has_revised() or playing.has_kept_sheets(old playing)
+    invariant @has_agreed()
+      or @has_revised()
+      or @has_undone()
+      or playing.has_kept_sheets(old playing)
     invariant @has_agreed() or playing.has_kept_unread(old playing)
 
     spec before = playing
@@ -92,7 +98,7 @@ fn Input.play(self, edit playing: Game, edit helper: Ghost?) {
   claim @can_turn_page()
     or old playing.has_pen()
     or (playing.is_same_page(old playing) and not playing.has_pen())
-  claim self is :leave(_, true) | :revise(_) or playing.has_kept_sheets(old playing)
+  claim self is :leave(_, true) | :revise(_) | :undo or playing.has_kept_sheets(old playing)
   claim self is :leave(_, true) or playing.has_kept_unread(old playing)
 
   match self {
@@ -101,6 +107,8 @@ fn Input.play(self, edit playing: Game, edit helper: Ghost?) {
     :leave(:received(sent), _) => playing.receive(sent)
     :revise(change) => playing.revise(change)
     :turn_pencil => playing.turn_pencil()
+    :undo => playing.undo()
+    :start_watching => playing.forget_strokes()
     :move(pose) => {
       if helper.take() is not none { playing.lift_hand() }
       spec lifted = playing
@@ -135,6 +143,10 @@ pub spec fn Turn.has_revised(self) -> Bool {
   any input in @inputs { input is :revise(_) }
 }
 
+pub spec fn Turn.has_undone(self) -> Bool {
+  any input in @inputs { input is :undo }
+}
+
 // Whether the player has asked for another page, had the pen, or left the pad to the ghost.
 pub spec fn Turn.can_turn_page(self, before: Game) -> Bool {
   @is_watching
@@ -158,6 +170,6 @@ spec fn Input.can_crush(self) -> Bool {
   match self {
     :move(pose) | :step(pose) => pose.can_crush()
     :press(tool, pressure) => tool is :pencil and pressure > desk.safe_pressure
-    :turn_pencil | :revise(_) | :leave(_, _) => false
+    :turn_pencil | :undo | :start_watching | :revise(_) | :leave(_, _) => false
   }
 }

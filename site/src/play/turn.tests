@@ -1,5 +1,6 @@
-import shading { vec2 }
+import shading { Vec2, vec2 }
 import ../rules/grid { Spot }
+import ../writing/ink { Mark }
 import ../writing/mystery { Manuscript, Sheet }
 import ./helpers { type_note }
 
@@ -199,4 +200,101 @@ test "starting afresh puts the pen in hand, over one empty sheet" {
   page_number = playing.page_number
   _ = starting.play(edit playing, edit helper)
   expect playing.page_number == page_number + 1 and not playing.has_stake()
+}
+
+fn game_after(inputs: List<Input>) -> Game {
+  var playing = Game(), helper: Ghost? = none
+  _ = Turn { inputs, seconds: 0.1 }.play(edit playing, edit helper)
+  playing
+}
+
+test "each arrow with Shift is one stroke, and one without is none" {
+  shifted = Input.step(Pose { at: vec2(10, 0), is_down: true })
+  twice = game_after([shifted, shifted])
+  undone = game_after([shifted, shifted, shifted, :step(Pose { at: vec2(10, 0) }), :undo])
+  expect undone.desk.coats == twice.desk.coats and undone.desk.on_putty > 0
+}
+
+test "turning on Watch leaves nothing to undo, even if the ghost never gets a turn" {
+  line = stroke(:pencil, 30, 400)
+  expect game_after(line + [:undo]).desk.on_paper() == 0
+  expect game_after(line + [:start_watching, :undo]).desk == game_after(line).desk
+}
+
+// Strokes fall in and around one corner of the page, so that they cross each other and its edges.
+type Near = Int where -40 <= it <= 60
+
+type Deed =
+  | drag(Tool, Pressure, [(Near, Near); 2])
+  | arrow(Tool, Pressure)
+  | undo
+  | watch
+  | turn_pencil
+  | type_note(u8)
+  | add_sheet
+
+fn place(corner: (Near, Near)) -> Vec2 { vec2(F32(corner.0), F32(corner.1)) }
+
+// Picking up the pen or putting it down would turn the page, so a run has it throughout or never.
+fn in_hand(tool: Tool, has_pen: Bool) -> Tool {
+  if has_pen { :pen } else if tool is :pen { :pencil } else { tool }
+}
+
+fn Deed.inputs(self, has_pen: Bool) -> List<Input> {
+  match self {
+    :drag(tool, pressure, [from, to]) => {
+      end = Pose { tool: in_hand(tool, has_pen), pressure, at: place(to), is_down: true }
+      [:move(Pose { ..end, at: place(from) }), :move(end), :move(Pose { ..end, is_down: false })]
+    }
+    :arrow(tool, pressure) => [
+      :step(Pose { tool: in_hand(tool, has_pen), pressure, at: vec2(10, 0), is_down: true }),
+    ]
+    :undo => [:undo]
+    :watch => [:start_watching]
+    :turn_pencil => [:turn_pencil]
+    :type_note(number) => [:revise(:retype(:note, "No. {number}"))]
+    :add_sheet => [:revise(:add_sheet)]
+  }
+}
+
+fn ink_on(playing: Game) -> List<List<Mark>> {
+  playing.draft?.manuscript.sheets.map(sheet => sheet.marks) else []
+}
+
+fn notes_on(playing: Game) -> List<Text> {
+  playing.draft?.manuscript.sheets.map(sheet => sheet.note) else []
+}
+
+// The model keeps the whole game from before each stroke that changed anything.
+test "whatever came before it, an undo takes back the last stroke and nothing else" (
+  has_pen: Bool,
+  deeds: [Deed; 12],
+) {
+  set_time_limit(120s)
+  var playing = Game(), helper: Ghost? = none, earlier: Game? = none
+  if has_pen { playing.hold(:pen, 30) }
+  for deed in deeds {
+    before = copy playing
+    for input in deed.inputs(has_pen) { input.play(edit playing, edit helper) }
+
+    (now, was) = (playing.desk, before.desk)
+    if deed is :undo and earlier.take() is some(wanted) {
+      expect now.coats == wanted.desk.coats and ink_on(playing) == ink_on(wanted)
+      expect now.on_finger == wanted.desk.on_finger and now.heights == was.heights
+      expect (now.on_pencil, now.flat) == (was.on_pencil, was.flat)
+      expect notes_on(playing) == notes_on(before) and playing.hand.pose == before.hand.pose
+      expect now.on_pencil + now.coats.sum(coat => Int(coat)) + now.on_finger + now.on_putty
+        == desk.supply
+    } else if deed is :undo {
+      expect playing == before
+    } else if deed is :watch or ink_on(playing).size != ink_on(before).size {
+      earlier = none
+    } else if now.coats != was.coats or ink_on(playing) != ink_on(before) {
+      earlier = before
+    } else if now.heights != was.heights {
+      earlier = none
+    }
+
+    expect playing.can_undo() == (earlier is not none)
+  }
 }
