@@ -504,6 +504,8 @@ test "the help gives advice and the keys" {
   tab.click("How it works")
   expect tab.has_text(css("dialog"), "leaves the dents white") and tab.is_visible("Press lighter")
   expect tab.has_text(css("dialog"), "A damaged word may or may not come up.")
+  expect tab.has_text(css("dialog"), "Undo, or Ctrl+Z or Cmd+Z, takes back your last stroke")
+  expect tab.is_visible("Undo the last stroke")
   expect tab.has_text(css("dialog"), "Copy link gives a link that opens the same page for a friend")
   tab.resize(390, 640)
   tab.click("Back to the pad")

@@ -31,11 +31,16 @@ pub live is_held_down = @holder is not none
 pub fn take_inputs() -> List<Input> { replace(edit @inputs, []) }
 
 // With no GPU the player can't see what a tool does. What they type or agree to can wait for one.
-pub fn drop_strokes() { @inputs.retain(input => input is :revise(_) | :leave(_, _)) }
+pub fn drop_strokes() {
+  @inputs.retain(input => input is :revise(_) | :leave(_, _) | :start_watching)
+}
 
 pub fn send(input: Input) { @inputs.push(input) }
 
-pub fn toggle_watching() { @is_watching = not @is_watching }
+pub fn toggle_watching() {
+  @is_watching = not @is_watching
+  if @is_watching { send(:start_watching) }
+}
 
 // Shows what the ghost is holding, and leaves that for the player to take over.
 pub fn mirror(pose: Pose) {

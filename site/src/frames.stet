@@ -50,6 +50,7 @@ pub fn run(canvas: HTMLCanvasElement) {
   loop {
     _ = await Window.next_frame()
     controls.drop_strokes()
+    report.offer_undo(false)
     playing.lift_hand()
     if @has_gpu == true { await run_on_this_gpu(canvas, edit playing, edit helper) }
   }
@@ -68,6 +69,7 @@ fn run_on_this_gpu(canvas: HTMLCanvasElement, edit playing: Game, edit helper: G
     last_frame = now
     place = Placement.measure()
     take_turn(edit playing, edit helper, seconds, place)
+    report.offer_undo(playing.can_undo())
     if page_shown != playing.page_number {
       drafting.open(copy playing.draft)
       sharing.offer_page(playing)

@@ -48,6 +48,10 @@ view Advice() {
     ", in amber, once any of its paper has been pressed down. A damaged word may or may not come up."
   </p>
   <p>
+    <b>"Undo"</b>
+    ", or Ctrl+Z or Cmd+Z, takes back your last stroke of any tool. What the pencil shed goes onto the putty, and the card keeps its words. Crushed paper stays crushed."
+  </p>
+  <p>
     "With the keyboard, Tab to the pad. The "
     <b>"arrow keys"</b>
     " move the tool, and holding "

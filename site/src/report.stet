@@ -23,6 +23,10 @@ pub var holdings: List<Holding> = []
 pub var has_stake = false
 pub var is_own = false
 pub var pencil_flat: Flat? = none
+pub var can_undo = false
+
+// Unlike the rest, this is cheap enough for every frame, so its button doesn't lag behind the hand.
+pub fn offer_undo(is_possible: Bool) { @can_undo = is_possible }
 
 pub fn publish(playing: Game) {
   @findings = Findings {

@@ -12,12 +12,16 @@
 .pressure input::-webkit-slider-thumb { appearance: none; width: 1.1rem; height: 1.1rem; margin: 0; border: 2px solid #1a120c; border-radius: 50%; background: #e0a52e; box-shadow: none; }
 .pressure input::-moz-range-thumb { border: 2px solid #1a120c; border-radius: 50%; background: #e0a52e; box-shadow: none; }
 
-@media (max-width: 1180px) {
+@media (max-width: 1220px) {
   .toolbar { column-gap: 0.4rem; padding-inline: 0.45rem; }
+  .pressure { gap: 0.35rem; }
   .pressure input { width: 6.5rem; }
+  .actions { gap: 0; }
   .roomy { display: none; }
 }
 
 @media (max-width: 359px), (max-width: 720px) and (orientation: landscape) {
+  .toolbar { column-gap: 0; }
   .segmented button { padding-inline: 0.35rem; }
+  .pressure input { width: 5.5rem; }
 }

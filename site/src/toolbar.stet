@@ -5,10 +5,11 @@ import ./controls
 import ./departures
 import ./drafting
 import ./play/hand { Tool }
+import ./report
 import ./rules/desk
 import ./rules/press { Pressure }
 
-pub type Action = choose(Tool) | lighter | heavier | turn_pencil | tear_off | toggle_watching
+pub type Action = choose(Tool) | lighter | heavier | undo | turn_pencil | tear_off | toggle_watching
 
 pub const commands: List<Command<Action>> = [
   Command { id: :choose(:pencil), label: "Pencil", keys: "1" },
@@ -17,6 +18,7 @@ pub const commands: List<Command<Action>> = [
   Command { id: :choose(:pen), label: "Pen, for a new mystery", keys: "4" },
   Command { id: :lighter, label: "Press lighter", keys: "[" },
   Command { id: :heavier, label: "Press harder", keys: "]" },
+  Command { id: :undo, label: "Undo the last stroke", keys: "mod+z" },
   Command { id: :turn_pencil, label: "Turn the pencil", keys: "t" },
   Command { id: :tear_off, label: "Tear off the page", keys: "n" },
   Command { id: :toggle_watching, label: "Watch, or stop watching", keys: "w" },
@@ -28,6 +30,7 @@ pub fn perform(chosen: Action) {
     :choose(tool) => if drafting.can_put_pen_down() { controls.choose(tool) }
     :lighter => controls.add_pressure(-5)
     :heavier => controls.add_pressure(5)
+    :undo => controls.send(:undo)
     :turn_pencil => controls.send(:turn_pencil)
     :toggle_watching => if drafting.can_put_pen_down() { controls.toggle_watching() }
     // The sheets are meant to be torn off, and their dents stay.
@@ -62,6 +65,7 @@ pub view Toolbar() {
     </div>
     <PressureSlider/>
     <div class="actions">
+      <UndoButton/>
       <button
         class="ghost icon"
         aria-label="Turn the pencil"
@@ -102,6 +106,25 @@ view ToolButton(tool: Tool, tip: Str, keys: Str, children: view()) {
     on.click={perform(:choose(tool))}
   >
     children()
+  </button>
+}
+
+view UndoButton() {
+  // The button is about to be disabled, so it can't keep the focus.
+  fn undo() {
+    perform(:undo)
+    Window.focus("desk")
+  }
+
+  <button
+    class="ghost icon"
+    aria-label="Undo"
+    disabled={not report.can_undo}
+    data-tip="Undo your last stroke"
+    data-tip-keys="Ctrl+Z or Cmd+Z"
+    on.click={undo()}
+  >
+    <Icon name={icons.undo_2}/>
   </button>
 }
 
