@@ -60,6 +60,8 @@ pub fn Draft.revise(edit self, change: Revision) {
 
 // The sheet on top goes back to the ink that it had.
 pub fn Draft.restore_ink(edit self, take marks: List<Mark>) {
+  claim @has_restored(old marks, old self)
+
   @manuscript.sheets[@showing].marks = marks
   @revisions += 1
 }
@@ -142,6 +144,17 @@ pub spec fn Draft.has_all_of(self, before: Draft) -> Bool {
     and every k, sheet in now.sheets {
       Sheet { ..sheet, marks: was.sheets[k].marks } == was.sheets[k]
         and was.sheets[k].marks.is_prefix_of(sheet.marks)
+    }
+}
+
+// Nothing has changed, except that the sheet on top has this ink.
+pub spec fn Draft.has_restored(self, marks: List<Mark>, before: Draft) -> Bool {
+  (now, was) = (@manuscript, before.manuscript)
+  (now.title, now.setting, now.ending, @showing)
+      == (was.title, was.setting, was.ending, before.showing)
+    and now.sheets.size == was.sheets.size
+    and every k, sheet in was.sheets {
+      now.sheets[k] == if k == @showing { Sheet { ..sheet, marks } } else { sheet }
     }
 }
 

@@ -8,7 +8,7 @@ import ../writing/stories
 import ./clues { Evidence }
 import ./draft { Draft, Revision }
 import ./hand { Hand, Pose, Tool }
-import ./history { History }
+import ./history { History, Snapshot }
 import ./region { Region }
 
 // `page_number` counts the pages that have been torn off, and `stories_seen` the stories that have
@@ -55,6 +55,13 @@ pub type Game {
   claim every pub method except [tear_off, receive, start_afresh, revise, undo] {
     @has_kept_sheets(old self)
   }
+  // "Undo" knows the page as the player's last stroke found it, and nothing else has marked it
+  // since.
+  claim @history.fits(@desk, @draft) and (@history.before_this is none or @hand.pose.is_down)
+  claim every pub method { @has_kept_history(old self) }
+  claim every pub method except [move_hand, hold, lift_hand, revise, forget_strokes, undo] {
+    if @is_same_page(old self) { @history == old @history } else { @history.is_empty() }
+  }
   // The picture is told of every cell that changes.
   claim every pub method except [take_changes] { @has_kept_track(old self) }
 
@@ -87,7 +94,7 @@ pub fn Game.tear_off(edit self) {
   claim if old @stands_refused() {
     identical(self, old self)
   } else {
-    @page_number == old @page_number + 1 and @is_untouched()
+    @page_number == old @page_number + 1 and @is_untouched() and @draft is none
   }
 
   claim if old @draft is not none { @has_kept_sheets(old self) }
@@ -96,6 +103,7 @@ pub fn Game.tear_off(edit self) {
   }
 
   if @stands_refused() { return }
+  @history = History()
   if edit @draft is some(writing) { writing.lift_pen() }
   if @draft.take() is some(written) and written.has_dents() {
     @turn_to_mystery(written.finished())
@@ -107,7 +115,7 @@ pub fn Game.tear_off(edit self) {
 }
 
 fn Game.turn_to_mystery(edit self, take made: Mystery) {
-  claim @is_new_page_of(made)
+  claim @is_new_page_of(made) and @history.is_empty()
 
   @turn_to(story_of(made), mystery.grain)
   (@mystery, @is_players) = (made, true)
@@ -139,6 +147,7 @@ fn Game.next_grain(self) -> u16 { u16.wrap(@page_number + 1) }
 fn Game.turn_to(edit self, take story: Story, grain: u16) {
   claim @page_number == old @page_number + 1 and @is_untouched()
   claim @has_page_of(Game.of(old story, grain))
+  claim @draft is none and @history.is_empty()
 
   self = Game {
     ..Game.of(story, grain),
@@ -168,6 +177,13 @@ pub fn Game.has_stake(self) -> Bool { @is_under_way() or @torn_sheets is not non
 
 pub fn Game.revise(edit self, change: Revision) {
   claim identical(self, Game { ..old self, draft: @draft, history: @history })
+  claim if @draft is some(now) and old @draft is some(was) {
+    if change is :clear_sheet or now.showing != was.showing {
+      @history.is_empty()
+    } else {
+      @history == old @history
+    }
+  }
 
   if edit @draft is some(writing) {
     was_showing = writing.showing
@@ -208,6 +224,8 @@ pub fn Game.move_hand(edit self, pose: Pose) {
     @is_under_way() or not @has_more_to_read()
   }
 
+  claim if old @can_take_up(pose.tool) and @is_same_page(old self) { @has_recorded(pose, old self) }
+
   if not @can_take_up(pose.tool) { return }
   if pose.tool is :pen and @draft is none {
     @turn_to_draft(@torn_sheets.take() else Draft())
@@ -215,25 +233,37 @@ pub fn Game.move_hand(edit self, pose: Pose) {
     @tear_off()
   }
 
-  @record_stroke(pose)
+  @history.follow(@hand.pose, pose, @desk, @draft)
   if edit @draft is some(writing) { writing.follow(pose) }
   @hand.move(edit @desk, pose)
   if pose.is_down and not pose.is_ghostly and @desk.on_pencil < desk.supply { @is_players = true }
 }
 
-// This comes before the move. Changing tools on the paper lifts one, and puts the other down.
-fn Game.record_stroke(edit self, pose: Pose) {
-  if not pose.is_down or pose.tool != @hand.pose.tool { @history.end_stroke(@desk, @draft) }
-  if not pose.is_down { return }
-  if pose.is_ghostly { @forget_strokes() } else { @history.begin_stroke(@desk, @draft) }
-}
+pub fn Game.forget_strokes(edit self) {
+  claim @history.is_empty() and identical(self, Game { ..old self, history: @history })
 
-pub fn Game.forget_strokes(edit self) { @history = History() }
+  @history = History()
+}
 
 pub fn Game.can_undo(self) -> Bool { not @hand.pose.is_down and @history.before_last is not none }
 
 // Takes back the graphite or the ink of the player's last stroke.
 pub fn Game.undo(edit self) {
+  claim not @can_undo() and identical(@hand.pose, old @hand.pose)
+  claim identical(self, Game {
+    ..old self,
+    desk: @desk,
+    draft: @draft,
+    hand: @hand,
+    history: @history,
+  })
+
+  claim if not old @hand.pose.is_down and old @history.before_last is some(found) {
+    @has_gone_back_to(found, old self)
+  } else {
+    identical(self, old self)
+  }
+
   if not @can_undo() { return }
   match @history.take_last() else never {
     :paper(earlier) => {
@@ -287,6 +317,8 @@ pub spec fn Game.is_same_page(self, before: Game) -> Bool { @page_number == befo
 pub spec fn Game.has_pen(self) -> Bool { @draft is not none or @hand.pose.tool is :pen }
 
 pub spec fn Game.is_received(self) -> Bool { @mystery is not none and @torn_sheets is none }
+
+pub spec fn Game.has_no_strokes(self) -> Bool { @history.is_empty() }
 
 pub spec fn Game.has_kept_unread(self, before: Game) -> Bool {
   if before.is_received() and before.is_under_way() {
@@ -353,6 +385,58 @@ pub spec fn Game.is_unharmed_since(self, before: Game) -> Bool {
     @desk.heights == before.desk.heights
   } else {
     @desk.heights == @as_new
+  }
+}
+
+spec fn Game.snapshot(self) -> Snapshot {
+  if @draft is some(writing) {
+    :ink(writing.manuscript.sheets[writing.showing].marks)
+  } else {
+    :paper(@desk)
+  }
+}
+
+// No stroke from another page can be undone, and one that starts with a page finds it as it came.
+spec fn Game.has_kept_history(self, before: Game) -> Bool {
+  if @is_same_page(before) {
+    @history.follows_from(before.history, @snapshot(), before.snapshot())
+  } else {
+    @history.before_last is none and match @history.before_this {
+      none => true
+      some(:paper(found)) => found.on_pencil == desk.supply
+      some(:ink(found)) => if before.torn_sheets is some(kept) {
+        found == kept.sheet().marks
+      } else {
+        found.is_empty()
+      }
+    }
+  }
+}
+
+// Each of the player's strokes is kept from its landing to its lifting, and none of the ghost's.
+spec fn Game.has_recorded(self, pose: Pose, before: Game) -> Bool {
+  (was, page) = (before.history, before.snapshot())
+  if pose.is_down and pose.is_ghostly {
+    @history.is_empty()
+  } else if pose.is_down and pose.tool == before.hand.pose.tool and was.before_this is not none {
+    @history == was
+  } else {
+    (if pose.is_down { @history.before_this == page } else { @history.before_this is none })
+      and match was.before_this {
+        some(found) if not found.has_marks_of(page) => @history.before_last == found
+        some(:paper(found)) if found.heights != before.desk.heights => @history.before_last is none
+        else => @history.before_last == was.before_last
+      }
+  }
+}
+
+spec fn Game.has_gone_back_to(self, found: Snapshot, before: Game) -> Bool {
+  match found {
+    :paper(earlier) => @desk.has_taken_back(before.desk, earlier) and @draft is none
+    :ink(marks) => identical(@desk, before.desk)
+      and @draft is some(now)
+      and before.draft is some(was)
+      and now.has_restored(marks, was)
   }
 }
 

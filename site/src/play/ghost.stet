@@ -84,6 +84,7 @@ fn way_to_invert(note: Note) -> List<Chore> {
 pub fn Ghost.work(edit self, edit playing: Game, seconds: F32) {
   claim is_careful_work(playing, old playing)
   claim spares_mysteries(playing, old playing)
+  claim if old playing.has_no_strokes() { playing.has_no_strokes() }
 
   steps = (seconds / longest_step).ceil().to_int_clamped(1, 10_000)
   for _ in 0..steps {
@@ -110,6 +111,9 @@ pub spec fn spares_mysteries(now: Game, before: Game) -> Bool {
 fn Ghost.step(edit self, edit playing: Game, seconds: F32) {
   claim is_careful_work(playing, old playing)
   claim spares_mysteries(playing, old playing)
+
+  // It leaves nothing to undo.
+  claim if old playing.has_no_strokes() { playing.has_no_strokes() }
 
   // It never tears off the player's work, except to get from the ink to the dents.
   claim if old playing.is_under_way() and old playing.draft is none {

@@ -100,6 +100,7 @@ fn Input.play(self, edit playing: Game, edit helper: Ghost?) {
     or (playing.is_same_page(old playing) and not playing.has_pen())
   claim self is :leave(_, true) | :revise(_) | :undo or playing.has_kept_sheets(old playing)
   claim self is :leave(_, true) or playing.has_kept_unread(old playing)
+  claim if self is :start_watching { playing.has_no_strokes() }
 
   match self {
     :leave(:next_page, _) => playing.tear_off()
