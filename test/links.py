@@ -43,6 +43,16 @@ MAKE = """
   seen.link = find(".case input").value
   seen.refused = find(".case footer p").textContent
 
+  // The first line would be too much ink, but it's undone before the next frame.
+  button("Edit").click()
+  await until(() => find("#note"))
+  draw([[0.1, 300], [799, 300], [0.1, 300]])
+  find("#desk").dispatchEvent(new KeyboardEvent("keydown", { bubbles: true, key: "z", ctrlKey: true }))
+  await finish()
+  button("Copy link").click()
+  await until(() => find(".case input"))
+  seen.is_same_after_undo = find(".case input").value === seen.link
+
   button("Edit").click()
   await until(() => find("#note"))
   draw([[0.1, 300], [799, 300], [0.1, 300]])
@@ -88,6 +98,7 @@ def main():
     milliseconds = opened.pop("milliseconds", None)
     for saw, expected in [
         (made["refused"], "It wasn't copied. Copy it from here:"),
+        (made["is_same_after_undo"], True),
         (made["with_more"], "There's no link, since there's too much ink to fit in one."),
         (opened, {"card": ["THE SHEET BELOW", "0 of 5 recovered."]}),
         (quick, {"heading": "THE SHEET BELOW"}),
