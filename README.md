@@ -103,7 +103,7 @@ under the tool, and a ledger counts the graphite.
 ## The rules
 
 The page is 800 by 600 cells, each with a height and a coat of graphite in whole numbers. Only
-site/src/rules/desk.stet can change them, one dab of a tool at a time.
+site/src/rules/desk.stet can change them, by one dab of a tool or by an undo.
 
 ### Proved of every dab, on any page
 
@@ -145,9 +145,9 @@ where it goes and that there is some. How much is only tested, as is a finger ge
 - A page that the player has shaded, made or received counts as their work until it has nothing more to
   read. No step of the ghost tears off such a page, or any mystery even once it's read.
 - Unless the player has agreed to leave the page, an unread mystery that they received stays on the pad.
-  Unless they've agreed or used the card's fields and buttons, sheets that hold ink or a note lose
-  nothing, whether they're on the pad or torn off. Those fields and buttons remove no sheet, change none
-  but the top one, and take no ink except by clearing.
+  Unless they've agreed, undone a stroke or used the card's fields and buttons, sheets that hold ink or a
+  note lose nothing, whether they're on the pad or torn off. Those fields and buttons remove no sheet,
+  change none but the top one, and take no ink except by clearing.
 - The game is told that the player has agreed only after a yes in a dialog. That the dialog appears, and
   that it guards a shaded story too, is only tested.
 - No other tool can be taken up, and the sheets aren't torn off, while the draft finds a refusal.
@@ -156,6 +156,22 @@ where it goes and that there is some. How much is only tested, as is a finger ge
 
 These stop at `Turn.play` in play/turn.stet. Turning the browser's events into its inputs, placing dabs
 along a stroke, and copying a region to the GPU are only tested. So is that a stroke makes any dabs.
+
+### Proved of an undo
+
+- **It changes no cell and no ink that the last stroke didn't.** It puts back the graphite, or the top
+  sheet's ink, that the stroke found when it landed, and nothing else has changed those since it lifted.
+- **The ledger adds up.** The finger and the putty have what they had before the stroke, and the putty
+  also has what the pencil shed in it.
+- It changes no height, and not the pencil, the tool in hand, its pressure, the card, any typing or any
+  other sheet.
+- A stroke of the player's that changed any graphite or ink can be undone once it's lifted. One that
+  changed nothing leaves the one before it to undo, and one that only crushed leaves nothing.
+- It does nothing while a tool is down. Nothing is left to undo after an undo, a new page, "Watch" being
+  turned on, a sheet being cleared or another coming to the top, and the ghost adds nothing.
+
+That the button, the keys and "Watch" reach the game, that the button is disabled at those times, and
+that undone ink leaves the picture, is only tested, in toolbar.tests. So is that an arrow is one stroke.
 
 ### Proved of a link
 
@@ -235,7 +251,7 @@ There are no images or meshes, and the handwriting is an alphabet of pen strokes
 |-|-|
 | rules/ | the grid, how a tool sits on the paper, and the proved `Desk` |
 | writing/ | the alphabet, the stories and a player's mystery, and the paper that they dent |
-| play/ | the hand and its pressures, the reading of clues, the pen's draft, the ghost, and a frame's turn |
+| play/ | the hand and its pressures, the reading of clues, the pen's draft, undo's history, the ghost, and a frame's turn |
 | sending/ | a mystery as a link, whose layout is recorded in saved/ |
 | draw/ | the shaders, starting from painter.stet |
 | app.stet and its neighbors | the markup, the input, and the loop in frames.stet |
