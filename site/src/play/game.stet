@@ -103,6 +103,8 @@ pub fn Game.tear_off(edit self) {
   }
 
   if @stands_refused() { return }
+
+  // The history may hold the draft's ink, so it goes before the draft does.
   @history = History()
   if edit @draft is some(writing) { writing.lift_pen() }
   if @draft.take() is some(written) and written.has_dents() {
