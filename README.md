@@ -131,47 +131,53 @@ These take the tip's shape and how far it sinks from press.stet, and the cells o
 Those files' tests check them against worked examples. Of the graphite that a dab moves, the proofs say
 where it goes and that there is some. How much is only tested, as is a finger getting dirty.
 
-### Proved of every move and every frame's turn, the player's or the ghost's
+### Proved of every move, the player's or the ghost's
 
 - No cell of the same page ever rises, and no graphite goes back on the pencil.
-- A lifted hand changes nothing, except that picking up the pen or putting it down turns to an
+- Moving a lifted tool changes nothing, except that picking up the pen or putting it down turns to an
   untouched page. Writing with the pen changes no cell of the page that's showing.
 - Nothing is crushed unless the player is holding the pencil down above 60. The ghost never crushes
   anything, or holds any tool above 60.
 - A tool that's held quite still changes nothing until it's pressed harder than it has been there. A
   pencil in the red then lowers the cell under its tip by just one dab. That a lighter pencil, the
   finger and the putty dab then is only tested.
-- The page turns only if the player asks for the next, has the pen, or is watching the ghost.
-- A page that the player has shaded, made or received counts as their work until it has nothing more to
-  read. No step of the ghost tears off such a page, or any mystery even once it's read.
-- Unless the player has agreed to leave the page, an unread mystery that they received stays on the pad.
-  Unless they've agreed, undone a stroke or used the card's fields and buttons, sheets that hold ink or a
-  note lose nothing, whether they're on the pad or torn off. Those fields and buttons remove no sheet,
-  change none but the top one, and take no ink except by clearing.
-- The game is told that the player has agreed only after a yes in a dialog. That the dialog appears, and
-  that it guards a shaded story too, is only tested.
-- No other tool can be taken up, and the sheets aren't torn off, while the draft finds a refusal.
-  That it finds each one is only tested.
-- Every cell that changes is in the region that the picture is next told to copy.
+- The page turns only if the player asks for the next, opens a link, has the pen, or is watching the ghost.
+- Every cell that changes is marked to be drawn again.
 
-These stop at `Turn.play` in play/turn.stet. Turning the browser's events into its inputs, placing dabs
-along a stroke, and copying a region to the GPU are only tested. So is that a stroke makes any dabs.
+Turning the browser's events into moves is only tested, and so is that a lifted tool stays lifted between
+them. So are making dabs along a stroke, and copying the marked cells to the GPU.
+
+### Proved of the player's work
+
+- A page that the player has shaded, made or received counts as their work until it has nothing more to
+  read. No move of the ghost tears off such a page, or any mystery even once it's read.
+- An unread mystery that they received stays on the pad until they agree to leave it.
+- Sheets that hold ink or a note lose nothing, on the pad or torn off, unless the player agrees to leave
+  them, undoes a stroke or edits them on the card. Editing removes no sheet, changes none but the top
+  one, and takes no ink except by clearing.
+- The player has agreed only if they said yes in a dialog. That the dialog appears, and that it guards a
+  shaded story too, is only tested.
+- While any typing is refused, no other tool can be taken up, and the sheets aren't torn off.
+
+These rules rely on the game to notice that a page has more to read, that a sheet holds ink or a note,
+and that typing has to be refused. That it notices is only tested, and so is that a finished mystery
+has all that was on its sheets.
 
 ### Proved of an undo
 
-- **It changes no cell and no ink that the last stroke didn't.** It puts back the graphite, or the top
-  sheet's ink, that the stroke found when it landed, and nothing else has changed those since it lifted.
+- **It changes no cell and no ink that the last stroke didn't.** It puts the graphite, or the top sheet's
+  ink, back as it was before that stroke.
 - **The ledger adds up.** The finger and the putty have what they had before the stroke, and the putty
   also has what the pencil shed in it.
-- It changes no height, and not the pencil, the tool in hand, its pressure, the card, any typing or any
-  other sheet.
-- A stroke of the player's that changed any graphite or ink can be undone once it's lifted. One that
-  changed nothing leaves the one before it to undo, and one that only crushed leaves nothing.
-- It does nothing while a tool is down. Nothing is left to undo after an undo, a new page, "Watch" being
-  turned on, a sheet being cleared or another coming to the top, and the ghost adds nothing.
+- It leaves alone the paper's heights, the pencil, the tool in hand, its pressure, the card, all typing
+  and the other sheets.
+- A stroke of the player's that changed any graphite or ink can be undone at the moment it's lifted. One
+  that changed nothing leaves the one before it to undo, and one that only crushed leaves nothing.
+- It does nothing while a tool is down. Nothing is left to undo after an undo, on a new page, or once
+  "Watch" is turned on or a sheet is added, cleared or switched. The ghost's strokes can't be undone.
 
-That the button, the keys and "Watch" reach the game, that the button is disabled at those times, and
-that undone ink leaves the picture, is only tested, in toolbar.tests. So is that an arrow is one stroke.
+That a stroke can still be undone later is only tested. So are the button and when it's disabled, the
+keys, that the game hears of "Watch", that undone ink leaves the picture, and that an arrow is one stroke.
 
 ### Proved of a link
 
