@@ -1,6 +1,8 @@
 #!/usr/bin/env python3
 """Draws on the built page while other buttons go down and up, which a page test has no step for."""
 import contextlib
+import json
+import random
 import sys
 
 sys.dont_write_bytecode = True
@@ -17,6 +19,20 @@ VERDICT_AND_UNDO = """[
   document.querySelector(".verdict").textContent,
   !document.querySelector("[aria-label=Undo]").disabled,
 ]"""
+
+# As in a browser, only the first press and the last release have events of their own. Any other is a move.
+PLAY = """
+  const steps = %s, kind = %s
+  let held = 0
+  for (const [x, y, buttons] of [...steps, [0, 0, 0]]) {
+    send("pointermove", x, y, held & 1 ? 0.5 : 0, kind, { button: -1, buttons: held })
+    if (buttons === held) continue
+    const type = !held ? "pointerdown" : !buttons ? "pointerup" : "pointermove"
+    const button = [1, 4, 2, 8, 16].findIndex(bit => bit & (buttons ^ held))
+    send(type, x, y, buttons & 1 ? 0.5 : 0, kind, { button, buttons })
+    held = buttons
+  }
+"""
 
 
 class Pointer:
@@ -84,6 +100,27 @@ def click_wheel_on_the_way(mouse):
     return mouse.look()
 
 
+def random_steps(seed):
+    """Gives places, each with the buttons that are held there, as the bits of an event's `buttons`.
+
+    Any of the five may go down or up, but the left one only if it was the first to be pressed.
+    """
+    chance, buttons, first, steps = random.Random(seed), 0, None, []
+    for _ in range(150):
+        changed = chance.choice([1, 1, 1, 2, 4, 8, 16] + [bit for bit in [2, 4, 8, 16] if bit & buttons] * 3)
+        first = first if buttons else changed
+        if changed != 1 or first == 1:
+            buttons ^= changed
+        steps.append((chance.randrange(300, 400), chance.randrange(480, 560), buttons))
+    return steps
+
+
+def play(pointer, steps):
+    script = PLAY % (json.dumps(steps), json.dumps(pointer.kind))
+    pointer.browser.run(pointer.tab, "(async () => {%s%s})()" % (HELPERS, script))
+    return pointer.look()
+
+
 def main():
     with built_page() as (browser, address):
 
@@ -99,6 +136,13 @@ def main():
             ("a click of the wheel", try_with("mouse", click_wheel_on_the_way), line),
             ("a stylus", (hovered, lifted[0] != "0"), ([lifted[0], *line[1:]], True)),
         ]
+
+        # The same path leaves the same marks with the left button alone, which the other tests cover.
+        for seed, kind in enumerate(["mouse", "pen"]):
+            steps = random_steps(seed)
+            left_alone = [(x, y, buttons & 1) for x, y, buttons in steps]
+            saw, right = (try_with(kind, play, path) for path in [steps, left_alone])
+            checks.append((f"random buttons of a {kind}", (saw, saw[0] != "0"), (right, True)))
 
     wrong = [f"{name}: expected {right}, but saw {saw}" for name, saw, right in checks if saw != right]
     if wrong:

@@ -21,10 +21,10 @@ HELPERS = """
     while (!condition()) await new Promise(requestAnimationFrame)
   }
   const onPaper = () => document.querySelectorAll(".ledger dd")[1]?.textContent
-  const send = (type, x, y, pressure, pointerType = "pen") => {
+  const send = (type, x, y, pressure, pointerType = "pen", buttonState = {}) => {
     const page = find("#page").getBoundingClientRect()
     find("#desk").dispatchEvent(new PointerEvent(type, {
-      bubbles: true, pointerId: 1, pointerType, pressure,
+      bubbles: true, pointerId: 1, pointerType, pressure, buttons: pressure ? 1 : 0, ...buttonState,
       clientX: page.x + x * page.width / 800, clientY: page.y + y * page.height / 600,
     }))
   }
