@@ -38,6 +38,8 @@ under the tool, and a ledger counts the graphite.
 - **Each tool keeps its own pressure,** which starts at 30 and lasts from page to page. The controls
   show and change that of the tool in hand, and the ghost sets that of the tool it holds. Above 60 the
   pencil is "Crushing", and the others are "Hard".
+- **A pointer marks the paper only while its left button, tip or finger is down.** Letting go ends the
+  stroke, whatever else is held, and no other button starts or ends one.
 - **Pressing harder in one place counts.** The pencil, finger or putty makes one more dab whenever its
   pressure rises above the highest that it has had since it landed or last moved. It has moved once
   it's over another cell, so a stylus may tremble a little.
@@ -243,6 +245,8 @@ card and counting its verdict.
   one at half force sheds just what a mouse does, that a press or a release between two frames counts,
   and that the tool lifts if a button's release goes unreported. test/stylus.py sends those events to
   the built page in Chromium, when `stet test` is given `--scripts`.
+- That a stroke ends with the left button or the tip. test/buttons.py presses the other buttons at random,
+  and expects the marks that the left one alone would leave.
 
 A few conditions on types, such as a pressure's range, are checked at run time wherever they aren't
 proved. Only turning a link into sheets is proved not to panic, and to end. The page has only been run

@@ -1,4 +1,5 @@
 // What the player has chosen and done. Handlers leave it here, and the next frame takes it.
+import browser
 import shading { Vec2, vec2 }
 import ./drafting
 import ./placement { Placement }
@@ -24,9 +25,10 @@ pub var is_watching = not Window.matches_media("(prefers-reduced-motion: reduce)
 var inputs: List<Input> = []
 var wheel_carry = 0.0
 
-// The pointer that's holding the tool down. Any other finger on the screen is ignored meanwhile.
+// The pointer that put the tool down, until all of its buttons are up. It holds the tool down only
+// while it's pressing, and any other finger on the screen is ignored meanwhile.
 var holder: Int? = none
-pub live is_held_down = @holder is not none
+pub var is_held_down = false
 
 pub fn take_inputs() -> List<Input> { replace(edit @inputs, []) }
 
@@ -82,7 +84,7 @@ table step_for(key: Str) -> Vec2? {
 // An arrow moves the tool above the paper, or with Shift along it.
 pub fn key_down(event: KeyEvent) {
   at = step_for(event.key) else return
-  if event.ctrl or event.alt or event.meta or @holder is not none { return }
+  if event.ctrl or event.alt or event.meta or @is_held_down { return }
 
   event.prevent_default()
   @is_watching = false
@@ -90,22 +92,40 @@ pub fn key_down(event: KeyEvent) {
 }
 
 pub fn pointer_down(event: PointerEvent) {
-  if @holder is none and event.button == 0 { (@holder, @is_watching) = (event.id, false) }
+  if not @is_held_down and event.button == 0 { (@holder, @is_watching) = (event.id, false) }
   pointer_move(event)
 }
 
-pub fn let_go() { (@holder, @stylus_pressure) = (none, none) }
+pub fn let_go() {
+  (@holder, @is_held_down, @stylus_pressure) = (none, false, none)
+}
 
 // A menu may take the release, and then the canvas only hears that it has lost the pointer.
 pub fn pointer_up(event: PointerEvent) {
   if @holder != event.id { return }
-  let_go()
-  drafting.finish_placing()
+  set_held_down(false)
+  @holder = none
   pointer_move(event)
 }
 
+fn set_held_down(is_down: Bool) {
+  if @is_held_down and not is_down {
+    @stylus_pressure = none
+    drafting.finish_placing()
+  }
+
+  @is_held_down = is_down
+}
+
+// Whether the left button, the tip or the finger is down. While another button is held, the browser
+// reports a change in that as a move.
+fn is_pressing(event: PointerEvent) -> Bool {
+  browser.event_of(event.handle)?.as<MouseEvent>() is some(native) and native.buttons & 1 == 1
+}
+
 pub fn pointer_move(event: PointerEvent) {
-  if @is_watching or (@holder is some(id) and id != event.id) { return }
+  if @holder == event.id { set_held_down(is_pressing(event)) }
+  if @is_watching or (@is_held_down and @holder != event.id) { return }
 
   if event.pen and @is_held_down {
     @stylus_pressure = stylus.felt_pressure(@stylus_pressure, event.pressure)
