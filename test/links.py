@@ -5,27 +5,7 @@ import json
 import sys
 
 sys.dont_write_bytecode = True
-from stylus import built_page, take_steps
-
-HELPERS = """
-  const button = name => [...document.querySelectorAll("button")].find(
-    it => (it.ariaLabel ?? it.textContent) === name
-  )
-  const heading = () => find(".case h2").textContent
-  const drawn = () => new Promise(done => setTimeout(done))
-  const draw = corners => {
-    corners.forEach(([x, y], k) => send(k ? "pointermove" : "pointerdown", x, y, 0.5, "mouse"))
-    send("pointerup", ...corners.at(-1), 0, "mouse")
-  }
-  const takePen = async () => {
-    button("Pen").click()
-    await until(() => find("#note"))
-  }
-  const finish = async () => {
-    button("Pencil").click()
-    await until(() => button("Edit"))
-  }
-"""
+from stylus import CARD_HELPERS, built_page, take_steps
 
 # Five sheets of diagonals, which cross 479,200 cells and are the slowest lines to press in.
 MAKE = """
@@ -90,10 +70,10 @@ MOST_MILLISECONDS = 15_000
 
 def main():
     with built_page() as (browser, address):
-        made = take_steps(browser, address, HELPERS + MAKE)
+        made = take_steps(browser, address, CARD_HELPERS + MAKE)
         link = made.pop("link", "")
-        opened = take_steps(browser, address, HELPERS + OPEN % json.dumps(link))
-        quick = take_steps(browser, address, HELPERS + QUICK)
+        opened = take_steps(browser, address, CARD_HELPERS + OPEN % json.dumps(link))
+        quick = take_steps(browser, address, CARD_HELPERS + QUICK)
 
     milliseconds = opened.pop("milliseconds", None)
     for saw, expected in [

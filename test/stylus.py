@@ -48,7 +48,28 @@ HELPERS = """
     seen[name] = [slider().value, find(".verdict").textContent]
   }
 
-  await until(() => onPaper() === "0")
+  await until(() => onPaper())
+"""
+
+# The other scripts add these.
+CARD_HELPERS = """
+  const button = name => [...document.querySelectorAll("button")].find(
+    it => (it.ariaLabel ?? it.textContent) === name
+  )
+  const heading = () => find(".case h2").textContent
+  const drawn = () => new Promise(done => setTimeout(done))
+  const draw = corners => {
+    corners.forEach(([x, y], k) => send(k ? "pointermove" : "pointerdown", x, y, 0.5, "mouse"))
+    send("pointerup", ...corners.at(-1), 0, "mouse")
+  }
+  const takePen = async () => {
+    button("Pen").click()
+    await until(() => find("#note"))
+  }
+  const finish = async () => {
+    button("Pencil").click()
+    await until(() => button("Edit"))
+  }
 """
 
 STEPS = """
