@@ -51,6 +51,9 @@ under the tool, and a ledger counts the graphite.
 - **A page that has all been read is torn off without asking,** unless you made it, since your sheets
   would go with it. If you've worked on a page or were sent it, and some of it is unread, you're asked
   first, and the ghost leaves it on the pad. The ghost never tears off a made or received mystery.
+- **A small window scrolls up and down,** with the pad, the toolbar and the cards one below another. That's
+  a wide one under 568 pixels across, a tall one under 560 high, and any under 260 high. There a swipe or
+  the wheel works the tool over the pad, and scrolls anywhere else. The smallest that's meant is 320 by 180.
 - **Nothing is saved** when you leave or reload.
 
 ### Undo
@@ -245,6 +248,8 @@ card and counting its verdict.
   one at half force sheds just what a mouse does, that a press or a release between two frames counts,
   and that the tool lifts if a button's release goes unreported. test/stylus.py sends those events to
   the built page in Chromium, when `stet test` is given `--scripts`.
+- That the pad, the toolbar, the card and the help can be reached from 320 by 180 up, with whole words and
+  no sideways scrolling. test/windows.py looks at about 60 sizes, with a mouse and with a touch screen.
 - That a stroke ends with the left button or the tip. test/buttons.py presses the other buttons at random,
   and expects the marks that the left one alone would leave.
 

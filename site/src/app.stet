@@ -1,4 +1,5 @@
-// The page's markup. The desk is one canvas that fills the window, and everything else lies on top.
+// The page's markup. The desk is one canvas, and the style sheet lays everything else on it or
+// below it.
 import browser
 import widgets/dialog
 import widgets/shortcuts

@@ -21,7 +21,7 @@ pub live pressure = @stylus_pressure else @setting
 // Whether the ghost has the tools. It starts with them, unless the player would rather keep still.
 pub var is_watching = not Window.matches_media("(prefers-reduced-motion: reduce)")
 
-// The places of the moves in these are in the window's pixels.
+// The places of the moves in these are in the canvas's pixels.
 var inputs: List<Input> = []
 var wheel_carry = 0.0
 
@@ -66,6 +66,9 @@ pub fn add_pressure(steps: Int) { set_pressure(@setting + steps) }
 // A trackpad sends many small turns, so what's too little for a step is carried over.
 pub fn wheel(event: PointerEvent) {
   if event.ctrl { return }
+
+  // A small window would scroll as well.
+  event.prevent_default()
   @wheel_carry -= event.dy / 25.0
   steps = @wheel_carry.to_int_clamped(-10, 10)
   @wheel_carry = (@wheel_carry - F64(steps)).clamp(-1.0, 1.0)
@@ -131,7 +134,7 @@ pub fn pointer_move(event: PointerEvent) {
     @stylus_pressure = stylus.felt_pressure(@stylus_pressure, event.pressure)
   }
 
-  at = vec2(F32(event.client_x), F32(event.client_y))
+  at = vec2(F32(event.x), F32(event.y))
   if drafting.is_placing and @is_held_down { drafting.place_note(Placement.measure().to_cells(at)) }
 
   is_down = @is_held_down and not drafting.is_placing

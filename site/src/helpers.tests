@@ -35,18 +35,18 @@ pub fn is_skin(seen: TestColor) -> Bool {
   seen.r > 150 and seen.b > 80 and Int(seen.r) > Int(seen.g) + 35
 }
 
-fn in_window(tab: BrowserTab, x: F64, y: F64) -> (F64, F64) {
-  page = tab.bounding_box(css("#page"))
-  (page.x + x * page.width / 800.0, page.y + y * page.height / 600.0)
+fn on_canvas(tab: BrowserTab, x: F64, y: F64) -> (F64, F64) {
+  (page, canvas) = (tab.bounding_box(css("#page")), tab.bounding_box(css("#desk")))
+  (page.x - canvas.x + x * page.width / 800.0, page.y - canvas.y + y * page.height / 600.0)
 }
 
 pub fn point(tab: BrowserTab, x: F64, y: F64) {
-  (left, top) = in_window(tab, x, y)
+  (left, top) = on_canvas(tab, x, y)
   tab.point_at(css("#desk"), left, top)
 }
 
 pub fn color(tab: BrowserTab, x: F64, y: F64) -> TestColor {
-  (left, top) = in_window(tab, x, y)
+  (left, top) = on_canvas(tab, x, y)
   tab.color_at(css("#desk"), left, top)
 }
 

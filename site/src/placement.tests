@@ -34,6 +34,18 @@ test "in a small, wide window the pad, the help and the card can all be used" {
   expect is_within(tab, "Note", width) and not tab.overflows_horizontally(css("html, aside"))
 }
 
+test "a small window that has been scrolled is shaded where the pointer is" {
+  set_time_limit(5m)
+  tab = open_desk()
+  tab.resize(412, 400)
+  tab.scroll_by(css(".toolbar"), 0.0, 60.0)
+  wait(300ms)
+  expect tab.bounding_box(css("#desk")).y == -60.0
+
+  scrub(tab, 40, 255, 310, 360, 20)
+  expect tab.texts(css(".read")) == ["ferry", "6:40", "two", "tickets"]
+}
+
 fn place_of(tab: BrowserTab, selector: Str) -> List<F64> {
   box = tab.bounding_box(css(selector))
   [box.x, box.y, box.width, box.height].map(length => length.round())

@@ -1,4 +1,4 @@
-.toolbar { display: flex; flex-wrap: wrap; gap: 0.4rem 0.9rem; align-items: center; justify-content: center; justify-self: center; margin: 0 0.5rem 0.7rem; padding: 0.45rem 0.7rem; }
+.toolbar { display: flex; flex-wrap: wrap; gap: 0.4rem 0.9rem; align-items: center; justify-content: center; justify-self: center; max-width: 100%; margin: 0 0.5rem 0.7rem; padding: 0.45rem 0.7rem; }
 .actions { display: flex; gap: 0.1rem; }
 
 .pressure { display: flex; gap: 0.6rem; align-items: center; }
