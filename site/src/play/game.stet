@@ -341,8 +341,9 @@ spec fn Game.sheets(self) -> Draft? {
 
 pub spec fn Game.has_kept_sheets(self, before: Game) -> Bool {
   opaque
-  if before.sheets() is some(was) and was.has_dents() {
-    @sheets() is some(now) and now.has_dents() and now.has_all_of(was)
+  if before.sheets() is some(was) and was.has_work() {
+    @sheets() is some(now) and now.has_work() and now.has_all_of(was)
+      and (now.has_dents() or not was.has_dents())
   }
 }
 

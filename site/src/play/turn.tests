@@ -2,7 +2,8 @@ import shading { Vec2, vec2 }
 import ../rules/grid { Spot }
 import ../writing/ink { Mark }
 import ../writing/mystery { Manuscript, Sheet }
-import ./helpers { type_note }
+import ../writing/typing { Field }
+import ./helpers { draw, type_note }
 
 fn stroke(tool: Tool, pressure: Pressure, y: F32) -> List<Input> {
   [
@@ -200,6 +201,65 @@ test "starting afresh puts the pen in hand, over one empty sheet" {
   page_number = playing.page_number
   _ = starting.play(edit playing, edit helper)
   expect playing.page_number == page_number + 1 and not playing.has_stake()
+}
+
+table Typing | text: Str {
+  nothing    | ""
+  spaces     | "   "
+  wide_space | "\u{3000}"
+  word       | " key"
+}
+
+type Writing = typed(Field, Typing) | line | undone_line | add_sheet | first_sheet
+
+fn Writing.write(self, edit playing: Game) {
+  match self {
+    :typed(field, typing) => playing.revise(:retype(field, typing.text))
+    :line | :undone_line => draw(edit playing, [vec2(100, 100), vec2(120, 100)])
+    :add_sheet => playing.revise(:add_sheet)
+    :first_sheet => playing.revise(:show(0))
+  }
+
+  if self is :undone_line { playing.undo() }
+}
+
+// Each of the ways to leave the sheets, without having been asked.
+type WayOut = tool | stroke | arrow | watch | next_page | link
+
+fn WayOut.turn(self) -> Turn {
+  with_pen = Turn { tool: :pen, seconds: 0.1 }
+  match self {
+    :tool => Turn { ..with_pen, tool: :putty }
+    :stroke => Turn { ..with_pen, inputs: stroke(:pencil, 30, 400), tool: :pencil }
+    :arrow => Turn { ..with_pen, inputs: [:step(Pose { at: vec2(10, 0) })], tool: :pencil }
+    :watch => Turn { ..with_pen, inputs: [:start_watching], is_watching: true }
+    :next_page => Turn { ..with_pen, inputs: [:leave(:next_page, false)], tool: :pencil }
+    :link => Turn { ..with_pen, inputs: [:leave(:received(hello()), false)], tool: :pencil }
+  }
+}
+
+test "however the sheets are left, what's on them is kept, and only blank ones go unasked" (
+  steps: [Writing; 4],
+  way_out: WayOut,
+) {
+  set_time_limit(120s)
+  var playing = Game(), helper: Ghost? = none
+  playing.hold(:pen, 30)
+  for step in steps { step.write(edit playing) }
+  written = (copy playing.draft else panic("the pen is in hand")).manuscript
+  has_dents = written.sheets.any(sheet => sheet.note == " key" or not sheet.marks.is_empty())
+  has_words = [written.title, written.setting, written.ending].has(" key")
+    or written.sheets.any(sheet => sheet.caption == " key")
+
+  is_asked = way_out.turn().play(edit playing, edit helper) is not none
+  if has_dents {
+    expect playing.torn_sheets?.manuscript == written
+    expect is_asked == (way_out is :next_page | :link)
+  } else if has_words {
+    expect playing.draft?.manuscript == written and playing.hand.pose.tool is :pen and is_asked
+  } else {
+    expect playing.draft is none and not is_asked
+  }
 }
 
 fn game_after(inputs: List<Input>) -> Game {
