@@ -83,8 +83,11 @@ under the tool, and a ledger counts the graphite.
   `. , : ! ? ' -`, and takes a curly apostrophe for a plain one. A character is a Unicode code point,
   and spaces at either end don't count. What's refused stays in its field, with the reason.
 - **Another tool, "Watch" or "Next page" tears off the sheets,** unless something stands refused. The
-  last is 1 page up, and those with no ink or note don't count. If they're all like that, the next story
-  comes. The card lists the nearest first, and a sheet's words before its drawing.
+  last is 1 page up, and those with no ink or note don't count. The card lists the nearest first, and a
+  sheet's words before its drawing.
+- **If no sheet has ink or a note,** the next story comes. You're asked first if you've typed a title, a
+  setting, an ending or a caption, and "Cancel" leaves the pen in hand. Spaces of any kind don't count as
+  typing, and nor do Across and Down.
 - **"Edit"** goes back to the sheets as you left them, and drops your shading without asking. The pen
   starts a new mystery instead, after asking. "Clear" asks too.
 - **Ink is kept to the nearest cell,** and every mystery has the same grain of paper.
@@ -157,14 +160,14 @@ them. So are making dabs along a stroke, and copying the marked cells to the GPU
 - A page that the player has shaded, made or received counts as their work until it has nothing more to
   read. No move of the ghost tears off such a page, or any mystery even once it's read.
 - An unread mystery that they received stays on the pad until they agree to leave it.
-- Sheets that hold ink or a note lose nothing, on the pad or torn off, unless the player agrees to leave
-  them, undoes a stroke or edits them on the card. Editing removes no sheet, changes none but the top
-  one, and takes no ink except by clearing.
+- Sheets that hold any ink or typing lose nothing, on the pad or torn off, unless the player agrees to
+  leave them, undoes a stroke or edits them on the card. Editing removes no sheet, changes none but the
+  top one, and takes no ink except by clearing.
 - The player has agreed only if they said yes in a dialog. That the dialog appears, and that it guards a
   shaded story too, is only tested.
 - While any typing is refused, no other tool can be taken up, and the sheets aren't torn off.
 
-These rules rely on the game to notice that a page has more to read, that a sheet holds ink or a note,
+These rules rely on the game to notice that a page has more to read, that a sheet holds ink or typing,
 and that typing has to be refused. That it notices is only tested, and so is that a finished mystery
 has all that was on its sheets.
 

@@ -10,6 +10,9 @@ import ./report
 pub action leave(to: Departure, must_ask: Bool = false) {
   restart if running
 
+  // The pen stays in hand, and the ghost stopped, unless the answer is yes.
+  if to is :other_tool(_) | :watching { controls.choose(:pen) }
+
   is_asked = must_ask or report.has_stake
   if is_asked and not await ask(to) { return }
 
@@ -21,11 +24,18 @@ pub action leave(to: Departure, must_ask: Bool = false) {
       controls.let_go()
       controls.choose(:pencil)
     }
+    :other_tool(tool) => controls.choose(tool)
+    :watching => {
+      controls.choose(:pencil)
+      controls.toggle_watching()
+    }
   }
 }
 
 fn ask(to: Departure) -> Bool {
-  loss = if report.is_own or drafting.shown is not none {
+  loss = if to is :other_tool(_) | :watching {
+    "Your sheets have no ink or note, so what you typed will go with them."
+  } else if report.is_own or drafting.shown is not none {
     "The sheets that you wrote will go with it."
   } else {
     "There are notes on it that haven't been read."

@@ -117,7 +117,7 @@ pub fn Draft.has_dents(self) -> Bool { @manuscript.sheets.any(leaves_dents) }
 
 pub fn Draft.has_work(self) -> Bool {
   @has_dents() or @manuscript.sheets.any(sheet => {
-    Field.all.any(field => not @manuscript.text_in(field, sheet).is_blank())
+    Field.all.any(field => not field.tidied(@manuscript.text_in(field, sheet)).is_blank())
   })
 }
 

@@ -97,7 +97,7 @@ pub fn Game.tear_off(edit self) {
     @page_number == old @page_number + 1 and @is_untouched() and @draft is none
   }
 
-  claim if old @draft is not none { @has_kept_sheets(old self) }
+  claim if old @draft is not none and not old @would_lose_typing() { @has_kept_sheets(old self) }
   claim if old @has_dents() and not old @stands_refused() {
     @mystery is some(made) and @is_new_page_of(made)
   }
@@ -168,6 +168,11 @@ fn Game.stands_refused(self) -> Bool {
   @draft is some(writing) and writing.first_refused() is not none
 }
 
+// Sheets that leave no dent make no mystery, so nothing would keep what's typed on them.
+pub fn Game.would_lose_typing(self) -> Bool {
+  @draft is some(writing) and writing.has_work() and not @has_dents() and not @stands_refused()
+}
+
 // Whether tearing off the page would throw away some of the player's work.
 pub fn Game.is_under_way(self) -> Bool {
   (@draft is some(writing) and writing.has_work()) or (@is_players and @has_more_to_read())
@@ -194,9 +199,10 @@ pub fn Game.revise(edit self, change: Revision) {
   }
 }
 
-// The pen can't be put down while anything is refused, or picked up where that would lose a page.
+// The pen can't be put down while anything is refused or would be lost, or picked up where that
+// would lose a page.
 pub fn Game.can_take_up(self, tool: Tool) -> Bool {
-  if tool is not :pen { return not @stands_refused() }
+  if tool is not :pen { return not @stands_refused() and not @would_lose_typing() }
   @draft is not none or @torn_sheets is not none or not @is_under_way()
 }
 
@@ -342,7 +348,9 @@ spec fn Game.sheets(self) -> Draft? {
 pub spec fn Game.has_kept_sheets(self, before: Game) -> Bool {
   opaque
   if before.sheets() is some(was) and was.has_work() {
-    @sheets() is some(now) and now.has_work() and now.has_all_of(was)
+    @sheets() is some(now)
+      and now.has_work()
+      and now.has_all_of(was)
       and (now.has_dents() or not was.has_dents())
   }
 }

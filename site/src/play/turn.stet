@@ -22,8 +22,9 @@ pub type Input =
   | revise(Revision)
   | leave(Departure, is_agreed: Bool)
 
-// The ways to leave a page. One `is_agreed` if the player has been asked, and has said yes.
-pub type Departure = next_page | fresh_sheets | received(Mystery)
+// The ways to leave a page. One `is_agreed` if the player has been asked, and has said yes. Taking
+// another tool and watching are only departures where they'd lose some typing.
+pub type Departure = next_page | fresh_sheets | received(Mystery) | other_tool(Tool) | watching
 
 // `tool` and `pressure` are what the controls are set to now, after all of the inputs, and
 // `is_held_down` is whether a pointer is still on the paper.
@@ -87,7 +88,14 @@ pub fn Turn.play(self, edit playing: Game, edit helper: Ghost?) -> Departure? {
   }
 
   proof game.keeping_adds_up(playing, handed_over, old playing)
+  if waiting is none { waiting = @held_up_by_typing(playing) }
   waiting
+}
+
+// The pen stays in hand, whatever the controls say, until the player agrees to lose their typing.
+fn Turn.held_up_by_typing(self, playing: Game) -> Departure? {
+  if (@tool is :pen and not @is_watching) or not playing.would_lose_typing() { return none }
+  if @is_watching { :watching } else { :other_tool(@tool) }
 }
 
 fn Input.play(self, edit playing: Game, edit helper: Ghost?) {
@@ -106,6 +114,12 @@ fn Input.play(self, edit playing: Game, edit helper: Ghost?) {
     :leave(:next_page, _) => playing.tear_off()
     :leave(:fresh_sheets, _) => playing.start_afresh()
     :leave(:received(sent), _) => playing.receive(sent)
+    :leave(:other_tool(_) | :watching, _) => {
+      playing.tear_off()
+
+      // A pen that stayed in hand would start fresh sheets on the new page.
+      playing.hold(:pencil, playing.hand.pose.pressure, stays_down: false)
+    }
     :revise(change) => playing.revise(change)
     :turn_pencil => playing.turn_pencil()
     :undo => playing.undo()
