@@ -1,5 +1,5 @@
 import test_tabs { BrowserTab, css, role, wait }
-import ./helpers { draw, open_desk, take_pen, take_pencil }
+import ./helpers { copy_link, draw, open_desk, scrub, take_pen, take_pencil }
 
 with test_tabs
 
@@ -63,4 +63,47 @@ test "spaces alone are torn off unasked, and so is a title that has a note" {
   tab.type("Note", "Dig here")
   take_pencil(tab)
   expect heading(tab) == "THE SHED" and not tab.is_visible("Tear off this page?")
+}
+
+// The test's tab always agrees, so it's on a new page afterward.
+fn is_asked_at_reload(tab: BrowserTab) -> Bool {
+  before = tab.browser_messages().size
+  tab.reload()
+  wait(200ms)
+  tab.browser_messages()[before..] == ["Leave site?"]
+}
+
+test "the browser asks before a reload loses a note, or a mystery whose link has been copied" {
+  set_time_limit(20m)
+  tab = open_desk()
+  for stage in 0..4 {
+    take_pen(tab)
+    tab.type("Note", "Dig here")
+    if stage >= 1 { take_pencil(tab) }
+    if stage >= 2 { _ = copy_link(tab) }
+    if stage >= 3 {
+      tab.click("Next page")
+      answer(tab, "Tear it off")
+    }
+
+    expect is_asked_at_reload(tab) == (stage < 3)
+  }
+}
+
+test "the browser doesn't ask on a shaded story, a shaded mystery from a link, or blank sheets" {
+  set_time_limit(20m)
+  tab = open_desk()
+  scrub(tab, 600, 480, 700, 560, 2)
+  expect not is_asked_at_reload(tab)
+
+  take_pen(tab)
+  expect not is_asked_at_reload(tab)
+
+  take_pen(tab)
+  tab.type("Note", "Dig here")
+  take_pencil(tab)
+  tab.visit(copy_link(tab))
+  tab.click("Tear it off")
+  scrub(tab, 600, 480, 700, 560, 2)
+  expect heading(tab) == "THE SHEET BELOW" and not is_asked_at_reload(tab)
 }
