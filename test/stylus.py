@@ -196,13 +196,16 @@ class Chromium:
             if is_wanted(message := json.loads(text)):
                 return message
 
-    def call(self, method, session=None, **params):
+    def send(self, method, session=None, **params):
         self.calls += 1
         request = {"id": self.calls, "method": method, "params": params}
         if session:
             request["sessionId"] = session
         self.process.stdin.write(json.dumps(request).encode() + b"\0")
         self.process.stdin.flush()
+
+    def call(self, method, session=None, **params):
+        self.send(method, session, **params)
         return self.wait_for(lambda message: message.get("id") == self.calls)["result"]
 
     def open(self, address):

@@ -107,3 +107,61 @@ test "the browser doesn't ask on a shaded story, a shaded mystery from a link, o
   scrub(tab, 600, 480, 700, 560, 2)
   expect heading(tab) == "THE SHEET BELOW" and not is_asked_at_reload(tab)
 }
+
+table Contents       | is_work: Bool {
+  note               | true
+  refused_note       | true
+  caption            | true
+  title              | true
+  setting            | true
+  ending             | true
+  ink                | true
+  ink_on_lower_sheet | true
+  ink_after_edit     | true
+  spaces             | false
+  erased_typing      | false
+  undone_ink         | false
+  cleared_sheet      | false
+  typed_with_no_gpu  | true
+}
+
+fn Contents.put_on(self, tab: BrowserTab) {
+  if self is :ink | :ink_on_lower_sheet | :ink_after_edit | :undone_ink | :cleared_sheet {
+    draw(tab, [(300, 200), (300, 300)])
+    wait(100ms)
+  }
+
+  match self {
+    :note => tab.type("Note", "a")
+    :refused_note => tab.type("Note", "é")
+    :caption => tab.type("Caption", "a")
+    :title => tab.type("Title", "a")
+    :setting => tab.type("Setting", "a")
+    :ending => tab.type("Ending", "a")
+    :ink => {}
+    :ink_on_lower_sheet => tab.click("Add a sheet")
+    :ink_after_edit => {
+      take_pencil(tab)
+      tab.click("Edit")
+    }
+    :typed_with_no_gpu => {
+      tab.lose_gpu(missing_for: 1s)
+      tab.type("Title", "a")
+    }
+    :spaces => tab.type("Note", "  ")
+    :erased_typing => for text in ["a", ""] { tab.type("Title", text) }
+    :undone_ink => tab.click("Undo")
+    :cleared_sheet => for button in ["Clear this sheet", "Clear it"] { tab.click(button) }
+  }
+}
+
+test "the browser asks before a reload just when the sheets hold ink or typing" {
+  set_time_limit(20m)
+  tab = open_desk()
+  for contents in Contents.all {
+    take_pen(tab)
+    contents.put_on(tab)
+    wait(100ms)
+    expect (contents, is_asked_at_reload(tab)) == (contents, contents.is_work)
+  }
+}
