@@ -54,7 +54,9 @@ under the tool, and a ledger counts the graphite.
 - **A small window scrolls up and down,** with the pad, the toolbar and the cards one below another. That's
   a wide one under 568 pixels across, a tall one under 560 high, and any under 260 high. There a swipe or
   the wheel works the tool over the pad, and scrolls anywhere else. The smallest that's meant is 320 by 180.
-- **Nothing is saved** when you leave or reload.
+- **Nothing is saved** when you reload, close or leave the tab. So the browser asks first while your sheets
+  hold any ink or typing, or your finished mystery is on the pad, even if you've copied its link. It doesn't
+  on a story, a received mystery or blank sheets. Some browsers won't ask, above all on phones.
 
 ### Undo
 

@@ -1,4 +1,5 @@
 // Leaves the page that's on the pad, once the player has agreed to lose whatever goes with it.
+import router
 import widgets/dialog
 import ./controls
 import ./drafting
@@ -48,4 +49,12 @@ fn ask(to: Departure) -> Bool {
   }
 
   await dialog.confirm(title, detail: loss, accept: "Tear it off")
+}
+
+// Nothing is saved, so the browser asks before the tab goes. The page hears of typing before the
+// game does, and the game alone hears of ink.
+task guard_sheets {
+  run while report.has_own_dents or (drafting.shown is some(writing) and writing.has_work())
+
+  await router.ask_before_leaving("Leave this page? The sheets that you wrote will go with it.")
 }

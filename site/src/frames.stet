@@ -70,6 +70,7 @@ fn run_on_this_gpu(canvas: HTMLCanvasElement, edit playing: Game, edit helper: G
     place = Placement.measure()
     take_turn(edit playing, edit helper, seconds, place)
     report.offer_undo(playing.can_undo())
+    report.note_sheets(playing)
     if page_shown != playing.page_number {
       drafting.open(copy playing.draft)
       sharing.offer_page(playing)
