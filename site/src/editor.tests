@@ -205,3 +205,31 @@ test "the keyboard alone can make a mystery, copy its link and go back to its sh
   expect ["Note", "Across", "Down"].map(field => tab.value(field)) == ["now", "61", "219"]
   expect tab.is_focused(css("#desk"))
 }
+
+fn type_keys(tab: BrowserTab, field: Str, text: Str) {
+  tab.click(field)
+  for letter in text.chars {
+    tab.press(if letter == ' ' { "space" } else { "{letter}" })
+  }
+}
+
+test "undoing and redoing typing brings in nothing from another sheet" {
+  set_time_limit(20m)
+  field = each("Note", "Caption")
+  tab = open_desk()
+  take_pen(tab)
+  type_keys(tab, field, "Dig here")
+  tab.press("ctrl+z")
+  expect tab.value(field) != "Dig here"
+  tab.press("ctrl+shift+z")
+  expect tab.value(field) == "Dig here"
+
+  tab.click("Add a sheet")
+  type_keys(tab, field, "Not the shed")
+  tab.click(role(:tab, "Sheet 1"))
+  tab.click(field)
+  for keys in ["end", "ctrl+z", "ctrl+z", "ctrl+shift+z"] { tab.press(keys) }
+  expect "Dig here".starts_with(tab.value(field))
+  tab.click(role(:tab, "Sheet 2"))
+  expect tab.value(field) == "Not the shed"
+}
