@@ -1,3 +1,4 @@
+import random
 import test_tabs { BrowserTab, TestColor, css, role, wait }
 import ./helpers {
   card_rows, color, draw, is_blue, open_desk, settle, scrub, take_pen, take_pencil, type_note,
@@ -232,4 +233,59 @@ test "undoing and redoing typing brings in nothing from another sheet" {
   expect "Dig here".starts_with(tab.value(field))
   tab.click(role(:tab, "Sheet 2"))
   expect tab.value(field) == "Not the shed"
+}
+
+// With no GPU, the game hears of the pencil and the pen together, so the fields never go away.
+type Move = add_sheet | other_sheet | edit_again | new_mystery | new_mystery_with_no_gpu
+
+fn Move.make(self, tab: BrowserTab) {
+  match self {
+    :add_sheet => tab.click("Add a sheet")
+    :other_sheet => tab.press_in(css("[role=tab][aria-selected=true]"), "left")
+    :edit_again => {
+      take_pencil(tab)
+      tab.click("Edit")
+    }
+    :new_mystery | :new_mystery_with_no_gpu => {
+      if self is :new_mystery { take_pencil(tab) } else { tab.lose_gpu(missing_for: 1s) }
+      if self is :new_mystery_with_no_gpu { tab.click("Pencil") }
+      for button in ["Pen", "Tear it off"] { tab.click(button) }
+      if self is :new_mystery_with_no_gpu { wait(5s) }
+    }
+  }
+
+  wait(200ms)
+}
+
+// Each sheet of each mystery is given a letter of its own, and so is each title.
+fn own_letter(tab: BrowserTab, field: Str, mystery: Int) -> Text {
+  showing = tab.texts(css("[role=tab][aria-selected=true]"))[0]
+  sheet = if field == "Title" { 0 } else { Int(showing[showing.size - 1] - '0') }
+  "{Char(u8(Int('a') + mystery * 4 + sheet))}"
+}
+
+test "however typing is undone and redone, a field holds only what was typed for it" {
+  set_time_limit(20m)
+  tab = open_desk()
+  take_pen(tab)
+  var chance = random.new(1), fields = ["Note", "Caption", "Title"], mystery = 0
+  for _ in 0..2 {
+    for move in Move.all {
+      chance.shuffle(edit fields)
+      for field in fields {
+        type_keys(tab, field, own_letter(tab, field, mystery).repeat(2))
+      }
+
+      move.make(tab)
+      if move is :new_mystery | :new_mystery_with_no_gpu { mystery += 1 }
+
+      tab.click(fields[0])
+      for keys in ["ctrl+z", "ctrl+shift+z"] {
+        for _ in 0..3 + chance.below(4) { tab.press(keys) }
+        for field in fields {
+          expect (move, tab.value(field).replace(own_letter(tab, field, mystery), "")) == (move, "")
+        }
+      }
+    }
+  }
 }
