@@ -68,7 +68,8 @@ under the tool, and a ledger counts the graphite.
   worn, the card keeps its words and marks, and the page still counts as your work.
 - **Crushed paper stays crushed.** A stroke that only crushed, as a used-up pencil's does, is still your
   last, and leaves nothing to take back.
-- **With the pen** it takes that stroke's ink, and no typing. In a field, the keys undo typing.
+- **With the pen** it takes that stroke's ink, and no typing. In a field, the keys undo typing, and never
+  bring in text from another sheet or mystery. Switching sheets leaves none to undo in Note or Caption.
 - **It's disabled** while a tool is down or the GPU is lost. After an undo, on a new page, once "Watch" has
   been turned on, and once a sheet has been added, cleared or switched, it's disabled until your next
   stroke. The ghost's strokes can't be undone.

@@ -12,7 +12,7 @@ pub view CaseCard() {
   <section class="case" aria-label="Recovered notes">
     <h2>{case.title}</h2>
     <p class="setting">{case.setting}</p>
-    if drafting.shown is some(writing) { <Editor writing={writing}/> }
+    if drafting.shown is some(writing) { <Editor key={drafting.page_number} writing={writing}/> }
     <ol>
       for k, entry in case.entries key k { <EntryRow entry={entry}/> }
     </ol>

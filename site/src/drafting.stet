@@ -9,10 +9,15 @@ import ./writing/paper
 
 pub var shown: Draft? = none
 
+// It tells one draft from the next, even if nothing was shown between them.
+pub var page_number: Size = 0
+
 // Whether the next press on the pad says where the note starts, in place of drawing.
 pub var is_placing = false
 
-pub fn open(take writing: Draft?) { (@shown, @is_placing) = (writing, false) }
+pub fn open(take writing: Draft?, on_page: Size) {
+  (@shown, @page_number, @is_placing) = (writing, on_page, false)
+}
 
 pub fn toggle_placing() { @is_placing = not @is_placing }
 

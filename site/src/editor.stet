@@ -27,7 +27,8 @@ pub view Editor(writing: Draft) {
       </button>
       <button aria-label="Clear this sheet" on.click={clear_sheet()}>"Clear"</button>
     </div>
-    <tabs.Panel id="sheets" class="fields">
+    // The browser keeps its own history of a field's typing, so each sheet needs new fields.
+    <tabs.Panel key={writing.showing} id="sheets" class="fields">
       <Typed writing={writing} field={:note} hint="Type a note"/>
       <NoteStart start={writing.sheet().start}/>
       <Typed writing={writing} field={:caption} hint={mystery.wording_for(:caption)}/>

@@ -72,7 +72,7 @@ fn run_on_this_gpu(canvas: HTMLCanvasElement, edit playing: Game, edit helper: G
     report.offer_undo(playing.can_undo())
     report.note_sheets(playing)
     if page_shown != playing.page_number {
-      drafting.open(copy playing.draft)
+      drafting.open(copy playing.draft, playing.page_number)
       sharing.offer_page(playing)
       arrivals.follow_page(playing)
       (page_shown, next_report) = (playing.page_number, now)

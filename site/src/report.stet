@@ -30,7 +30,9 @@ pub var has_own_dents = false
 pub fn offer_undo(is_possible: Bool) { @can_undo = is_possible }
 
 // This is for every frame too, so that a reload can't take a line that has just been drawn.
-pub fn note_sheets(playing: Game) { @has_own_dents = playing.has_dents() or playing.torn_sheets is not none }
+pub fn note_sheets(playing: Game) {
+  @has_own_dents = playing.has_dents() or playing.torn_sheets is not none
+}
 
 pub fn publish(playing: Game) {
   @findings = Findings {
