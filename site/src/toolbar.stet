@@ -73,7 +73,7 @@ pub view Toolbar() {
         data-tip-keys="T"
         on.click={perform(:turn_pencil)}
       >
-        <Icon name={icons.rotate_cw}/>
+        <Icon name={icons.pencil_sparkles}/>
       </button>
       <button
         class="ghost icon"
