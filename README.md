@@ -22,12 +22,6 @@ pages holds a small mystery, whose last secret is in its faintest note.
 Beside the pad, a card copies down each word that can be read, a loupe shows a slice through the paper
 under the tool, and a ledger counts the graphite.
 
-## A question for the owner
-
-- **Should "Undo" mend crushed paper?** It doesn't. The ticket wants the paper just as it was, but SPEC.md
-  says that heavy pressure crushes the evidence for good, and the ticket doesn't lift that rule. So
-  undoing a stroke in the red takes back its graphite, and leaves the paper as flat as the stroke left it.
-
 ## How it behaves
 
 - **A damaged word may or may not come up.** A word or drawing that's neither read nor crushed is
@@ -45,8 +39,7 @@ under the tool, and a ledger counts the graphite.
   it's over another cell, so a stylus may tremble a little.
 - **A stylus presses by its force** while it's on the paper, and leaves the tool's setting alone. One
   that can't feel force reports exactly half, so a stylus that lands at exactly half uses the setting,
-  until it reports any other force in that stroke. The page can't tell the two apart, so one that does
-  feel force, and happens to land at exactly half, starts at the setting too, even if that's in the red.
+  until it reports any other force in that stroke.
 - **Graphite is counted for each page.** A new page brings a new pencil, a clean finger and fresh putty.
 - **A page that has all been read is torn off without asking,** unless you made it, since your sheets
   would go with it. If you've worked on a page or were sent it, and some of it is unread, you're asked
@@ -110,6 +103,20 @@ under the tool, and a ledger counts the graphite.
   its mystery is on the pad, so a reload opens it afresh.
 - **A damaged link** is one that's cut short, mistyped, or holds a mystery that would have been given no
   link. It says so, and leaves the page as it was.
+
+### Limits
+
+- **Drawing by touch leaves the caret in its field,** so Ctrl+Z then undoes the typing and not the line.
+- **A stylus that feels force, but lands at exactly half,** can't be told from one that doesn't, so it
+  starts at the tool's setting, and crushes if that's in the red.
+- **A hand that's resting on the pad** counts as a finger, and a stylus leaves no mark until it's lifted.
+- **A used-up pencil** gets nothing back from "Undo", and there's no new one until the page turns, so some
+  notes may be left unread.
+- **You only hear of too much ink** for a link once the sheets are torn off, when the only cure is to
+  "Edit" and "Clear" a sheet, note and all.
+- **In a high-contrast theme** the card loses its background and its marks for crushed words, and the
+  slider its red, though the verdict and the word "Crushing" still show.
+- **Without WebGPU,** going to a link a second time in the same tab drops it from the address.
 
 ## The rules
 
