@@ -255,6 +255,9 @@ card and counting its verdict.
   the faint sheets, and that typing sets off no shortcut. editor.tests, sharing.tests and arrivals.tests
   take those steps on the page, and see that no word shows before it's read. test/links.py sends the
   heaviest link through the built page, with a clipboard that refuses.
+- That undoing and redoing typing keeps to its own sheet and mystery, in Chromium alone.
+- When the browser asks before the tab goes. departures.tests reloads with each kind of work on the sheets,
+  and test/leaving.py reloads, leaves and closes a real tab, and stays.
 - That ink follows the pen to the page's edge, that every tool works from the keyboard, and that the
   buttons fit a phone.
 - That each point of a stylus's stroke is made at its own pressure, which isn't left for the mouse, that
