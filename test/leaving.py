@@ -23,7 +23,8 @@ def stay(browser, tab, method, **params):
 def main():
     with built_page() as (browser, address):
         tab = browser.open(address)
-        browser.run(tab, '(async () => {%s%s await takePen(); find("#note").focus() })()' % (HELPERS, CARD_HELPERS))
+        steps = 'await takePen(); find("#note").focus()'
+        browser.run(tab, "(async () => {%s})()" % (HELPERS + CARD_HELPERS + steps))
 
         # A browser only asks on a page that has had a real key or click.
         for letter in "Dig here":

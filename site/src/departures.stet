@@ -54,7 +54,8 @@ fn ask(to: Departure) -> Bool {
 // Nothing is saved, so the browser asks before the tab goes. The page hears of typing before the
 // game does, and the game alone hears of ink.
 task guard_sheets {
-  run while report.has_own_dents or (drafting.shown is some(writing) and writing.has_work())
+  run while report.has_ink_or_own_mystery
+    or (drafting.shown is some(writing) and writing.has_work())
 
   await router.ask_before_leaving("Leave this page? The sheets that you wrote will go with it.")
 }

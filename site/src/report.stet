@@ -24,14 +24,15 @@ pub var has_stake = false
 pub var is_own = false
 pub var pencil_flat: Flat? = none
 pub var can_undo = false
-pub var has_own_dents = false
+pub var has_ink_or_own_mystery = false
 
 // Unlike the rest, this is cheap enough for every frame, so its button doesn't lag behind the hand.
 pub fn offer_undo(is_possible: Bool) { @can_undo = is_possible }
 
 // This is for every frame too, so that a reload can't take a line that has just been drawn.
 pub fn note_sheets(playing: Game) {
-  @has_own_dents = playing.has_dents() or playing.torn_sheets is not none
+  @has_ink_or_own_mystery =
+    playing.torn_sheets is not none or (playing.draft is some(writing) and writing.has_ink())
 }
 
 pub fn publish(playing: Game) {

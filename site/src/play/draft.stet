@@ -113,6 +113,8 @@ fn leaves_dents(sheet: Sheet) -> Bool {
   not sheet.marks.is_empty() or not Field.note.tidied(sheet.note).is_blank()
 }
 
+pub fn Draft.has_ink(self) -> Bool { @manuscript.sheets.any(sheet => not sheet.marks.is_empty()) }
+
 pub fn Draft.has_dents(self) -> Bool { @manuscript.sheets.any(leaves_dents) }
 
 pub fn Draft.has_work(self) -> Bool {

@@ -162,7 +162,7 @@ fn Game.turn_to(edit self, take story: Story, grain: u16) {
 
 fn Game.has_more_to_read(self) -> Bool { @evidence.any(note => note.has_more_to_read()) }
 
-pub fn Game.has_dents(self) -> Bool { @draft is some(writing) and writing.has_dents() }
+fn Game.has_dents(self) -> Bool { @draft is some(writing) and writing.has_dents() }
 
 fn Game.stands_refused(self) -> Bool {
   @draft is some(writing) and writing.first_refused() is not none
