@@ -5,7 +5,7 @@ import random
 import sys
 
 sys.dont_write_bytecode = True
-from stylus import CARD_HELPERS, HELPERS, ON_PAPER, built_page
+from harness import built_page, expect
 
 # The smallest windows, those on both sides of each change of layout, and some at random.
 chance = random.Random(1)
@@ -34,7 +34,7 @@ SCENES = {
     "a mystery": """
       await type("#note", "Underneath the lighthouse")
       await type("#title", "GRANDMOTHER'S WILL")
-      await finish()
+      await finishMystery()
       await until(() => heading() === "GRANDMOTHER'S WILL")
     """,
     "a question": """
@@ -43,14 +43,6 @@ SCENES = {
     """,
 }
 
-TYPING = """
-  const type = async (selector, text) => {
-    await drawn()
-    find(selector).value = text
-    find(selector).dispatchEvent(new Event("input", { bubbles: true }))
-  }
-"""
-
 # Drawing is slow on a GPU that's made of software, so frames wait while the window is resized.
 HOLD_FRAMES = """
   window.held = { request: requestAnimationFrame.bind(window), frames: [] }
@@ -58,8 +50,8 @@ HOLD_FRAMES = """
 """
 RELEASE_FRAMES = "held.frames.forEach(requestAnimationFrame = held.request)"
 
-FAULTS = """(() => {
-  const faults = [], find = selector => document.querySelector(selector)
+FAULTS = """
+  const faults = []
   const root = document.documentElement, scope = find("dialog[open]") ?? find("main")
   const nameOf = it => it.ariaLabel ?? (it.id || it.textContent || it.tagName)
 
@@ -95,51 +87,42 @@ FAULTS = """(() => {
   if (find("#page").offsetWidth < 110) faults.push("the pad is too small")
   if (find("aside").offsetHeight < 100) faults.push("the cards have too little room")
   return faults
-})()"""
+"""
 
 
-def resize(browser, tab, width, height):
-    size = {"width": width, "height": height, "deviceScaleFactor": 1, "mobile": False}
-    browser.call("Emulation.setDeviceMetricsOverride", tab, **size)
+def resize(tab, width, height):
+    tab.call("Emulation.setDeviceMetricsOverride", width=width, height=height, deviceScaleFactor=1, mobile=False)
 
 
-def scrolls_from(browser, tab, x, has_touch):
+def scrolls_from(tab, x, has_touch):
     """Swipes or turns the wheel near the top of the smallest window."""
-    resize(browser, tab, 320, 180)
-    browser.run(tab, "scrollTo(0, 0)")
-    browser.run(tab, ON_PAPER)
+    resize(tab, 320, 180)
+    tab.run("scrollTo(0, 0); await catchUp()")
     if has_touch:
         for kind, y in [("touchStart", 100), ("touchMove", 70), ("touchMove", 40), ("touchEnd", 40)]:
-            browser.call("Input.dispatchTouchEvent", tab, type=kind, touchPoints=[{"x": x, "y": y}])
+            tab.call("Input.dispatchTouchEvent", type=kind, touchPoints=[{"x": x, "y": y}])
     else:
-        browser.call("Input.synthesizeScrollGesture", tab, x=x, y=100, yDistance=-60, gestureSourceType="mouse")
-    browser.run(tab, ON_PAPER)
-    return browser.run(tab, "scrollY > 0")
+        tab.call("Input.synthesizeScrollGesture", x=x, y=100, yDistance=-60, gestureSourceType="mouse")
+    return tab.run("await catchUp(); return scrollY > 0")
 
 
-def faults_on(browser, address, has_touch):
-    tab = browser.open(address)
-    browser.call("Emulation.setTouchEmulationEnabled", tab, enabled=has_touch)
+def look_over(tab, has_touch):
+    device = "by touch" if has_touch else "with a mouse"
+    tab.call("Emulation.setTouchEmulationEnabled", enabled=has_touch)
     for scene, steps in SCENES.items():
-        browser.run(tab, "(async () => {%s})()" % (HELPERS + CARD_HELPERS + TYPING + steps))
-        browser.run(tab, HOLD_FRAMES)
+        tab.run(steps)
+        tab.run(HOLD_FRAMES)
         for width, height in SIZES:
-            resize(browser, tab, width, height)
-            if faults := browser.run(tab, FAULTS):
-                yield f"{scene}, at {width} by {height}{' by touch' * has_touch}: {faults}"
-        browser.run(tab, RELEASE_FRAMES)
+            resize(tab, width, height)
+            expect(f"faults in {scene}, at {width} by {height} {device}", tab.run(FAULTS), [])
+        tab.run(RELEASE_FRAMES)
 
-    browser.run(tab, "(async () => {%s%s button('Cancel').click() })()" % (HELPERS, CARD_HELPERS))
-    if [scrolls_from(browser, tab, x, has_touch) for x in [30, 150, 280]] != [True, False, True]:
-        yield f"the desk should scroll{' by touch' * has_touch}, and the pad shouldn't"
-    browser.call("Page.close", tab)
+    tab.run('button("Cancel").click()')
+    scrolls = [scrolls_from(tab, x, has_touch) for x in [30, 150, 280]]
+    expect(f"scrolling left of the pad, on it and right of it, {device}", scrolls, [True, False, True])
 
 
-def main():
-    with built_page() as (browser, address):
-        faults = [fault for has_touch in [False, True] for fault in faults_on(browser, address, has_touch)]
-    if faults:
-        sys.exit("\n".join(faults))
-
-
-main()
+with built_page() as browser:
+    for has_touch in [False, True]:
+        with browser.new_tab() as tab:
+            look_over(tab, has_touch)
