@@ -1,5 +1,6 @@
 #!/usr/bin/env python3
-"""Draws on the built page while other buttons go down and up, which a page test has no step for."""
+"""Draws on the built page while other buttons go down and up, and turns the wheel with Ctrl held. A
+page test has no step for either."""
 import contextlib
 import random
 import sys
@@ -72,6 +73,31 @@ def a_click_of_the_wheel_ends_no_stroke(browser):
         expect("a click of the wheel", look(tab), ONE_LINE)
 
 
+def the_left_button_starts_a_new_stroke_while_the_wheel_is_held(browser):
+    with pencil_in_the_red(browser) as tab:
+        mouse = Pointer(tab, "mouse")
+        mouse.drag((200, 580), (250, 580))
+        mouse.press("middle")
+        mouse.release("left")
+        mouse.drag((700, 580), (750, 580))
+        mouse.release("left")
+        mouse.release("middle")
+        expect("two lines", tab.on_paper(), "449,911")
+
+        undone = tab.run('button("Undo").click(); await catchUp(); return ledger()')
+        expect("the second line undone", undone, ["249,550,089", "212,057", "0", "237,854"])
+
+
+def the_wheel_leaves_the_pressure_alone_with_ctrl(browser):
+    with browser.new_tab() as tab:
+        mouse = Pointer(tab, "mouse")
+        mouse.move((400, 300))
+        for with_ctrl, pressure in [(False, "34"), (True, "34")]:
+            mouse.scroll_up(100, with_ctrl)
+            saw = tab.run("await catchUp(); return slider().value")
+            expect(f"the pressure after a turn {'with' if with_ctrl else 'without'} Ctrl", saw, pressure)
+
+
 def random_path(seed):
     """Gives places, each with the buttons that are held there, as the bits of an event's `buttons`.
 
@@ -107,4 +133,6 @@ with built_page() as browser:
     a_stroke_ends_with_the_left_button(browser)
     a_stroke_ends_with_the_tip(browser)
     a_click_of_the_wheel_ends_no_stroke(browser)
+    the_left_button_starts_a_new_stroke_while_the_wheel_is_held(browser)
+    the_wheel_leaves_the_pressure_alone_with_ctrl(browser)
     other_buttons_change_no_mark(browser)

@@ -168,7 +168,10 @@ class Pointer:
         self.press("left")
         self.move(end)
 
-    def send(self, change, button):
+    def scroll_up(self, pixels, with_ctrl=False):
+        self.send("mouseWheel", "none", deltaX=0, deltaY=-pixels, modifiers=2 if with_ctrl else 0)
+
+    def send(self, change, button, **details):
         x, y = self.on_screen
         self.tab.call(
             "Input.dispatchMouseEvent",
@@ -179,4 +182,5 @@ class Pointer:
             buttons=self.buttons,
             pointerType=self.kind,
             force=0.55 if self.buttons & self.BITS["left"] else 0,
+            **details,
         )

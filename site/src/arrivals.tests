@@ -1,9 +1,9 @@
 import test_tabs { BrowserTab, css, wait }
-import ./helpers { card_rows, copy_link, ledger, open_desk, scrub, take_pencil, write_birthday }
+import ./helpers {
+  birthday_link, card_rows, copy_link, ledger, open_desk, scrub, take_pencil, write_birthday,
+}
 
 with test_tabs
-
-const birthday = "/#92YrCYRsLcVB0ciX8EdGT1IgWU9VT0hhcHB5IGJpcnRoZGF5IUCjBUYvp52LrfiydvNAV0xvb2sgaW4gdGhlIGJsdWUgdGVhcG90GDwZ9AFATOjLFPnOFLGgI-nLFEAYPBjcT2Egc2xpY2Ugb2YgY2FrZUBMTm90IHRoZSBzaGVkGDwYjEA1"
 
 const question = "Tear off this page, and open the link?"
 
@@ -25,10 +25,10 @@ fn expect_new_birthday(tab: BrowserTab) {
 
 test "a link opens on an untouched page, which waits, and the stories come after it" {
   set_time_limit(20m)
-  tab = open_desk(with_ghost: true, address: birthday)
+  tab = open_desk(with_ghost: true, address: birthday_link)
   wait(10s)
   expect_new_birthday(tab)
-  expect copy_link(tab) == birthday and tab.address() == birthday
+  expect copy_link(tab) == birthday_link and tab.address() == birthday_link
 
   tab.click("Next page")
   tab.click("Tear it off")
@@ -45,7 +45,7 @@ test "a link takes the pad from the ghost unasked, which later leaves it there e
   }
 
   expect heading(tab) == "MT. WREN OBSERVATORY"
-  go_to(tab, birthday)
+  go_to(tab, birthday_link)
   expect_new_birthday(tab)
 
   tab.type("Pressure", "25")
@@ -72,14 +72,14 @@ test "a link asks before it takes away shading, and then counts as the player's 
   scrub(tab, 600, 480, 700, 560, 4)
   tab.click("Putty")
   shaded = ledger(tab)
-  go_to(tab, birthday)
+  go_to(tab, birthday_link)
   expect tab.is_visible(question)
   tab.click("Cancel")
   wait(300ms)
   expect heading(tab) == "HOTEL MERIDIAN" and ledger(tab) == shaded and tab.address() == "/"
   expect tab.attribute("Putty", "aria-pressed") == "true"
 
-  go_to(tab, birthday)
+  go_to(tab, birthday_link)
   tab.click("Tear it off")
   wait(300ms)
   expect_new_birthday(tab)
@@ -96,18 +96,18 @@ test "a link asks before it takes away the player's sheets, finished or not" {
   set_time_limit(20m)
   tab = open_desk()
   write_birthday(tab)
-  go_to(tab, birthday)
+  go_to(tab, birthday_link)
   expect tab.is_visible("The sheets that you wrote will go with it.")
   tab.click("Cancel")
   take_pencil(tab)
   expect tab.is_visible("Edit")
 
-  go_to(tab, birthday)
+  go_to(tab, birthday_link)
   tab.click("Cancel")
   tab.click("Edit")
   wait(200ms)
   tab.type("Note", "café")
-  go_to(tab, birthday)
+  go_to(tab, birthday_link)
   tab.click("Tear it off")
   wait(300ms)
   expect_new_birthday(tab)
@@ -115,7 +115,8 @@ test "a link asks before it takes away the player's sheets, finished or not" {
 
 test "a damaged link says so, and leaves the hotel in a new tab" {
   set_time_limit(20m)
-  address = each(birthday[..birthday.size - 10], birthday[..90] + "x" + birthday[91..])
+  address =
+    each(birthday_link[..birthday_link.size - 10], birthday_link[..90] + "x" + birthday_link[91..])
   tab = open_desk(address: address)
   expect tab.is_visible("This link is damaged.") and heading(tab) == "HOTEL MERIDIAN"
 }
@@ -126,10 +127,10 @@ test "a damaged link leaves an open page as it was, and an empty one is no link 
   expect heading(tab) == "HOTEL MERIDIAN" and tab.attribute("Watch", "aria-pressed") == "true"
   expect not tab.is_visible("This link is damaged.")
 
-  go_to(tab, birthday)
+  go_to(tab, birthday_link)
   scrub(tab, 600, 480, 700, 560, 4)
   shaded = ledger(tab)
   go_to(tab, "/#%E0%A4%A")
   expect tab.is_visible("This link is damaged.") and not tab.is_visible(question)
-  expect heading(tab) == "FOR YOU" and ledger(tab) == shaded and tab.address() == birthday
+  expect heading(tab) == "FOR YOU" and ledger(tab) == shaded and tab.address() == birthday_link
 }

@@ -1,5 +1,7 @@
 import test_tabs { BrowserTab, css, role, wait }
-import ./helpers { copy_link, draw, open_desk, scrub, take_pen, take_pencil }
+import ./helpers {
+  birthday_link, card_rows, copy_link, draw, open_desk, scrub, take_pen, take_pencil,
+}
 
 with test_tabs
 
@@ -164,4 +166,83 @@ test "the browser asks before a reload just when the sheets hold ink or typing" 
     wait(100ms)
     expect (contents, is_asked_at_reload(tab)) == (contents, contents.is_work)
   }
+}
+
+fn type_only_a_title(title: Str) -> BrowserTab {
+  tab = open_desk()
+  take_pen(tab)
+  tab.type("Title", title)
+  tab
+}
+
+test "the question about typing alone says why, and Escape leaves the pen in hand" {
+  set_time_limit(20m)
+  tab = type_only_a_title("THE SHED")
+  tab.click("Finger")
+  wait(200ms)
+  expect tab.is_visible("Tear off this page?")
+  expect tab.is_visible("Your sheets have no ink or note, so what you typed will go with them.")
+
+  tab.press("escape")
+  wait(200ms)
+  expect not tab.is_visible("Tear off this page?")
+  expect pressed_buttons(tab) == ["Pen"] and tab.value("Title") == "THE SHED"
+}
+
+test "a link asks before it takes away typing alone" {
+  set_time_limit(20m)
+  tab = type_only_a_title("THE SHED")
+  tab.visit(birthday_link)
+  wait(300ms)
+  expect tab.is_visible("Tear off this page, and open the link?")
+  expect tab.is_visible("The sheets that you wrote will go with it.")
+
+  tab.click("Cancel")
+  wait(200ms)
+  expect pressed_buttons(tab) == ["Pen"] and tab.value("Title") == "THE SHED"
+  expect tab.address() == "/"
+}
+
+test "typing alone that's refused has to be mended, and isn't asked about" {
+  set_time_limit(20m)
+  tab = type_only_a_title("A/B")
+  take_pencil(tab)
+  expect not tab.is_visible("Tear off this page?")
+  expect pressed_buttons(tab) == ["Pen"] and tab.is_focused("Title")
+  expect tab.has_text(css(".toasts"), "Mend the title before you tear off the sheets.")
+}
+
+test "Across and Down stop at the page's edge, and nobody asks before they're lost" {
+  set_time_limit(20m)
+  tab = open_desk()
+  take_pen(tab)
+  tab.type("Across", "900")
+  tab.type("Down", "700")
+  tab.press("tab")
+  wait(200ms)
+  expect [tab.value("Across"), tab.value("Down")] == ["799", "599"]
+
+  if each(false, true) {
+    expect not is_asked_at_reload(tab)
+  } else {
+    take_pencil(tab)
+    expect heading(tab) == "THINGS TO DO" and not tab.is_visible("Tear off this page?")
+  }
+}
+
+test "Watch tears off a note unasked, and Edit brings it back, with a caption that had no drawing" {
+  set_time_limit(20m)
+  tab = open_desk()
+  take_pen(tab)
+  tab.type("Note", "Dig here")
+  tab.type("Caption", "a key")
+  tab.click("Watch")
+  wait(200ms)
+  expect not tab.is_visible("Tear off this page?") and pressed_buttons(tab) == ["Pencil", "Watch"]
+  expect heading(tab) == "THE SHEET BELOW" and card_rows(tab) == ["words 2, 1 page up"]
+
+  tab.click("Edit")
+  wait(200ms)
+  expect pressed_buttons(tab) == ["Pen"]
+  expect [tab.value("Note"), tab.value("Caption")] == ["Dig here", "a key"]
 }

@@ -98,6 +98,9 @@ pub fn draw(tab: BrowserTab, corners: [(F64, F64)]) {
   tab.pointer_up()
 }
 
+// The link that was once given for the mystery that `write_birthday` makes.
+pub const birthday_link = "/#92YrCYRsLcVB0ciX8EdGT1IgWU9VT0hhcHB5IGJpcnRoZGF5IUCjBUYvp52LrfiydvNAV0xvb2sgaW4gdGhlIGJsdWUgdGVhcG90GDwZ9AFATOjLFPnOFLGgI-nLFEAYPBjcT2Egc2xpY2Ugb2YgY2FrZUBMTm90IHRoZSBzaGVkGDwYjEA1"
+
 // The third of its four sheets is empty, and the pen is still in hand.
 pub fn write_birthday(tab: BrowserTab) {
   take_pen(tab)
