@@ -1,7 +1,8 @@
 import test_tabs { BrowserTab, css, open_tab, role, wait }
 import ./helpers {
-  brightness, color, draw_frame, is_blue, is_orange, is_skin, is_yellow, ledger, loupe_color,
-  open_desk, point, scrub, settle,
+  brightness, color, draw_frame, heading, is_blue, is_orange, is_skin, is_yellow, ledger,
+  loupe_color, open_desk, point, scrub, settle, wait_for_cards, wait_for_game, wait_for_gpu,
+  wait_for_torn_page,
 }
 
 with test_tabs
@@ -128,8 +129,8 @@ test "each tool keeps its own pressure from page to page, and only the pencil's 
   tab.type("Pressure", "15")
   tab.click("Next page")
   tab.click("Tear it off")
-  wait(300ms)
-  expect tab.texts(css(".case h2")) == ["THINGS TO DO"] and settings(tab) == ["15", "30", "75"]
+  wait_for_cards()
+  expect heading(tab) == "THINGS TO DO" and settings(tab) == ["15", "30", "75"]
 
   tab.click("Finger")
   for _ in 0..6 { tab.press("]") }
@@ -160,19 +161,19 @@ test "a tool that's held still marks the page only when it's pressed harder than
   tab = open_desk()
   point(tab, 400, 60)
   tab.pointer_down()
-  wait(300ms)
+  wait_for_cards()
   landed = ledger(tab)[1]
 
   for pressure in ["60", "30"] { tab.type("Pressure", pressure) }
-  wait(300ms)
+  wait_for_cards()
   pressed = ledger(tab)[1]
   expect pressed > landed > 0
 
   tab.type("Pressure", "60")
-  wait(300ms)
+  wait_for_cards()
   tab.pointer_up()
   tab.type("Pressure", "100")
-  wait(300ms)
+  wait_for_cards()
   expect ledger(tab)[1] == pressed
 }
 
@@ -181,7 +182,7 @@ test "the keyboard alone can move a tool and shade with it" {
   tab = open_desk()
   tab.press("tab")
   for _ in 0..10 { tab.press("down") }
-  wait(300ms)
+  wait_for_cards()
   expect ledger(tab)[1] == 0
 
   // The tool starts in the middle of the page, and goes ten cells at a time.
@@ -197,7 +198,7 @@ test "the keyboard alone can move a tool and shade with it" {
   // The slider keeps its own arrows.
   shaded = ledger(tab)
   tab.press_in("Pressure", "shift+right")
-  wait(300ms)
+  wait_for_cards()
   expect tab.value("Pressure") == "31" and ledger(tab) == shaded
 }
 
@@ -211,10 +212,10 @@ test "every tool does its job from the keyboard, which can take it from the ghos
   // The ledger lists the paper, the finger and the putty in the order of these tools' keys.
   for tool in 1..=3 {
     tab.press("{tool}")
-    wait(300ms)
+    wait_for_cards()
     before = ledger(tab)[tool]
     for key in ["shift+left", "shift+right"] { tab.press(key) }
-    wait(300ms)
+    wait_for_cards()
     expect ledger(tab)[tool] > before
   }
 
@@ -226,7 +227,7 @@ test "every tool does its job from the keyboard, which can take it from the ghos
     for _ in 0..4 { tab.press(key) }
   }
 
-  wait(300ms)
+  wait_for_cards()
   expect tab.texts(css(".read")) == ["your own hand"]
 }
 
@@ -340,7 +341,7 @@ test "on a phone the pad and the tools fit, and a finger can shade" {
   tab.finger_move(css("#desk"), page.x + 140.0, page.y + 40.0)
   tab.finger_up(finger: 2)
   tab.finger_up()
-  wait(300ms)
+  wait_for_cards()
   expect 100_000 < ledger(tab)[1] < 250_000
 }
 
@@ -386,19 +387,21 @@ test "tearing off a page asks first, and then it flies away and leaves the next 
   scrub(tab, 600, 480, 700, 560, 8)
   tab.click("Next page")
   tab.click("Cancel")
-  wait(300ms)
-  expect tab.texts(css(".case h2")) == ["HOTEL MERIDIAN"]
+  wait_for_cards()
+  expect heading(tab) == "HOTEL MERIDIAN"
 
   tab.click("Next page")
   tab.click("Tear it off")
   point(tab, 790, 10)
-  wait(200ms)
+
+  // The torn page has only just begun to fly.
+  wait_for_game()
   draw_frame(tab)
   expect brightness(tab, 670, 500) > 170 and brightness(tab, 508, 632) < 110
 
   settle(tab)
   expect color(tab, -60, 590).r < 140
-  expect tab.texts(css(".case h2")) == ["THINGS TO DO"] and ledger(tab) == [250_000_000, 0, 0, 0]
+  expect heading(tab) == "THINGS TO DO" and ledger(tab) == [250_000_000, 0, 0, 0]
 }
 
 // Tries each way to leave the page, and declines.
@@ -418,20 +421,20 @@ test "a note that the player wrote isn't torn off unasked, even before it has be
   tab.click("Pen")
   scrub(tab, 100, 100, 300, 300, 3)
   tab.click("Next page")
-  wait(300ms)
-  expect tab.texts(css(".case h2")) == ["THE SHEET BELOW"] and is_asked_before_leaving(tab)
+  wait_for_cards()
+  expect heading(tab) == "THE SHEET BELOW" and is_asked_before_leaving(tab)
 }
 
 test "the ghost's shading is torn off unasked, but not the player's that it's helping with" {
   set_time_limit(5m)
   tab = open_desk(with_ghost: true)
   tab.click("Next page")
-  wait(300ms)
-  expect tab.texts(css(".case h2")) == ["THINGS TO DO"]
+  wait_for_cards()
+  expect heading(tab) == "THINGS TO DO"
 
   scrub(tab, 600, 480, 700, 560, 2)
   tab.click("Watch")
-  wait(300ms)
+  wait_for_cards()
   expect is_asked_before_leaving(tab)
 }
 
@@ -439,8 +442,8 @@ test "the pen writes in ink, and its line comes up white on the sheet below" {
   set_time_limit(5m)
   tab = open_desk()
   tab.click("Pen")
-  wait(1500ms)
-  expect tab.texts(css(".case h2")) == ["A FRESH SHEET"]
+  wait_for_torn_page()
+  expect heading(tab) == "A FRESH SHEET"
 
   // The ink is drawn on the sheet just once, so the GPU has to be drawing then.
   point(tab, 300, 200)
@@ -454,10 +457,10 @@ test "the pen writes in ink, and its line comes up white on the sheet below" {
 
   tab.set_gpu_drawing(false)
   tab.click("Pencil")
-  wait(1500ms)
+  wait_for_torn_page()
   scrub(tab, 240, 290, 360, 310, 8)
   draw_frame(tab)
-  expect tab.texts(css(".case h2")) == ["THE SHEET BELOW"]
+  expect heading(tab) == "THE SHEET BELOW"
   expect brightness(tab, 300, 300) > 200 and brightness(tab, 290, 300) < 140
 }
 
@@ -492,7 +495,7 @@ test "losing the GPU loses none of the shading" {
   tab = open_desk()
   scrub(tab, 600, 480, 700, 500, 8)
   tab.lose_gpu(missing_for: 1s)
-  wait(5s)
+  wait_for_gpu()
   point(tab, 790, 10)
   settle(tab)
   expect brightness(tab, 650, 490) < 130 and brightness(tab, 650, 560) > 170
@@ -518,6 +521,8 @@ test "the help gives advice and the keys" {
 test "without a GPU, the page says so" {
   set_time_limit(5m)
   tab = open_tab("/")
+
+  // The browser takes a moment to say that it has none.
   wait(100ms)
   expect tab.is_visible("This page needs WebGPU.")
 }

@@ -1,6 +1,7 @@
 import test_tabs { BrowserTab, css, wait }
 import ./helpers {
-  birthday_link, card_rows, copy_link, ledger, open_desk, scrub, take_pencil, write_birthday,
+  birthday_link, card_rows, copy_link, heading, ledger, open_desk, scrub, take_pencil,
+  wait_for_cards, wait_for_game, write_birthday,
 }
 
 with test_tabs
@@ -9,10 +10,8 @@ const question = "Tear off this page, and open the link?"
 
 fn go_to(tab: BrowserTab, address: Str) {
   tab.visit(address)
-  wait(300ms)
+  wait_for_cards()
 }
-
-fn heading(tab: BrowserTab) -> Text { tab.texts(css(".case h2"))[0] }
 
 fn expect_new_birthday(tab: BrowserTab) {
   expect heading(tab) == "FOR YOU" and ledger(tab) == [250_000_000, 0, 0, 0]
@@ -32,7 +31,7 @@ test "a link opens on an untouched page, which waits, and the stories come after
 
   tab.click("Next page")
   tab.click("Tear it off")
-  wait(300ms)
+  wait_for_cards()
   expect heading(tab) == "HOTEL MERIDIAN" and tab.address() == "/"
 }
 
@@ -41,7 +40,7 @@ test "a link takes the pad from the ghost unasked, which later leaves it there e
   tab = open_desk(with_ghost: true)
   for _ in 0..3 {
     tab.click("Next page")
-    wait(200ms)
+    wait_for_game()
   }
 
   expect heading(tab) == "MT. WREN OBSERVATORY"
@@ -75,20 +74,20 @@ test "a link asks before it takes away shading, and then counts as the player's 
   go_to(tab, birthday_link)
   expect tab.is_visible(question)
   tab.click("Cancel")
-  wait(300ms)
+  wait_for_cards()
   expect heading(tab) == "HOTEL MERIDIAN" and ledger(tab) == shaded and tab.address() == "/"
   expect tab.attribute("Putty", "aria-pressed") == "true"
 
   go_to(tab, birthday_link)
   tab.click("Tear it off")
-  wait(300ms)
+  wait_for_cards()
   expect_new_birthday(tab)
   for button in ["Next page", "Pen"] {
     tab.click(button)
     tab.click("Cancel")
   }
 
-  wait(300ms)
+  wait_for_cards()
   expect_new_birthday(tab)
 }
 
@@ -105,11 +104,11 @@ test "a link asks before it takes away the player's sheets, finished or not" {
   go_to(tab, birthday_link)
   tab.click("Cancel")
   tab.click("Edit")
-  wait(200ms)
+  wait_for_game()
   tab.type("Note", "café")
   go_to(tab, birthday_link)
   tab.click("Tear it off")
-  wait(300ms)
+  wait_for_cards()
   expect_new_birthday(tab)
 }
 

@@ -1,5 +1,5 @@
-import test_tabs { css, wait }
-import ./helpers { open_desk }
+import test_tabs { css }
+import ./helpers { heading, open_desk, wait_for_cards, wait_for_game }
 
 with test_tabs
 
@@ -17,13 +17,13 @@ test "keys turn the pencil and the pages, and each new page brings a new pencil"
   set_time_limit(5m)
   tab = open_desk()
   for key in ["tab", "t"] { tab.press(key) }
-  wait(300ms)
+  wait_for_cards()
   expect tab.texts(css(".loupe small")) == ["The pencil is sharp"]
 
   for story in ["THINGS TO DO", "GALLERY CAFE", "MT. WREN OBSERVATORY", "HOTEL MERIDIAN"] {
     tab.press("n")
-    wait(200ms)
-    expect tab.texts(css(".case h2")) == [story] and not tab.is_visible("Tear off this page?")
+    wait_for_game()
+    expect heading(tab) == story and not tab.is_visible("Tear off this page?")
   }
 
   expect tab.texts(css(".loupe small")) == ["The pencil is wearing down"]

@@ -1,11 +1,10 @@
-import test_tabs { BrowserTab, css, role, wait }
+import test_tabs { BrowserTab, css, role }
 import ./helpers {
-  birthday_link, card_rows, copy_link, draw, open_desk, scrub, take_pen, take_pencil,
+  birthday_link, card_rows, copy_link, draw, heading, open_desk, scrub, take_pen, take_pencil,
+  wait_for_cards, wait_for_game, wait_one_frame,
 }
 
 with test_tabs
-
-fn heading(tab: BrowserTab) -> Text { tab.texts(css(".case h2"))[0] }
 
 fn pressed_buttons(tab: BrowserTab) -> List<Text> {
   buttons: List<Text> = ["Pencil", "Finger", "Putty", "Pen", "Watch"]
@@ -13,10 +12,10 @@ fn pressed_buttons(tab: BrowserTab) -> List<Text> {
 }
 
 fn answer(tab: BrowserTab, button: Str) {
-  wait(200ms)
+  wait_for_game()
   expect tab.is_visible("Tear off this page?")
   tab.click(button)
-  wait(200ms)
+  wait_for_game()
 }
 
 test "a title, a setting and an ending aren't torn off unasked, though they'd leave no dent" {
@@ -26,7 +25,7 @@ test "a title, a setting and an ending aren't torn off unasked, though they'd le
   typing = [("Title", "THE SHED"), ("Setting", "Grandad hid it."), ("Ending", "Under the pots.")]
   for (field, text) in typing { tab.type(field, text) }
   draw(tab, [(300, 200), (300, 300)])
-  wait(200ms)
+  wait_for_game()
   tab.click("Undo")
 
   for way_out in ["Pencil", "Watch", "Next page", "n"] {
@@ -71,7 +70,7 @@ test "spaces alone are torn off unasked, and so is a title that has a note" {
 fn is_asked_at_reload(tab: BrowserTab) -> Bool {
   before = tab.browser_messages().size
   tab.reload()
-  wait(200ms)
+  wait_for_game()
   tab.browser_messages()[before..] == ["Leave site?"]
 }
 
@@ -130,7 +129,7 @@ table Contents       | is_work: Bool {
 fn Contents.put_on(self, tab: BrowserTab) {
   if self is :ink | :ink_on_lower_sheet | :ink_after_edit | :undone_ink | :cleared_sheet {
     draw(tab, [(300, 200), (300, 300)])
-    wait(100ms)
+    wait_one_frame()
   }
 
   match self {
@@ -163,7 +162,7 @@ test "the browser asks before a reload just when the sheets hold ink or typing" 
   for contents in Contents.all {
     take_pen(tab)
     contents.put_on(tab)
-    wait(100ms)
+    wait_one_frame()
     expect (contents, is_asked_at_reload(tab)) == (contents, contents.is_work)
   }
 }
@@ -179,12 +178,12 @@ test "the question about typing alone says why, and Escape leaves the pen in han
   set_time_limit(20m)
   tab = type_only_a_title("THE SHED")
   tab.click("Finger")
-  wait(200ms)
+  wait_for_game()
   expect tab.is_visible("Tear off this page?")
   expect tab.is_visible("Your sheets have no ink or note, so what you typed will go with them.")
 
   tab.press("escape")
-  wait(200ms)
+  wait_for_game()
   expect not tab.is_visible("Tear off this page?")
   expect pressed_buttons(tab) == ["Pen"] and tab.value("Title") == "THE SHED"
 }
@@ -193,12 +192,12 @@ test "a link asks before it takes away typing alone" {
   set_time_limit(20m)
   tab = type_only_a_title("THE SHED")
   tab.visit(birthday_link)
-  wait(300ms)
+  wait_for_cards()
   expect tab.is_visible("Tear off this page, and open the link?")
   expect tab.is_visible("The sheets that you wrote will go with it.")
 
   tab.click("Cancel")
-  wait(200ms)
+  wait_for_game()
   expect pressed_buttons(tab) == ["Pen"] and tab.value("Title") == "THE SHED"
   expect tab.address() == "/"
 }
@@ -219,7 +218,7 @@ test "Across and Down stop at the page's edge, and nobody asks before they're lo
   tab.type("Across", "900")
   tab.type("Down", "700")
   tab.press("tab")
-  wait(200ms)
+  wait_for_game()
   expect [tab.value("Across"), tab.value("Down")] == ["799", "599"]
 
   if each(false, true) {
@@ -237,12 +236,12 @@ test "Watch tears off a note unasked, and Edit brings it back, with a caption th
   tab.type("Note", "Dig here")
   tab.type("Caption", "a key")
   tab.click("Watch")
-  wait(200ms)
+  wait_for_game()
   expect not tab.is_visible("Tear off this page?") and pressed_buttons(tab) == ["Pencil", "Watch"]
   expect heading(tab) == "THE SHEET BELOW" and card_rows(tab) == ["words 2, 1 page up"]
 
   tab.click("Edit")
-  wait(200ms)
+  wait_for_game()
   expect pressed_buttons(tab) == ["Pen"]
   expect [tab.value("Note"), tab.value("Caption")] == ["Dig here", "a key"]
 }

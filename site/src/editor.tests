@@ -1,8 +1,8 @@
 import random
-import test_tabs { BrowserTab, TestColor, css, role, wait }
+import test_tabs { BrowserTab, TestColor, css, role }
 import ./helpers {
-  card_rows, color, draw, is_blue, open_desk, settle, scrub, take_pen, take_pencil, type_note,
-  write_birthday,
+  card_rows, color, draw, heading, is_blue, open_desk, scrub, settle, take_pen, take_pencil,
+  type_note, wait_for_game, wait_for_gpu, wait_for_torn_page, wait_one_frame, write_birthday,
 }
 
 with test_tabs
@@ -18,7 +18,7 @@ test "a mystery is written on several sheets, read on the page below, and edited
   tab = open_desk()
   write_birthday(tab)
   take_pencil(tab)
-  expect tab.texts(css(".case h2")) == ["FOR YOU"]
+  expect heading(tab) == "FOR YOU"
   expect card_rows(tab) == ["words 3, 1 page up", "drawing 1, 2 pages up", "words 5, 3 pages up"]
   expect tab.texts(css(".verdict")) == ["0 of 3 recovered."]
 
@@ -36,7 +36,7 @@ test "a mystery is written on several sheets, read on the page below, and edited
   }
 
   tab.click("Edit")
-  wait(200ms)
+  wait_for_game()
   expect tab.count(role(:tab)) == 4 and tab.attribute("Pen", "aria-pressed") == "true"
   expect ["Note", "Down", "Title"].map(field => tab.value(field))
     == ["Not the shed", "140", "FOR YOU"]
@@ -62,7 +62,7 @@ test "what's refused is kept with its reason, and the sheets stay until it's men
   for way_out in ["Pencil", "Watch", "Next page"] {
     tab.click("Add a sheet")
     tab.click(way_out)
-    wait(200ms)
+    wait_for_game()
     expect tab.attribute("Pen", "aria-pressed") == "true" and tab.is_focused("Note")
     expect tab.value("Note") == "café" and refusals(tab) == ["The handwriting has no \"é\"."]
   }
@@ -82,7 +82,7 @@ test "typing sets off no shortcut, and there's no sixth sheet" {
   take_pen(tab)
   for field in ["Note", "Caption", "Title", "Setting", "Ending"] { tab.type(field, "It’s 1 now") }
   tab.type("Across", "123")
-  wait(200ms)
+  wait_for_game()
   expect tab.attribute("Pen", "aria-pressed") == "true" and refusals(tab).is_empty()
 
   for _ in 0..4 { tab.click("Add a sheet") }
@@ -90,8 +90,7 @@ test "typing sets off no shortcut, and there's no sixth sheet" {
 
   take_pencil(tab)
   scrub(tab, 100, 70, 360, 135, 14)
-  expect tab.texts(css(".read")) == ["It's", "1", "now"]
-    and tab.texts(css(".case h2")) == ["It's 1 now"]
+  expect tab.texts(css(".read")) == ["It's", "1", "now"] and heading(tab) == "It's 1 now"
 }
 
 test "one line gives the sheet below, and empty sheets give the next story" {
@@ -100,13 +99,12 @@ test "one line gives the sheet below, and empty sheets give the next story" {
   take_pen(tab)
   tab.click("Add a sheet")
   take_pencil(tab)
-  expect tab.texts(css(".case h2")) == ["THINGS TO DO"] and not tab.is_visible("Edit")
+  expect heading(tab) == "THINGS TO DO" and not tab.is_visible("Edit")
 
   take_pen(tab)
   draw(tab, [(300, 200), (300, 240)])
   take_pencil(tab)
-  expect tab.texts(css(".case h2")) == ["THE SHEET BELOW"]
-    and card_rows(tab) == ["drawing 1, 1 page up"]
+  expect heading(tab) == "THE SHEET BELOW" and card_rows(tab) == ["drawing 1, 1 page up"]
   scrub(tab, 260, 190, 340, 250, 12)
   expect tab.texts(css(".read")) == ["your own hand"]
 }
@@ -117,7 +115,7 @@ test "what's typed while the GPU is lost isn't lost with it" {
   take_pen(tab)
   tab.lose_gpu(missing_for: 1s)
   tab.type("Note", "Still here")
-  wait(5s)
+  wait_for_gpu()
   take_pencil(tab)
   expect card_rows(tab) == ["words 2, 1 page up"]
 }
@@ -132,7 +130,7 @@ fn darkest(tab: BrowserTab, x: F64, y: F64) -> TestColor {
 fn watch(tab: BrowserTab, steps: fn()) {
   tab.set_gpu_drawing(true)
   steps()
-  wait(100ms)
+  wait_one_frame()
 }
 
 test "a note shows in ink as it's typed, the other sheets show faintly, and finishing leaves none" {
@@ -141,7 +139,7 @@ test "a note shows in ink as it's typed, the other sheets show faintly, and fini
   take_pen(tab)
   type_note(tab, "", 100, 300)
   draw(tab, [(300, 200), (300, 400)])
-  wait(1500ms)
+  wait_for_torn_page()
   watch(tab, () => tab.type("Note", "L"))
   expect is_blue(darkest(tab, 103, 283)) and is_blue(darkest(tab, 300, 283))
 
@@ -188,7 +186,7 @@ test "the keyboard alone can make a mystery, copy its link and go back to its sh
   set_time_limit(20m)
   tab = open_desk()
   for key in ["tab", "4"] { tab.press(key) }
-  wait(200ms)
+  wait_for_game()
   for _ in 0..3 { tab.press("shift+right") }
   tab.press_in("Add a sheet", "enter")
   for key in ["n", "o", "w", "enter", "tab", "up", "tab", "down"] { tab.press(key) }
@@ -196,13 +194,13 @@ test "the keyboard alone can make a mystery, copy its link and go back to its sh
   expect tab.value("Note") == "" and tab.is_focused(role(:tab, "Sheet 1"))
 
   for key in ["right", "1"] { tab.press(key) }
-  wait(200ms)
+  wait_for_game()
   expect card_rows(tab) == ["words 1, 1 page up", "drawing 1, 2 pages up"]
   tab.press_in("Copy link", "enter")
   expect tab.is_visible("Copied.")
 
   tab.press_in("Edit", "enter")
-  wait(200ms)
+  wait_for_game()
   expect ["Note", "Across", "Down"].map(field => tab.value(field)) == ["now", "61", "219"]
   expect tab.is_focused(css("#desk"))
 }
@@ -250,11 +248,11 @@ fn Move.make(self, tab: BrowserTab) {
       if self is :new_mystery { take_pencil(tab) } else { tab.lose_gpu(missing_for: 1s) }
       if self is :new_mystery_with_no_gpu { tab.click("Pencil") }
       for button in ["Pen", "Tear it off"] { tab.click(button) }
-      if self is :new_mystery_with_no_gpu { wait(5s) }
+      if self is :new_mystery_with_no_gpu { wait_for_gpu() }
     }
   }
 
-  wait(200ms)
+  wait_for_game()
 }
 
 // Each sheet of each mystery is given a letter of its own, and so is each title.

@@ -1,15 +1,34 @@
 // Steps for the page's tests. Their places are in the page's cells.
 import test_tabs { BrowserTab, TestColor, css, open_blank_tab, wait }
 
+const frame_time = 100ms
+
+// The game takes the player's input at the start of a frame. Undo and the browser's question before
+// a reload follow in that same frame.
+pub fn wait_one_frame() { wait(frame_time) }
+
+// It has taken the input and answered, with any new page or question, and has had a frame to spare.
+pub fn wait_for_game() { wait(frame_time * 2) }
+
+// On the same page, the words, the loupe and the ledger are only brought up to date at every second
+// frame, so they may be one more behind.
+pub fn wait_for_cards() { wait(frame_time * 3) }
+
+// It covers part of the pad for 1.1 seconds, as it flies away.
+pub fn wait_for_torn_page() { wait(1500ms) }
+
+// The page looks for a lost one every two seconds.
+pub fn wait_for_gpu() { wait(5s) }
+
 // A player who asks for reduced motion gets an untouched page, with no ghost.
 pub fn open_desk(with_ghost: Bool = false, address: Str = "/") -> BrowserTab {
   tab = open_blank_tab()
   tab.add_gpu()
   tab.set_reduced_motion(not with_ghost)
   tab.resize(1100, 640)
-  tab.set_frame_rate(10)
+  tab.set_frame_rate(1000 / frame_time.ms())
   tab.visit(address)
-  wait(300ms)
+  wait_for_cards()
   tab.set_gpu_drawing(false)
   tab
 }
@@ -17,7 +36,7 @@ pub fn open_desk(with_ghost: Bool = false, address: Str = "/") -> BrowserTab {
 // Drawing is slow on a GPU that's made of software, so it's only turned on for a moment.
 pub fn draw_frame(tab: BrowserTab) {
   tab.set_gpu_drawing(true)
-  wait(200ms)
+  wait(frame_time * 2)
 }
 
 // Lets the tools glide to their places, and then draws.
@@ -75,12 +94,12 @@ pub fn scrub(tab: BrowserTab, left: F64, top: F64, right: F64, bottom: F64, stro
   }
 
   tab.pointer_up()
-  wait(300ms)
+  wait_for_cards()
 }
 
 pub fn take_pen(tab: BrowserTab) {
   tab.click("Pen")
-  wait(200ms)
+  wait_for_game()
 }
 
 pub fn type_note(tab: BrowserTab, note: Str, x: Int, y: Int) {
@@ -116,7 +135,7 @@ pub fn write_birthday(tab: BrowserTab) {
 
 pub fn take_pencil(tab: BrowserTab) {
   tab.click("Pencil")
-  wait(200ms)
+  wait_for_game()
 }
 
 // The link, from its path on.
@@ -125,6 +144,11 @@ pub fn copy_link(tab: BrowserTab) -> Text {
   expect tab.is_visible("Copied.")
   (_, code) = (tab.copied() else panic("nothing was copied")).cut('#')
   "/#{code else panic("the link has no #")}"
+}
+
+pub fn heading(tab: BrowserTab) -> Text {
+  [only] = tab.texts(css(".case h2")) else panic("the card should have one heading")
+  only
 }
 
 // Each row of the card, as its kind, its number of blanks and how far up it was.

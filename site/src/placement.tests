@@ -1,5 +1,5 @@
 import test_tabs { BrowserTab, css, wait }
-import ./helpers { open_desk, scrub, take_pen }
+import ./helpers { open_desk, scrub, take_pen, wait_for_game }
 
 with test_tabs
 
@@ -28,7 +28,7 @@ test "in a small, wide window the pad, the help and the card can all be used" {
   tab.click("Back to the pad")
   take_pen(tab)
   tab.click("Tear it off")
-  wait(200ms)
+  wait_for_game()
   tab.type("Note", "Dig here")
   expect tab.value("Note") == "Dig here" and tab.bounding_box("Note").width >= 120.0
   expect is_within(tab, "Note", width) and not tab.overflows_horizontally(css("html, aside"))
@@ -39,6 +39,8 @@ test "a small window that has been scrolled is shaded where the pointer is" {
   tab = open_desk()
   tab.resize(412, 400)
   tab.scroll_by(css(".toolbar"), 0.0, 60.0)
+
+  // The browser scrolls smoothly, so it isn't there at once.
   wait(300ms)
   expect tab.bounding_box(css("#desk")).y == -60.0
 

@@ -1,6 +1,7 @@
-import test_tabs { css, wait }
+import test_tabs { css }
 import ./helpers {
-  card_rows, copy_link, draw, open_desk, scrub, take_pen, take_pencil, type_note, write_birthday,
+  card_rows, copy_link, draw, open_desk, scrub, take_pen, take_pencil, type_note, wait_for_game,
+  write_birthday,
 }
 
 with test_tabs
@@ -19,7 +20,7 @@ test "a mystery's link is the same after shading, and differs after an edit" {
   expect copy_link(tab) == first and not first.contains("teapot")
 
   tab.click("Edit")
-  wait(200ms)
+  wait_for_game()
   tab.type("Note", tab.value("Note").replace("shed", "attic"))
   take_pencil(tab)
   expect tab.texts(css(".verdict")) == ["0 of 3 recovered."] and not tab.is_visible("Copied.")
@@ -47,7 +48,7 @@ test "a mystery with no link says why, and can still be played and edited" {
   expect tab.texts(css(".read")).has("Dig")
 
   tab.click("Edit")
-  wait(200ms)
+  wait_for_game()
   tab.click("Clear this sheet")
   tab.click("Clear it")
   take_pencil(tab)

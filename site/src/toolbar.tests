@@ -1,7 +1,8 @@
 import test_tabs { BrowserTab, css, open_blank_tab, role, wait }
 import ./helpers {
-  brightness, color, copy_link, draw, draw_frame, is_blue, ledger, open_desk, point, scrub, settle,
-  take_pen, take_pencil,
+  brightness, color, copy_link, draw, draw_frame, heading, is_blue, ledger, open_desk, point, scrub,
+  settle, take_pen, take_pencil, wait_for_cards, wait_for_game, wait_for_gpu, wait_for_torn_page,
+  wait_one_frame,
 }
 
 with test_tabs
@@ -9,17 +10,17 @@ with test_tabs
 // It waits for the ledger to catch up, as the next two do.
 fn line(tab: BrowserTab, from: (F64, F64), to: (F64, F64)) {
   draw(tab, [from, to])
-  wait(300ms)
+  wait_for_cards()
 }
 
 fn click_undo(tab: BrowserTab) {
   tab.click("Undo")
-  wait(300ms)
+  wait_for_cards()
 }
 
 fn press(tab: BrowserTab, keys: Str) {
   tab.press(keys)
-  wait(300ms)
+  wait_for_cards()
 }
 
 test "Undo moves a line onto the putty, and is disabled before and after" {
@@ -114,18 +115,18 @@ test "Watch disables Undo until the player's next stroke, however briefly it's o
   line(tab, (60, 130), (400, 130))
   tab.click("Watch")
   tab.click("Watch")
-  wait(300ms)
+  wait_for_cards()
   expect tab.is_disabled("Undo")
 
   line(tab, (60, 160), (400, 160))
   tab.click("Watch")
-  wait(100ms)
+  wait_one_frame()
   expect tab.is_disabled("Undo")
   tab.set_frame_rate(4)
   wait(10s)
   tab.set_frame_rate(10)
   tab.click("Watch")
-  wait(300ms)
+  wait_for_cards()
   expect tab.is_disabled("Undo")
 
   as_left = ledger(tab)[1]
@@ -142,7 +143,7 @@ test "Undo is disabled while the GPU is lost, and its stroke is still there afte
   tab.lose_gpu(missing_for: 1s)
   wait(500ms)
   expect tab.is_disabled("Undo")
-  wait(5s)
+  wait_for_gpu()
   click_undo(tab)
   expect ledger(tab)[1] == 0
 }
@@ -154,7 +155,7 @@ test "undone ink leaves the page and the link, and the typing stays" {
   line(tab, (300, 200), (300, 300))
   line(tab, (300, 300), (450, 300))
   point(tab, 790, 10)
-  wait(1500ms)
+  wait_for_torn_page()
 
   // The ink is drawn on the sheet just once, so the GPU has to be drawing then.
   tab.set_gpu_drawing(true)
@@ -174,7 +175,7 @@ test "undone ink leaves the page and the link, and the typing stays" {
 
   take_pen(tab)
   tab.click("Tear it off")
-  wait(200ms)
+  wait_for_game()
   line(tab, (300, 200), (300, 300))
   tab.type("Note", "Dig here")
   take_pencil(tab)
@@ -187,10 +188,10 @@ test "the keys leave ink alone in a field, and undoing the only line leaves empt
   take_pen(tab)
   line(tab, (300, 200), (300, 300))
   for field in ["Note", "Across"] { tab.press_in(field, "ctrl+z") }
-  wait(300ms)
+  wait_for_cards()
   click_undo(tab)
   take_pencil(tab)
-  expect tab.texts(css(".case h2")) == ["THINGS TO DO"] and tab.is_disabled("Undo")
+  expect heading(tab) == "THINGS TO DO" and tab.is_disabled("Undo")
 }
 
 test "the keys undo typing in a field, and only ink outside one" {
@@ -219,7 +220,7 @@ test "adding, switching or clearing a sheet disables Undo until the next stroke"
       else => for button in ["Clear this sheet", "Clear it"] { tab.click(button) }
     }
 
-    wait(300ms)
+    wait_for_cards()
     expect tab.is_disabled("Undo")
   }
 }
