@@ -1,7 +1,8 @@
 import test_tabs { BrowserTab, css, role }
 import ./helpers {
-  birthday_link, card_rows, copy_link, draw, heading, open_desk, scrub, take_pen, take_pencil,
-  wait_for_cards, wait_for_game, wait_one_frame,
+  birthday_link, brightness, card_rows, color, copy_link, draw, draw_frame, heading, ledger,
+  open_desk, point, scrub, settle, take_pen, take_pencil, wait_for_cards, wait_for_game,
+  wait_one_frame,
 }
 
 with test_tabs
@@ -16,6 +17,64 @@ fn answer(tab: BrowserTab, button: Str) {
   expect tab.is_visible("Tear off this page?")
   tab.click(button)
   wait_for_game()
+}
+
+test "tearing off a page asks first, and then it flies away and leaves the next story" {
+  set_time_limit(5m)
+  tab = open_desk()
+  tab.type("Pressure", "60")
+  scrub(tab, 600, 480, 700, 560, 8)
+  tab.click("Next page")
+  tab.click("Cancel")
+  wait_for_cards()
+  expect heading(tab) == "HOTEL MERIDIAN"
+
+  tab.click("Next page")
+  tab.click("Tear it off")
+  point(tab, 790, 10)
+
+  // The torn page has only just begun to fly.
+  wait_for_game()
+  draw_frame(tab)
+  expect brightness(tab, 670, 500) > 170 and brightness(tab, 508, 632) < 110
+
+  settle(tab)
+  expect color(tab, -60, 590).r < 140
+  expect heading(tab) == "THINGS TO DO" and ledger(tab) == [250_000_000, 0, 0, 0]
+}
+
+// Tries each way to leave the page, and declines.
+fn is_asked_before_leaving(tab: BrowserTab) -> Bool {
+  for button in ["Next page", "Pen"] {
+    tab.click(button)
+    if not tab.is_visible("Tear it off") { return false }
+    tab.click("Cancel")
+  }
+
+  true
+}
+
+test "a note that the player wrote isn't torn off unasked, even before it has been shaded" {
+  set_time_limit(5m)
+  tab = open_desk()
+  tab.click("Pen")
+  scrub(tab, 100, 100, 300, 300, 3)
+  tab.click("Next page")
+  wait_for_cards()
+  expect heading(tab) == "THE SHEET BELOW" and is_asked_before_leaving(tab)
+}
+
+test "the ghost's shading is torn off unasked, but not the player's that it's helping with" {
+  set_time_limit(5m)
+  tab = open_desk(with_ghost: true)
+  tab.click("Next page")
+  wait_for_cards()
+  expect heading(tab) == "THINGS TO DO"
+
+  scrub(tab, 600, 480, 700, 560, 2)
+  tab.click("Watch")
+  wait_for_cards()
+  expect is_asked_before_leaving(tab)
 }
 
 test "a title, a setting and an ending aren't torn off unasked, though they'd leave no dent" {

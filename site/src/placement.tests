@@ -1,5 +1,5 @@
-import test_tabs { BrowserTab, css, wait }
-import ./helpers { open_desk, scrub, take_pen, wait_for_game }
+import test_tabs { BrowserTab, css, open_blank_tab, open_tab, wait }
+import ./helpers { ledger, open_desk, scrub, take_pen, wait_for_cards, wait_for_game }
 
 with test_tabs
 
@@ -63,4 +63,50 @@ test "on a laptop and on a phone, the desk fills the window, with the pad and th
   tab.resize(390, 760)
   expect ["#desk", "#page", "aside"].map(part => place_of(tab, part))
     == [[0.0, 0.0, 390.0, 760.0], [10.0, 32.0, 370.0, 278.0], [0.0, 424.0, 390.0, 336.0]]
+}
+
+test "on a phone the pad and the tools fit, and a finger can shade" {
+  set_time_limit(5m)
+  tab = open_desk()
+  tab.resize(390, 800)
+  (page, tools) = (tab.bounding_box(css("#page")), tab.bounding_box(css(".toolbar")))
+  expect page.x >= 0.0 and page.width > 350.0 and page.x + page.width <= 390.0
+  expect tools.y > page.y + page.height and tools.x >= 0.0 and tools.x + tools.width <= 390.0
+
+  // A second finger that lands meanwhile is ignored, so nothing is drawn between the two.
+  tab.finger_down(css("#desk"), page.x + 40.0, page.y + 40.0)
+  tab.finger_down(css("#desk"), page.x + 40.0, page.y + 240.0, finger: 2)
+  tab.finger_move(css("#desk"), page.x + 140.0, page.y + 40.0)
+  tab.finger_up(finger: 2)
+  tab.finger_up()
+  wait_for_cards()
+  expect 100_000 < ledger(tab)[1] < 250_000
+}
+
+test "the tools are clear of the window's edges and of the cards, whichever way a phone is held" {
+  set_time_limit(5m)
+  tab = open_tab("/")
+  for (long, short) in [(568, 320), (640, 360), (667, 375), (844, 390), (1024, 768)] {
+    for (width, height) in [(long, short), (short, long)] {
+      tab.resize(width, height)
+      for button in tab.bounding_boxes(css(".toolbar button")) {
+        expect button.x >= 0.0 and button.x + button.width <= F64(width)
+        expect button.y + button.height <= F64(height)
+        expect not button.overlaps(tab.bounding_box(css("aside")))
+      }
+    }
+  }
+}
+
+test "on a phone, Undo is on the screen and in a row with the other buttons" {
+  set_time_limit(5m)
+  tab = open_blank_tab()
+  tab.add_touch_screen()
+  tab.visit("/")
+  for (width, height) in [(320, 568), (360, 640), (390, 844), (568, 320), (844, 390)] {
+    tab.resize(width, height)
+    (undo, last) = (tab.bounding_box("Undo"), tab.bounding_box("Next page"))
+    expect undo.width >= 44.0 and undo.x >= 0.0 and last.x + last.width <= F64(width)
+    expect undo.y == last.y and undo.y + undo.height <= F64(height)
+  }
 }
