@@ -1,6 +1,7 @@
 import shading { vec2 }
 import ./play/ghost { Ghost }
-import ./play/hand { Pose }
+import ./play/hand { Tool }
+import ./play/helpers { drag, zigzag }
 import ./rules/press { Pressure }
 
 test "the ending is told only once every note has been read" {
@@ -19,14 +20,10 @@ test "the ending is told only once every note has been read" {
 test "the verdict says when the pencil is used up" {
   set_time_limit(120s)
   var playing = Game()
-  for stroke in 0..600 {
-    at = vec2(F32(stroke % 2) * 799, F32(stroke % 60) * 10)
-    playing.move_hand(Pose {
-      tool: if stroke / 60 % 2 == 0 { :pencil } else { :putty },
-      at,
-      pressure: 100,
-      is_down: true,
-    })
+  for _ in 0..5 {
+    for tool in [Tool.pencil, Tool.putty] {
+      drag(edit playing, tool, 100, zigzag(vec2(0, 0), 799, 10, 60))
+    }
   }
 
   playing.examine()
@@ -36,10 +33,7 @@ test "the verdict says when the pencil is used up" {
 // The line runs through "Sell the watch." on a new hotel page.
 fn struck_through(pressure: Pressure) -> Game {
   var playing = Game()
-  for at in [vec2(435, 402), vec2(750, 382)] {
-    playing.move_hand(Pose { at, pressure, is_down: true })
-  }
-
+  drag(edit playing, :pencil, pressure, [vec2(435, 402), vec2(750, 382)])
   playing.examine()
   playing
 }
@@ -69,7 +63,7 @@ test "the verdict counts the damaged notes after the crushed ones" {
   var playing = struck_through(90)
   for at in [vec2(300, 525), vec2(80, 130)] {
     playing.lift_hand()
-    playing.move_hand(Pose { at, pressure: 70, is_down: true })
+    drag(edit playing, :pencil, 70, [at])
   }
 
   playing.examine()

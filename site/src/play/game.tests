@@ -1,22 +1,11 @@
 import shading { vec2 }
 import ../writing/typing { Field }
 import ./clues { Finding }
-import ./helpers { write_birthday }
+import ./helpers { drag, draw, stroke, write_birthday, zigzag }
 
 // Works from side to side down the page, and then looks at it.
-fn Game.work(edit self, tool: Tool, pressure: Pressure, right: F32 = 795, bottom: F32 = 595) {
-  var y: F32 = 70, is_at_left = true
-  while y < bottom {
-    @move_hand(Pose {
-      tool,
-      at: vec2(if is_at_left { 5 } else { right }, y),
-      pressure,
-      is_down: true,
-    })
-
-    (y, is_at_left) = (y + 7, not is_at_left)
-  }
-
+fn Game.work(edit self, tool: Tool, pressure: Pressure, right: F32 = 795, bottom: Int = 595) {
+  drag(edit self, tool, pressure, zigzag(vec2(5, 70), right, 7, (bottom - 70).ceil_div(7)))
   @move_hand(Pose { at: vec2(0, 0) })
   @examine()
 }
@@ -70,17 +59,12 @@ test "the next page has the next story, and none of the last one's graphite or d
   expect playing.evidence.all(note => note.is_all(:hidden))
 }
 
-fn Game.write(edit self, path: [shading.Vec2]) {
-  for at in path { @move_hand(Pose { tool: :pen, at, is_down: true }) }
-  @lift_hand()
-}
-
 fn Game.height_at(self, x: Int, y: Int) -> Int { @desk.heights[y * 800 + x] }
 
 test "what the pen writes dents the sheet below, and can be shaded up again" {
   var playing = Game()
-  playing.write([vec2(100, 100), vec2(300, 100)])
-  playing.write([vec2(500, 100), vec2(900, 100), vec2(700, 150)])
+  draw(edit playing, [vec2(100, 100), vec2(300, 100)])
+  draw(edit playing, [vec2(500, 100), vec2(900, 100), vec2(700, 150)])
   expect playing.height_at(200, 100) > 195 and playing.desk.on_paper() == 0
 
   playing.hold(:pencil, 30)
@@ -96,7 +80,7 @@ test "what the pen writes dents the sheet below, and can be shaded up again" {
 test "a sheet that's inked all over dents no line, so nothing is read or crushed" {
   var playing = Game()
   for row in 0..400 {
-    playing.write([vec2(0, F32(row) * 1.5), vec2(799, F32(row) * 1.5)])
+    draw(edit playing, [vec2(0, F32(row) * 1.5), vec2(799, F32(row) * 1.5)])
   }
 
   playing.hold(:pencil, 30)
@@ -143,10 +127,7 @@ test "a drowned note can be read in dark on white, once putty has cleaned the pa
 test "a word that heavy taps push down with its dent whole isn't given up, and can still be read" {
   var playing = Game()
   for x in 285..345 by 16 {
-    for y in 510..550 by 16 {
-      playing.move_hand(Pose { at: vec2(F32(x), F32(y)), pressure: 70, is_down: true })
-      playing.lift_hand()
-    }
+    for y in 510..550 by 16 { stroke(edit playing, :pencil, 70, [vec2(F32(x), F32(y))]) }
   }
 
   playing.examine()
@@ -185,7 +166,7 @@ test "the sheets stay, and so does the pen, until what's refused has been mended
   var playing = Game()
   playing.hold(:pen, 30)
   playing.revise(:retype(each(Field.note, Field.title), "café"))
-  playing.move_hand(Pose { at: vec2(400, 300), pressure: 100, is_down: true })
+  drag(edit playing, :pencil, 100, [vec2(400, 300)])
   playing.tear_off()
   expect playing.page_number == 1 and playing.hand.pose.tool is :pen
   expect playing.desk.on_paper() == 0
@@ -217,13 +198,8 @@ test "the pen goes back to the sheets as they were left, and finishing again giv
 
 test "a pen that was down when its sheets were torn off draws no line from there on going back" {
   var playing = Game()
-  for pose in [
-    Pose { tool: :pen, at: vec2(100, 100), is_down: true },
-    Pose { at: vec2(100, 100) },
-    Pose { tool: :pen, at: vec2(500, 100), is_down: true },
-  ] {
-    playing.move_hand(pose)
-  }
-
+  drag(edit playing, :pen, 30, [vec2(100, 100)])
+  playing.move_hand(Pose { at: vec2(100, 100) })
+  drag(edit playing, :pen, 30, [vec2(500, 100)])
   expect playing.draft?.sheet().marks.map(mark => mark.is_joined) == [false, false]
 }

@@ -1,6 +1,6 @@
 import ../rules/desk
 import ../writing/stories
-import ./helpers { write_birthday }
+import ./helpers { drag, write_birthday, zigzag }
 
 // Returns the seconds that it took to run out of chores.
 fn finish_page(edit playing: Game) -> Int {
@@ -26,11 +26,7 @@ test "the ghost reads every story in a few minutes, with all three tools, and cr
 test "the ghost rescues a page that has been shaded too firmly" {
   set_time_limit(120s)
   var playing = Game()
-  for k in 0..40 {
-    at = vec2(if k % 2 == 0 { 250 } else { 650 }, 480 + F32(k) * 2.5)
-    playing.move_hand(Pose { at, pressure: desk.safe_pressure, is_down: true })
-  }
-
+  drag(edit playing, :pencil, desk.safe_pressure, zigzag(vec2(250, 480), 650, 2.5, 40))
   _ = finish_page(edit playing)
   expect playing.evidence.all(note => note.is_all(:read))
 }
@@ -50,10 +46,7 @@ test "the ghost tears off a page that's finished, and starts on the next" {
 
 test "the ghost takes the pen away, and shades up what the player wrote" {
   var playing = Game()
-  for at in [vec2(200, 200), vec2(260, 300), vec2(320, 200)] {
-    playing.move_hand(Pose { tool: :pen, at, is_down: true })
-  }
-
+  drag(edit playing, :pen, 30, [vec2(200, 200), vec2(260, 300), vec2(320, 200)])
   var helper = Ghost(playing)
   helper.work(edit playing, 8)
   playing.examine()
@@ -65,11 +58,7 @@ test "the ghost leaves the player's page on the pad if there's a note on it that
 
   // This leaves the first note too shallow for the ghost's pressure, though not for a lighter one.
   var playing = Game()
-  for k in 0..20 {
-    at = vec2(if k % 2 == 0 { 30 } else { 420 }, 80 + F32(k) * 7)
-    playing.move_hand(Pose { at, pressure: 75, is_down: true })
-  }
-
+  drag(edit playing, :pencil, 75, zigzag(vec2(30, 80), 420, 7, 20))
   _ = finish_page(edit playing)
   expect playing.evidence[0].has_any(:damaged)
 
@@ -80,11 +69,8 @@ test "the ghost leaves the player's page on the pad if there's a note on it that
 
 test "the ghost reads a damaged note" {
   var playing = Game()
-  for at in [vec2(200, 200), vec2(260, 300), vec2(320, 200)] {
-    playing.move_hand(Pose { tool: :pen, at, is_down: true })
-  }
-
-  playing.move_hand(Pose { at: vec2(260, 300), pressure: 70, is_down: true })
+  drag(edit playing, :pen, 30, [vec2(200, 200), vec2(260, 300), vec2(320, 200)])
+  drag(edit playing, :pencil, 70, [vec2(260, 300)])
   playing.examine()
   expect playing.evidence[0].is_all(:damaged)
 

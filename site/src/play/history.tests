@@ -1,29 +1,15 @@
 import shading { Vec2, vec2 }
-import ../rules/press { Pressure }
 import ./draft { Revision }
 import ./game { Game }
 import ./ghost { Ghost }
-import ./hand { Pose, Tool }
-import ./helpers { draw, type_note }
+import ./hand { Tool }
+import ./helpers { drag, draw, stroke, type_note, zigzag }
 
 const across = [vec2(60, 130), vec2(400, 130)]
 const down = [vec2(200, 80), vec2(200, 200)]
 
-fn drag(edit playing: Game, tool: Tool, pressure: Pressure, path: [Vec2]) {
-  for at in path {
-    playing.move_hand(Pose { tool, pressure, at, is_down: true })
-  }
-}
-
-fn stroke(edit playing: Game, tool: Tool, pressure: Pressure, path: [Vec2]) {
-  drag(edit playing, tool, pressure, path)
-  playing.lift_hand()
-}
-
 // It covers the word "Meet".
-fn patch() -> List<Vec2> {
-  List.filled_by(16, k => vec2(F32(30 + k % 2 * 170), F32(85 + k * 4)))
-}
+fn patch() -> List<Vec2> { zigzag(vec2(30, 85), 200, 4, 16) }
 
 fn ledger(playing: Game) -> [Int; 4] {
   on = playing.desk

@@ -3,7 +3,7 @@ import ../rules/grid { Spot }
 import ../writing/ink { Mark }
 import ../writing/mystery { Manuscript, Sheet }
 import ../writing/typing { Field }
-import ./helpers { draw, type_note }
+import ./helpers { drag, draw, type_note, zigzag }
 
 fn stroke(tool: Tool, pressure: Pressure, y: F32) -> List<Input> {
   [
@@ -155,9 +155,7 @@ fn game_with(stake: Stake) -> Game {
 
   if stake is :unread_mystery { playing.hold(:pencil, 30) }
   if stake is :shading | :read_mystery {
-    for y in 350..420 by 4 {
-      playing.move_hand(Pose { at: vec2(F32(100 + y / 4 % 2 * 100), F32(y)), is_down: true })
-    }
+    drag(edit playing, :pencil, 30, zigzag(vec2(200, 350), 100, 4, 18))
   }
 
   playing.lift_hand()
