@@ -48,7 +48,7 @@ action report_damage() {
 // The address keeps a link for just as long as its mystery is on the pad. So a reload brings that
 // back, and any other link can arrive a second time.
 pub fn follow_page(playing: Game) {
-  @code_on_pad = if playing.torn_sheets is none {
+  @code_on_pad = if playing.origin() is :received_mystery {
     playing.mystery.map(link.encode) else ""
   } else {
     ""

@@ -1,22 +1,41 @@
-// Leaves the page that's on the pad, once the player has agreed to lose whatever goes with it.
+// Every way for the player to leave the page that's on the pad. play/stakes.stet says which of them
+// have to ask first.
 import router
 import widgets/dialog
 import ./controls
 import ./drafting
-import ./play/turn { Departure }
+import ./play/stakes { Departure, Handover, Stake }
 import ./report
 
 // The report may be a moment behind. If there was more to lose than it showed, the game stays where
-// it is, and this is called again with `must_ask`.
-pub action leave(to: Departure, must_ask: Bool = false) {
+// it is, and `ask_after_all` is called.
+pub fn leave(to: Departure) { depart(to, is_asked: report.stake.stops(:tearing)) }
+
+// This changes the tools whether or not the pen is in hand. The page's copy of the draft has no
+// ink, so it can tell what has to be mended, but it leaves any question to the game.
+pub fn put_pen_down(handover: Handover) {
+  if drafting.shown.map(stakes.hitch_in) is some(some(:mend(field, number))) {
+    drafting.send_to_mend(field, number)
+    return
+  }
+
+  match handover {
+    :tool(tool) => controls.choose(tool)
+    :ghost => controls.toggle_watching()
+  }
+}
+
+// The game has held this departure back. A pen that was put down is back in hand, with the ghost
+// stopped, unless the answer is yes.
+pub fn ask_after_all(to: Departure) {
+  if to is :pen_down(_) { controls.choose(:pen) }
+  depart(to, is_asked: true)
+}
+
+action depart(to: Departure, is_asked: Bool) {
   restart if running
 
-  // The pen stays in hand, and the ghost stopped, unless the answer is yes.
-  if to is :other_tool(_) | :watching { controls.choose(:pen) }
-
-  is_asked = must_ask or report.has_stake
   if is_asked and not await ask(to) { return }
-
   controls.send(:leave(to, is_agreed: is_asked))
   match to {
     :next_page => {}
@@ -25,8 +44,8 @@ pub action leave(to: Departure, must_ask: Bool = false) {
       controls.let_go()
       controls.choose(:pencil)
     }
-    :other_tool(tool) => controls.choose(tool)
-    :watching => {
+    :pen_down(:tool(tool)) => controls.choose(tool)
+    :pen_down(:ghost) => {
       controls.choose(:pencil)
       controls.toggle_watching()
     }
@@ -34,28 +53,21 @@ pub action leave(to: Departure, must_ask: Bool = false) {
 }
 
 fn ask(to: Departure) -> Bool {
-  loss = if to is :other_tool(_) | :watching {
-    "Your sheets have no ink or note, so what you typed will go with them."
-  } else if report.is_own or drafting.shown is not none {
-    "The sheets that you wrote will go with it."
-  } else {
-    "There are notes on it that haven't been read."
-  }
-
-  title = if to is :received(_) {
-    "Tear off this page, and open the link?"
-  } else {
-    "Tear off this page?"
-  }
-
-  await dialog.confirm(title, detail: loss, accept: "Tear it off")
+  await dialog.confirm(to.question(), detail: to.warning(report.origin), accept: "Tear it off")
 }
 
-// Nothing is saved, so the browser asks before the tab goes. The page hears of typing before the
-// game does, and the game alone hears of ink.
-task guard_sheets {
-  run while report.has_ink_or_own_mystery
-    or (drafting.shown is some(writing) and writing.has_work())
+// The game can't hold a reload back, so this can't wait for the report's stake. The page hears of
+// typing before the game does, and the game tells it of ink at every frame.
+live stake_in_sheets: Stake = if report.origin is :own_mystery {
+  :own_mystery
+} else if report.has_ink {
+  :sheets
+} else {
+  drafting.shown.map(stakes.stake_in) else :nothing
+}
+
+task ask_before_reload {
+  run while @stake_in_sheets.stops(:reload)
 
   await router.ask_before_leaving("Leave this page? The sheets that you wrote will go with it.")
 }

@@ -25,6 +25,7 @@ test "tearing off a page asks first, and then it flies away and leaves the next 
   tab.type("Pressure", "60")
   scrub(tab, 600, 480, 700, 560, 8)
   tab.click("Next page")
+  expect tab.is_visible("There are notes on it that haven't been read.")
   tab.click("Cancel")
   wait_for_cards()
   expect heading(tab) == "HOTEL MERIDIAN"

@@ -6,6 +6,7 @@ import ./controls
 import ./play/draft { Draft, Revision }
 import ./play/hand
 import ./writing/paper
+import ./writing/typing { Field }
 
 pub var shown: Draft? = none
 
@@ -43,11 +44,9 @@ pub fn revise(change: Revision) {
   }
 }
 
-// If anything stands refused, this takes the player to it.
-pub fn can_put_pen_down() -> Bool {
-  (field, number) = @shown?.first_refused() else return true
+// Takes the player to a field that stands refused, on the sheet with that number.
+pub fn send_to_mend(field: Field, number: Size) {
   revise(:show(number))
   Window.focus(field.name)
   toasts.show("Mend the {field.name} before you tear off the sheets.", kind: :warning)
-  false
 }

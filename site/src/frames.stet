@@ -50,7 +50,7 @@ pub fn run(canvas: HTMLCanvasElement) {
   loop {
     _ = await Window.next_frame()
     controls.drop_strokes()
-    report.offer_undo(false)
+    report.withhold_undo()
     playing.lift_hand()
     if @has_gpu == true { await run_on_this_gpu(canvas, edit playing, edit helper) }
   }
@@ -69,8 +69,7 @@ fn run_on_this_gpu(canvas: HTMLCanvasElement, edit playing: Game, edit helper: G
     last_frame = now
     place = Placement.measure()
     take_turn(edit playing, edit helper, seconds, place)
-    report.offer_undo(playing.can_undo())
-    report.note_sheets(playing)
+    report.follow_hand(playing)
     if page_shown != playing.page_number {
       drafting.open(copy playing.draft, playing.page_number)
       sharing.offer_page(playing)
@@ -103,7 +102,7 @@ fn take_turn(edit playing: Game, edit helper: Ghost?, seconds: F32, place: Place
     seconds,
   }
 
-  if this_turn.play(edit playing, edit helper) is some(to) { departures.leave(to, must_ask: true) }
+  if this_turn.play(edit playing, edit helper) is some(to) { departures.ask_after_all(to) }
   controls.keep(playing.hand.pose.tool)
   if controls.is_watching { controls.mirror(playing.hand.pose) }
 }

@@ -1,6 +1,7 @@
 // What the panels show of the game. The game itself is far too large to keep in a var.
 import ./play/clues { Evidence, Finding }
 import ./play/game { Game }
+import ./play/stakes { Origin, Stake }
 import ./rules/press { Flat }
 import ./writing/notes { Kind, SheetsAbove }
 
@@ -18,22 +19,25 @@ pub data Holding { key holder: Holder, units: Int }
 
 pub data Findings { title: Text, setting: Text, entries: List<Entry>, verdict: Text }
 
+// `publish` sets these a few times a second, and at once for a new page.
 pub var findings: Findings? = none
 pub var holdings: List<Holding> = []
-pub var has_stake = false
-pub var is_own = false
 pub var pencil_flat: Flat? = none
+pub var origin = Origin.story
+pub var stake = Stake.nothing
+
+// `follow_hand` sets these at every frame, so that the Undo button doesn't lag behind the hand, and
+// a reload can't take a line that has just been drawn.
 pub var can_undo = false
-pub var has_ink_or_own_mystery = false
+pub var has_ink = false
 
-// Unlike the rest, this is cheap enough for every frame, so its button doesn't lag behind the hand.
-pub fn offer_undo(is_possible: Bool) { @can_undo = is_possible }
-
-// This is for every frame too, so that a reload can't take a line that has just been drawn.
-pub fn note_sheets(playing: Game) {
-  @has_ink_or_own_mystery =
-    playing.torn_sheets is not none or (playing.draft is some(writing) and writing.has_ink())
+pub fn follow_hand(playing: Game) {
+  @can_undo = playing.can_undo()
+  @has_ink = playing.draft is some(writing) and writing.has_ink()
 }
+
+// With no GPU, the player couldn't see what an undo did.
+pub fn withhold_undo() { @can_undo = false }
 
 pub fn publish(playing: Game) {
   @findings = Findings {
@@ -43,8 +47,7 @@ pub fn publish(playing: Game) {
     verdict: verdict_on(playing),
   }
 
-  @has_stake = playing.has_stake()
-  @is_own = playing.torn_sheets is not none
+  (@origin, @stake) = (playing.origin(), playing.stake())
   on = playing.desk
   @pencil_flat = on.flat
   @holdings = [

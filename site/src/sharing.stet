@@ -23,7 +23,7 @@ pub view Sharing() {
   current = @offer else return
 
   <footer>
-    if report.is_own {
+    if report.origin is :own_mystery {
       <button on.click={edit_sheets()}><Icon name={icons.pen_line}/>"Edit"</button>
     }
     match current {

@@ -3,7 +3,6 @@ import icons { Icon }
 import widgets/shortcuts { Command }
 import ./controls
 import ./departures
-import ./drafting
 import ./play/hand { Tool }
 import ./report
 import ./rules/desk
@@ -27,12 +26,12 @@ pub const commands: List<Command<Action>> = [
 pub fn perform(chosen: Action) {
   match chosen {
     :choose(:pen) => if controls.tool is not :pen { departures.leave(:fresh_sheets) }
-    :choose(tool) => if drafting.can_put_pen_down() { controls.choose(tool) }
+    :choose(tool) => departures.put_pen_down(:tool(tool))
     :lighter => controls.add_pressure(-5)
     :heavier => controls.add_pressure(5)
     :undo => controls.send(:undo)
     :turn_pencil => controls.send(:turn_pencil)
-    :toggle_watching => if drafting.can_put_pen_down() { controls.toggle_watching() }
+    :toggle_watching => departures.put_pen_down(:ghost)
     // The sheets are meant to be torn off, and their dents stay.
     :tear_off if controls.tool is :pen => perform(:choose(:pencil))
     :tear_off => departures.leave(:next_page)

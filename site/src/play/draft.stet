@@ -117,8 +117,8 @@ pub fn Draft.has_ink(self) -> Bool { @manuscript.sheets.any(sheet => not sheet.m
 
 pub fn Draft.has_dents(self) -> Bool { @manuscript.sheets.any(leaves_dents) }
 
-pub fn Draft.has_work(self) -> Bool {
-  @has_dents() or @manuscript.sheets.any(sheet => {
+pub fn Draft.has_typing(self) -> Bool {
+  @manuscript.sheets.any(sheet => {
     Field.all.any(field => not field.tidied(@manuscript.text_in(field, sheet)).is_blank())
   })
 }
@@ -136,6 +136,8 @@ pub fn Draft.finished(self) -> Mystery {
     }),
   }
 }
+
+pub spec fn Draft.has_work(self) -> Bool { @has_dents() or @has_typing() }
 
 // Nothing has changed, except that there may be more ink.
 pub spec fn Draft.has_all_of(self, before: Draft) -> Bool {

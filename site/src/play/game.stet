@@ -10,6 +10,7 @@ import ./draft { Draft, Revision }
 import ./hand { Hand, Pose, Tool }
 import ./history { History, Snapshot }
 import ./region { Region }
+import ./stakes { Hitch, Origin, Stake }
 
 // `page_number` counts the pages that have been torn off, and `stories_seen` the stories that have
 // been on the pad. There's a draft for as long as the hand holds the pen. `as_new` is the paper
@@ -42,10 +43,10 @@ pub type Game {
     if @is_same_page(old self) { identical(@evidence, old @evidence) }
   }
   claim every pub method except [move_hand, hold] { @is_unharmed_since(old self) }
-  // The player's work stays under way until a look finds nothing more to read, and a mystery is
+  // The player's work stays unfinished until a look finds nothing more to read, and a mystery is
   // their work from the start.
   claim every pub method except [examine, revise, undo] {
-    if old @is_under_way() and @is_same_page(old self) { @is_under_way() }
+    if old @has_unfinished_work() and @is_same_page(old self) { @has_unfinished_work() }
   }
   claim if @mystery is none { @torn_sheets is none } else { @is_players and @draft is none }
   claim every pub method {
@@ -69,7 +70,7 @@ pub fn Game.new() -> Game { Game.of(stories.numbered(0), 0) }
 
 // A tab that opens on a link has all the stories still to come.
 pub fn Game.receiving(take sent: Mystery) -> Game {
-  claim result.is_new_page_of(sent) and result.torn_sheets is none
+  claim result.is_new_page_of(sent) and result.is_received()
 
   Game {
     ..Game.of(story_of(sent), mystery.grain),
@@ -97,7 +98,7 @@ pub fn Game.tear_off(edit self) {
     @page_number == old @page_number + 1 and @is_untouched() and @draft is none
   }
 
-  claim if old @draft is not none and not old @would_lose_typing() { @has_kept_sheets(old self) }
+  claim if old @draft is not none and old @hitch() is not some(:ask) { @has_kept_sheets(old self) }
   claim if old @has_dents() and not old @stands_refused() {
     @mystery is some(made) and @is_new_page_of(made)
   }
@@ -125,7 +126,7 @@ fn Game.turn_to_mystery(edit self, take made: Mystery) {
 
 // Whatever was on the pad is gone, and the pencil is in hand, above the paper.
 pub fn Game.receive(edit self, take sent: Mystery) {
-  claim @is_new_page_of(old sent) and @torn_sheets is none
+  claim @is_new_page_of(old sent) and @is_received()
   claim @hand.pose.tool is :pencil and not @hand.pose.is_down
 
   @turn_to_mystery(sent)
@@ -168,19 +169,24 @@ fn Game.stands_refused(self) -> Bool {
   @draft is some(writing) and writing.first_refused() is not none
 }
 
-// Sheets that leave no dent make no mystery, so nothing would keep what's typed on them.
-pub fn Game.would_lose_typing(self) -> Bool {
-  @draft is some(writing) and writing.has_work() and not @has_dents() and not @stands_refused()
+pub fn Game.origin(self) -> Origin {
+  if @draft is not none { return :draft }
+  if @mystery is none { return :story }
+  if @torn_sheets is none { :received_mystery } else { :own_mystery }
 }
 
-// Whether tearing off the page would throw away some of the player's work.
-pub fn Game.is_under_way(self) -> Bool {
-  (@draft is some(writing) and writing.has_work()) or (@is_players and @has_more_to_read())
+pub fn Game.stake(self) -> Stake {
+  if @draft is some(writing) { return stakes.stake_in(writing) }
+  if @origin() is :own_mystery { return :own_mystery }
+  if @is_players and @has_more_to_read() { :unread_notes } else { :nothing }
 }
 
-// Whether the player has to be asked before they leave it. Their sheets count even once they've
-// been read.
-pub fn Game.has_stake(self) -> Bool { @is_under_way() or @torn_sheets is not none }
+pub fn Game.hitch(self) -> Hitch? { stakes.hitch_in(try @draft) }
+
+// Only picking the pen up or putting it down leaves the page, so nothing else can be stopped.
+fn Game.can_take_up(self, tool: Tool) -> Bool {
+  if tool is :pen { @draft is not none or not @stake().stops(:pen_up) } else { @hitch() is none }
+}
 
 pub fn Game.revise(edit self, change: Revision) {
   claim identical(self, Game { ..old self, draft: @draft, history: @history })
@@ -197,13 +203,6 @@ pub fn Game.revise(edit self, change: Revision) {
     writing.revise(change)
     if change is :clear_sheet or writing.showing != was_showing { @forget_strokes() }
   }
-}
-
-// The pen can't be put down while anything is refused or would be lost, or picked up where that
-// would lose a page.
-pub fn Game.can_take_up(self, tool: Tool) -> Bool {
-  if tool is not :pen { return not @stands_refused() and not @would_lose_typing() }
-  @draft is not none or @torn_sheets is not none or not @is_under_way()
 }
 
 // Taking up the pen goes back to the player's sheets, or else starts a fresh one. Putting it down
@@ -229,7 +228,7 @@ pub fn Game.move_hand(edit self, pose: Pose) {
   claim if not pose.is_ghostly
       and @is_same_page(old self)
       and @desk.on_pencil < old @desk.on_pencil {
-    @is_under_way() or not @has_more_to_read()
+    @has_unfinished_work() or not @has_more_to_read()
   }
 
   claim if old @can_take_up(pose.tool) and @is_same_page(old self) { @has_recorded(pose, old self) }
@@ -326,11 +325,15 @@ pub spec fn Game.has_pen(self) -> Bool { @draft is not none or @hand.pose.tool i
 
 pub spec fn Game.is_received(self) -> Bool { @mystery is not none and @torn_sheets is none }
 
+pub spec fn Game.has_unfinished_work(self) -> Bool {
+  (@draft is some(writing) and writing.has_work()) or (@is_players and @has_more_to_read())
+}
+
 pub spec fn Game.has_no_strokes(self) -> Bool { @history.is_empty() }
 
 pub spec fn Game.has_kept_unread(self, before: Game) -> Bool {
-  if before.is_received() and before.is_under_way() {
-    @is_same_page(before) and @is_received() and @is_under_way()
+  if before.is_received() and before.has_unfinished_work() {
+    @is_same_page(before) and @is_received() and @has_unfinished_work()
   }
 }
 

@@ -49,9 +49,9 @@ test "firm shading drowns the faintest note, and putty and a lighter touch bring
 
 test "the next page has the next story, and none of the last one's graphite or damage" {
   var playing = Game()
-  expect not playing.is_under_way()
+  expect playing.stake() is :nothing
   playing.work(:pencil, 100, bottom: 200)
-  expect playing.is_under_way()
+  expect playing.stake() is :unread_notes
 
   playing.tear_off()
   playing.examine()
@@ -91,7 +91,8 @@ test "a sheet that's inked all over dents no line, so nothing is read or crushed
   expect playing.clues_that_are(:hidden) == "your own hand"
 
   playing.work(:pencil, 100, bottom: 200)
-  expect playing.clues_that_are(:damaged) == "your own hand" and playing.is_under_way()
+  expect playing.clues_that_are(:damaged) == "your own hand" and playing.has_more_to_read()
+  expect playing.stake() is :own_mystery
 }
 
 test "putting the pen down without writing goes on to the next story" {

@@ -116,7 +116,7 @@ fn Ghost.step(edit self, edit playing: Game, seconds: F32) {
   claim if old playing.has_no_strokes() { playing.has_no_strokes() }
 
   // It never tears off the player's work, except to get from the ink to the dents.
-  claim if old playing.is_under_way() and old playing.draft is none {
+  claim if old playing.has_unfinished_work() and old playing.draft is none {
     playing.is_same_page(old playing)
   }
 
@@ -158,7 +158,7 @@ fn Ghost.admire(edit self, edit playing: Game, seconds: F32) {
   spent = if @activity is :admiring(so_far) { so_far } else { 0 }
   drift(edit playing, Pose { at: vec2(770, 570) }, seconds)
   @activity = :admiring(spent + seconds)
-  if spent > seconds_to_admire and not playing.has_stake() and playing.mystery is none {
+  if spent > seconds_to_admire and not playing.stake().stops(:tearing) and playing.mystery is none {
     playing.tear_off()
   }
 }

@@ -7,7 +7,9 @@ import ./hand { Pose, Tool }
 
 // It leaves the tool on the paper.
 pub fn drag(edit playing: Game, tool: Tool, pressure: Pressure, path: [Vec2]) {
-  for at in path { playing.move_hand(Pose { tool, pressure, at, is_down: true }) }
+  for at in path {
+    playing.move_hand(Pose { tool, pressure, at, is_down: true })
+  }
 }
 
 pub fn stroke(edit playing: Game, tool: Tool, pressure: Pressure, path: [Vec2]) {
@@ -17,8 +19,8 @@ pub fn stroke(edit playing: Game, tool: Tool, pressure: Pressure, path: [Vec2]) 
 
 pub fn draw(edit playing: Game, path: [Vec2]) { stroke(edit playing, :pen, 30, path) }
 
-// A path from side to side, which starts at `from`, turns at the column `to`, and is `step` lower at
-// each corner.
+// A path from side to side, which starts at `from`, turns at the column `to`, and is `step` lower
+// at each corner.
 pub fn zigzag(from: Vec2, to: F32, step: F32, corners: Size) -> List<Vec2> {
   List.filled_by(corners, k => vec2(if k % 2 == 0 { from.x } else { to }, from.y + F32(k) * step))
 }

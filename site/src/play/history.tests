@@ -29,7 +29,9 @@ test "an undone line goes onto the putty, the tip stays worn, and there's no sec
   (drawn, flat) = (ledger(playing), playing.desk.flat)
   playing.undo()
   expect has_same_cells(playing, Game()) and ledger(playing) == [drawn[0], 0, 0, drawn[1]]
-  expect playing.desk.flat == flat > 1 and playing.has_stake() and not playing.can_undo()
+  expect playing.desk.flat == flat > 1
+    and playing.stake() is :unread_notes
+    and not playing.can_undo()
 
   undone = copy playing
   playing.undo()

@@ -1,17 +1,18 @@
 // What one frame does to the game: first what the player did since the last, and then the ghost.
 import ../rules/desk
 import ../rules/press { Pressure }
-import ../writing/mystery { Mystery }
 import ../writing/paper { point_of, spot_at }
 import ./draft { Revision }
 import ./game { Game }
 import ./ghost { Ghost }
 import ./hand { Pose, Tool }
+import ./stakes { Departure, Handover }
 
 // Each move has its own tool and pressure, since a stylus reports several in a frame. A step is
 // a key's move, whose place is measured from wherever the hand is. A press is a change of pressure
 // while the player is holding the tool down. Turning on "Watch" is an input too, so that it counts
-// even if it's turned off again before the ghost's turn.
+// even if it's turned off again before the ghost's turn. Leaving `is_agreed` if the player has been
+// asked, and has said yes.
 pub type Input =
   | move(Pose)
   | step(Pose)
@@ -21,10 +22,6 @@ pub type Input =
   | start_watching
   | revise(Revision)
   | leave(Departure, is_agreed: Bool)
-
-// The ways to leave a page. One `is_agreed` if the player has been asked, and has said yes. Taking
-// another tool and watching are only departures where they'd lose some typing.
-pub type Departure = next_page | fresh_sheets | received(Mystery) | other_tool(Tool) | watching
 
 // `tool` and `pressure` are what the controls are set to now, after all of the inputs, and
 // `is_held_down` is whether a pointer is still on the paper.
@@ -45,7 +42,7 @@ pub fn Turn.play(self, edit playing: Game, edit helper: Ghost?) -> Departure? {
   claim @can_turn_page(old playing) or playing.is_same_page(old playing)
 
   // Nothing takes the player's sheets or an unread mystery unasked.
-  spec is_unread = old playing.is_received() and old playing.is_under_way()
+  spec is_unread = old playing.is_received() and old playing.has_unfinished_work()
   claim @has_agreed() or @has_revised() or @has_undone() or playing.has_kept_sheets(old playing)
   claim @has_agreed() or not is_unread or playing.is_same_page(old playing)
 
@@ -62,7 +59,7 @@ pub fn Turn.play(self, edit playing: Game, edit helper: Ghost?) -> Departure? {
     invariant @has_agreed() or playing.has_kept_unread(old playing)
 
     spec before = playing
-    if input is :leave(to, false) and playing.has_stake() {
+    if input is :leave(to, false) and playing.stake().stops(:tearing) {
       waiting = to
       continue
     }
@@ -88,18 +85,22 @@ pub fn Turn.play(self, edit playing: Game, edit helper: Ghost?) -> Departure? {
   }
 
   proof game.keeping_adds_up(playing, handed_over, old playing)
-  if waiting is none { waiting = @held_up_by_typing(playing) }
+
+  // The pen may have stayed in hand, whatever the controls say.
+  if waiting is none and @handover() is some(wanted) and playing.hitch() is some(:ask) {
+    waiting = :pen_down(wanted)
+  }
+
   waiting
 }
 
-// The pen stays in hand, whatever the controls say, until the player agrees to lose their typing.
-fn Turn.held_up_by_typing(self, playing: Game) -> Departure? {
-  if (@tool is :pen and not @is_watching) or not playing.would_lose_typing() { return none }
-  if @is_watching { :watching } else { :other_tool(@tool) }
+// What the controls want in place of the pen.
+fn Turn.handover(self) -> Handover? {
+  if @is_watching { :ghost } else if @tool is :pen { none } else { :tool(@tool) }
 }
 
 fn Input.play(self, edit playing: Game, edit helper: Ghost?) {
-  proved require self is not :leave(_, false) or not playing.has_stake()
+  proved require self is not :leave(_, false) or not playing.stake().stops(:tearing)
 
   claim playing.can_follow(old playing) and playing.has_kept_track(old playing)
   claim @can_crush() or playing.is_unharmed_since(old playing)
@@ -114,7 +115,7 @@ fn Input.play(self, edit playing: Game, edit helper: Ghost?) {
     :leave(:next_page, _) => playing.tear_off()
     :leave(:fresh_sheets, _) => playing.start_afresh()
     :leave(:received(sent), _) => playing.receive(sent)
-    :leave(:other_tool(_) | :watching, _) => {
+    :leave(:pen_down(_), _) => {
       playing.tear_off()
 
       // A pen that stayed in hand would start fresh sheets on the new page.

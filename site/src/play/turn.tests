@@ -1,9 +1,10 @@
 import shading { Vec2, vec2 }
 import ../rules/grid { Spot }
 import ../writing/ink { Mark }
-import ../writing/mystery { Manuscript, Sheet }
+import ../writing/mystery { Manuscript, Mystery, Sheet }
 import ../writing/typing { Field }
 import ./helpers { drag, draw, type_note, zigzag }
+import ./stakes { Stake }
 
 fn stroke(tool: Tool, pressure: Pressure, y: F32) -> List<Input> {
   [
@@ -142,19 +143,25 @@ fn hello() -> Mystery {
 }
 
 // What each of these holds would be lost with the page.
-type Stake = shading | draft | unread_mystery | read_mystery | received
+table Work       | stake: Stake {
+  shading        | :unread_notes
+  draft          | :sheets
+  unread_mystery | :own_mystery
+  read_mystery   | :own_mystery
+  received       | :unread_notes
+}
 
-fn game_with(stake: Stake) -> Game {
-  if stake is :received { return Game.receiving(hello()) }
+fn game_with(work: Work) -> Game {
+  if work is :received { return Game.receiving(hello()) }
 
   var playing = Game()
-  if stake is not :shading {
+  if work is not :shading {
     playing.hold(:pen, 30)
     type_note(edit playing, "Hi", 120, 400)
   }
 
-  if stake is :unread_mystery { playing.hold(:pencil, 30) }
-  if stake is :shading | :read_mystery {
+  if work is :unread_mystery { playing.hold(:pencil, 30) }
+  if work is :shading | :read_mystery {
     drag(edit playing, :pencil, 30, zigzag(vec2(200, 350), 100, 4, 18))
   }
 
@@ -164,12 +171,12 @@ fn game_with(stake: Stake) -> Game {
 }
 
 test "leaving the player's work or their sheets waits until they've agreed, even once it's read" {
-  (stake, to) = (
-    each(Stake.all),
-    each(Departure.next_page, Departure.fresh_sheets, Departure.received(hello())),
-  )
-  var playing = game_with(stake), helper: Ghost? = none
-  expect playing.is_under_way() == (stake is not :read_mystery)
+  (work, to) =
+    (each(Work.all), each(Departure.next_page, Departure.fresh_sheets, Departure.received(hello())))
+  var playing = game_with(work), helper: Ghost? = none
+  expect playing.stake() == work.stake
+  expect playing.evidence.any(note => note.has_more_to_read())
+    == (work is not :draft | :read_mystery)
 
   before = copy playing
   unasked = Turn {
@@ -198,7 +205,7 @@ test "starting afresh puts the pen in hand, over one empty sheet" {
   starting = Turn { inputs: [:leave(:fresh_sheets, is_agreed: true)], tool: :pen, seconds: 0.1 }
   page_number = playing.page_number
   _ = starting.play(edit playing, edit helper)
-  expect playing.page_number == page_number + 1 and not playing.has_stake()
+  expect playing.page_number == page_number + 1 and playing.stake() is :nothing
 }
 
 table Typing | text: Str {

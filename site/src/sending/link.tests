@@ -43,7 +43,8 @@ test "a link opens its maker's page as it was when new, whatever either of them 
   friend.hold(:pencil, 100)
   for opened in [friend, Game.receiving(sent)] {
     expect opened.desk == maker.desk and opened.evidence == maker.evidence
-    expect opened.story == maker.story and opened.torn_sheets is none and opened.has_stake()
+    expect opened.story == maker.story and opened.origin() is :received_mystery
+    expect opened.stake() is :unread_notes
   }
 }
 
