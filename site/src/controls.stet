@@ -3,9 +3,9 @@ import browser
 import shading { Vec2, vec2 }
 import ./drafting
 import ./placement { Placement }
+import ./play/grip { Grip }
 import ./play/hand { Pose, Tool }
 import ./play/settings { Settings }
-import ./play/stylus
 import ./play/turn { Input }
 import ./rules/press { Pressure }
 
@@ -14,9 +14,11 @@ pub var tool = Tool.pencil
 var settings = Settings()
 live setting = @settings.pressure_of(@tool)
 
+var grip = Grip.free
+pub live is_held_down = @grip is :down(_, _)
+
 // A stylus that feels force overrides the setting, but only while it's on the paper.
-var stylus_pressure: Pressure? = none
-pub live pressure = @stylus_pressure else @setting
+pub live pressure = @grip.stylus_pressure() else @setting
 
 // Whether the ghost has the tools. It starts with them, unless the player would rather keep still.
 pub var is_watching = not Window.matches_media("(prefers-reduced-motion: reduce)")
@@ -25,16 +27,15 @@ pub var is_watching = not Window.matches_media("(prefers-reduced-motion: reduce)
 var inputs: List<Input> = []
 var wheel_carry = 0.0
 
-// The pointer that put the tool down, until all of its buttons are up. It holds the tool down only
-// while it's pressing, and any other finger on the screen is ignored meanwhile.
-var holder: Int? = none
-pub var is_held_down = false
-
 pub fn take_inputs() -> List<Input> { replace(edit @inputs, []) }
 
-// With no GPU the player can't see what a tool does. What they type or agree to can wait for one.
-pub fn drop_strokes() {
-  @inputs.retain(input => input is :revise(_) | :leave(_, _) | :start_watching)
+// With no GPU the player can't see what a tool or an undo does, so those are dropped. What they
+// type or agree to can wait for one.
+pub fn drop_inputs_needing_gpu() { @inputs.retain(input => not needs_gpu(input)) }
+
+table needs_gpu(input: Input) -> Bool {
+  :move(_) or :step(_) or :press(_, _) or :turn_pencil or :undo => true
+  :revise(_) or :leave(_, _) or :start_watching                 => false
 }
 
 pub fn send(input: Input) { @inputs.push(input) }
@@ -94,45 +95,56 @@ pub fn key_down(event: KeyEvent) {
   send(:step(Pose { tool: @tool, at, pressure: @pressure, is_down: event.shift }))
 }
 
+// ## The pointer
+//
+// Each event first settles the grip, and then carries the tool to where the pointer is.
+
 pub fn pointer_down(event: PointerEvent) {
-  if not @is_held_down and event.button == 0 { (@holder, @is_watching) = (event.id, false) }
+  if event.button == 0 and not @is_held_down {
+    @is_watching = false
+    change_grip(:lifted(event.id))
+  }
+
   pointer_move(event)
 }
 
-pub fn let_go() {
-  (@holder, @is_held_down, @stylus_pressure) = (none, false, none)
+// While another button is held, the browser reports a press or a release of the left one as a move.
+pub fn pointer_move(event: PointerEvent) {
+  if @grip.is_by(event.id) { change_grip(grip_shown_by(event)) }
+  carry_tool(event)
 }
 
 // A menu may take the release, and then the canvas only hears that it has lost the pointer.
 pub fn pointer_up(event: PointerEvent) {
-  if @holder != event.id { return }
-  set_held_down(false)
-  @holder = none
-  pointer_move(event)
+  if not @grip.is_by(event.id) { return }
+  change_grip(:free)
+  carry_tool(event)
 }
 
-fn set_held_down(is_down: Bool) {
-  if @is_held_down and not is_down {
-    @stylus_pressure = none
-    drafting.finish_placing()
-  }
-
-  @is_held_down = is_down
+// The player's own lifting of the tool settles where a note that they're placing starts.
+fn change_grip(next: Grip) {
+  if @is_held_down and next is not :down(_, _) { drafting.finish_placing() }
+  @grip = next
 }
 
-// Whether the left button, the tip or the finger is down. While another button is held, the browser
-// reports a change in that as a move.
+// A link is taking the page from under the pointer, which has to press again to mark the new one.
+// The sheets are going too, so there's no note to settle.
+pub fn forget_pointer() { @grip = :free }
+
+// The ghost sets its own pressure, so a stylus's force isn't read while it has the tools.
+fn grip_shown_by(event: PointerEvent) -> Grip {
+  if not is_pressing(event) { return :lifted(event.id) }
+  @grip.pressed(event.id, force: if event.pen and not @is_watching { event.pressure } else { none })
+}
+
+// Whether the left button, the tip or the finger is down.
 fn is_pressing(event: PointerEvent) -> Bool {
   browser.event_of(event.handle)?.as<MouseEvent>() is some(native) and native.buttons & 1 == 1
 }
 
-pub fn pointer_move(event: PointerEvent) {
-  if @holder == event.id { set_held_down(is_pressing(event)) }
-  if @is_watching or (@is_held_down and @holder != event.id) { return }
-
-  if event.pen and @is_held_down {
-    @stylus_pressure = stylus.felt_pressure(@stylus_pressure, event.pressure)
-  }
+// A press that places the note leaves the pen above the paper.
+fn carry_tool(event: PointerEvent) {
+  if @is_watching or @grip.shuts_out(event.id) { return }
 
   at = vec2(F32(event.x), F32(event.y))
   if drafting.is_placing and @is_held_down { drafting.place_note(Placement.measure().to_cells(at)) }

@@ -41,7 +41,7 @@ action depart(to: Departure, is_asked: Bool) {
     :next_page => {}
     :fresh_sheets => controls.choose(:pen)
     :received(_) => {
-      controls.let_go()
+      controls.forget_pointer()
       controls.choose(:pencil)
     }
     :pen_down(:tool(tool)) => controls.choose(tool)

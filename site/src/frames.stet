@@ -49,7 +49,7 @@ pub fn run(canvas: HTMLCanvasElement) {
 
   loop {
     _ = await Window.next_frame()
-    controls.drop_strokes()
+    controls.drop_inputs_needing_gpu()
     report.withhold_undo()
     playing.lift_hand()
     if @has_gpu == true { await run_on_this_gpu(canvas, edit playing, edit helper) }
