@@ -3,22 +3,22 @@ import shading { rgb }
 import ../play/draft { Draft }
 import ../writing/handwriting
 import ../writing/ink
-import ../writing/mystery
+import ../writing/mystery { Sheet }
 import ../writing/strokes { Stroke }
 import ../writing/typing { Field }
 import ./pen { ink_color }
-import ./sheet { Sheet }
+import ./picture { Picture }
 
 const faint_color = rgb(0.6, 0.62, 0.66)
 const refused_color = rgb(0.5, 0.02, 0.01)
 const nib_radius: F32 = 1.5
 
-// Which revision of the draft is on the sheet already, and how many of its top sheet's marks.
+// Which revision of the draft is in the picture already, and how many of its top sheet's marks.
 pub type Inked { revision: Size? = none, marks: Size = 0 }
 
 pub fn Inked.new() -> Inked { Inked {} }
 
-pub fn Inked.catch_up(edit self, picture: Sheet, writing: Draft) {
+pub fn Inked.catch_up(edit self, picture: Picture, writing: Draft) {
   if @revision != writing.revisions {
     self = Inked { revision: writing.revisions }
     reprint(picture, writing)
@@ -32,7 +32,7 @@ pub fn Inked.catch_up(edit self, picture: Sheet, writing: Draft) {
 }
 
 // Everything but the top sheet's drawing.
-fn reprint(picture: Sheet, writing: Draft) {
+fn reprint(picture: Picture, writing: Draft) {
   title = writable(:title, writing.manuscript.title)
   picture.reprint(if title.is_blank() { draft.blank_sheet().letterhead } else { title })
   for number, other in writing.manuscript.sheets {
@@ -45,7 +45,7 @@ fn reprint(picture: Sheet, writing: Draft) {
   picture.add_ink(note_on(writing.sheet()), color, nib_radius)
 }
 
-fn note_on(written: mystery.Sheet) -> List<Stroke> {
+fn note_on(written: Sheet) -> List<Stroke> {
   typing.written(writable(:note, written.note), written.start).flat_map(word => word.strokes)
 }
 

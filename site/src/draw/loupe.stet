@@ -8,9 +8,9 @@ import ../rules/desk { Desk }
 import ../rules/press { Press, bevel, bevel_rise }
 import ../writing/paper { spot_at }
 import ./pad { page_size, paper_color }
+import ./picture { Picture }
 import ./props
 import ./shapes { coverage }
-import ./sheet { Sheet }
 
 const cells_across: F32 = 110
 const lowest: F32 = 40
@@ -41,7 +41,7 @@ pub fn Loupe.of(on: Desk, pose: Pose, lift: F32) -> Loupe {
   }
 }
 
-pub fn Loupe.draw(self, canvas: HTMLCanvasElement, page: Sheet) {
+pub fn Loupe.draw(self, canvas: HTMLCanvasElement, page: Picture) {
   frame = g.Frame.new(canvas)
   softness = (highest - lowest) / F32(frame.height)
   frame.render_to_screen(black, (edit pass) => pass.fill(pixel => {
@@ -50,7 +50,7 @@ pub fn Loupe.draw(self, canvas: HTMLCanvasElement, page: Sheet) {
   }))
 }
 
-fn Loupe.color_at(self, at: Vec2, page: Sheet, softness: F32) -> Rgb {
+fn Loupe.color_at(self, at: Vec2, page: Picture, softness: F32) -> Rgb {
   cell = page.cells.sample((vec2(at.x, @center.y) + 0.5) / page_size)
   (height, coat) = (cell.r * 255.0, cell.g)
   on_page = coverage((at.x - page_size.x / 2).abs() - page_size.x / 2, 0.3)

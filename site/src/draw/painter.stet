@@ -14,24 +14,27 @@ import ./loupe { Loupe }
 import ./pad { page_size }
 import ./pen { Pen }
 import ./pencil { Pencil }
+import ./picture { Picture }
 import ./props { Prop }
 import ./putty { Putty }
 import ./room { Room }
 import ./shapes { box, coverage }
-import ./sheet { Sheet }
 
 // `roll` is how far the pencil is seen to have turned.
 pub type Painter {
-  sheet: Sheet,
+  picture: Picture,
   page_number: Size,
-  leaving: (Sheet, Flight)? = none,
+  leaving: (Picture, Flight)? = none,
   tools: List<Prop> = Tool.all.map(tool => Prop(tool)),
   roll: F32 = 0.0,
   inked: Inked = Inked(),
 }
 
 pub fn Painter.new(playing: Game) -> Painter {
-  Painter { sheet: Sheet(playing.desk, playing.story.letterhead), page_number: playing.page_number }
+  Painter {
+    picture: Picture(playing.desk, playing.story.letterhead),
+    page_number: playing.page_number,
+  }
 }
 
 // Brings the GPU's copy of the page up to date, and moves the tools.
@@ -40,11 +43,11 @@ pub fn Painter.catch_up(edit self, edit playing: Game, seconds: F32) {
   if @leaving is some((_, flight)) and flight.is_over() { @leaving = none }
   if playing.page_number != @page_number {
     (@page_number, @inked) = (playing.page_number, Inked())
-    @leaving = (replace(edit @sheet, Sheet(playing.desk, playing.story.letterhead)), Flight {})
+    @leaving = (replace(edit @picture, Picture(playing.desk, playing.story.letterhead)), Flight {})
   }
 
-  if playing.take_changes() is some(changed) { @sheet.update(playing.desk, changed) }
-  if playing.draft is some(writing) { @inked.catch_up(@sheet, writing) }
+  if playing.take_changes() is some(changed) { @picture.update(playing.desk, changed) }
+  if playing.draft is some(writing) { @inked.catch_up(@picture, writing) }
 
   // The tool that's in the hand is drawn last, so that it passes over those on the desk.
   for edit prop in @tools { prop.follow(playing.hand.pose, seconds) }
@@ -57,7 +60,7 @@ pub fn Painter.draw(self, canvas: HTMLCanvasElement, on: Desk, scene: Room) {
     pass.camera = scene.camera
     pass.fill(pixel => pad.base_color(pixel.position_2d(), scene))
     draw_one(edit pass, Quad.rectangle(page_size / 2, page_size, 0), at => {
-      lit = @sheet.color_at(at, scene) * scene.light(at)
+      lit = @picture.color_at(at, scene) * scene.light(at)
       lit.opaque() * coverage(box(at, Vec2.zero(), page_size, 3) + scene.pixel, scene.pixel)
     })
 
@@ -77,7 +80,7 @@ pub fn Painter.draw(self, canvas: HTMLCanvasElement, on: Desk, scene: Room) {
 pub fn Painter.draw_loupe(self, canvas: HTMLCanvasElement, playing: Game) {
   // Only the tool that's in the hand is ever lifted.
   lift = @tools.sum(prop => prop.stance().lift)
-  Loupe.of(playing.desk, playing.hand.pose, lift).draw(canvas, @sheet)
+  Loupe.of(playing.desk, playing.hand.pose, lift).draw(canvas, @picture)
 }
 
 fn Painter.draw_tool(self, edit pass: g.RenderPass, prop: Prop, on: Desk, scene: Room) {

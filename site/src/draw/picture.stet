@@ -14,13 +14,13 @@ import ./shapes { capsule, coverage }
 
 // A texel of `cells` has a height in its red and a coat in its green, each from 0.0 to 1.0. `ink`
 // holds what's printed on the page.
-pub type Sheet { pub readonly cells: g.Texture, ink: g.Texture }
+pub type Picture { pub readonly cells: g.Texture, ink: g.Texture }
 
 const sampler = g.Sampler { repeats: false, srgb: false, mipmaps: false }
 const letterhead_color = rgb(0.36, 0.06, 0.05)
 
-pub fn Sheet.new(on: Desk, letterhead: Str) -> Sheet {
-  sheet = Sheet {
+pub fn Picture.new(on: Desk, letterhead: Str) -> Picture {
+  picture = Picture {
     cells: g.create_writable_texture(columns, rows, sampler: sampler),
     ink: g.create_texture_by_drawing(
       columns * 2,
@@ -32,18 +32,18 @@ pub fn Sheet.new(on: Desk, letterhead: Str) -> Sheet {
     ),
   }
 
-  sheet.update(on, region.whole_page)
-  sheet.reprint(letterhead)
-  sheet
+  picture.update(on, region.whole_page)
+  picture.reprint(letterhead)
+  picture
 }
 
 // Leaves nothing in ink but this letterhead.
-pub fn Sheet.reprint(self, letterhead: Str) {
+pub fn Picture.reprint(self, letterhead: Str) {
   @ink.redraw(shading.transparent, (edit _) => {})
   @add_ink(centered(letterhead), letterhead_color, 0.8)
 }
 
-pub fn Sheet.update(self, on: Desk, changed: Region) {
+pub fn Picture.update(self, on: Desk, changed: Region) {
   (left, top, width) = (changed.first.x, changed.first.y, changed.width())
   packed = gpu.Buffer.of(List.filled_by(width * changed.height(), k => {
     cell = (top + k / width) * columns + left + k % width
@@ -65,7 +65,7 @@ fn centered(letterhead: Str) -> List<Stroke> {
 
 data Segment { from: Vec2, to: Vec2 }
 
-pub fn Sheet.add_ink(self, lines: [Stroke], color: Rgb, radius: F32) {
+pub fn Picture.add_ink(self, lines: [Stroke], color: Rgb, radius: F32) {
   var segments = List<Segment>()
   for line in lines {
     for k, to in line { segments.push(Segment { from: line[max(k - 1, 0)], to }) }
@@ -87,10 +87,10 @@ pub fn Sheet.add_ink(self, lines: [Stroke], color: Rgb, radius: F32) {
   })
 }
 
-fn Sheet.height_at(self, at: Vec2) -> F32 { @cells.sample((at + 0.5) / page_size).r * 255.0 }
+fn Picture.height_at(self, at: Vec2) -> F32 { @cells.sample((at + 0.5) / page_size).r * 255.0 }
 
 // From 0.0 to 1.0. A dent is narrow, so paper that's low all around a place has been crushed.
-fn Sheet.crushed_at(self, at: Vec2) -> F32 {
+fn Picture.crushed_at(self, at: Vec2) -> F32 {
   var highest = @height_at(at)
   for corner in 0..4 {
     highest = max(highest, @height_at(at + shading.direction(F32(corner) * 1.571 + 0.6) * 5.0))
@@ -100,7 +100,7 @@ fn Sheet.crushed_at(self, at: Vec2) -> F32 {
 }
 
 // The color of the page at one of its own places, before it's lit.
-pub fn Sheet.color_at(self, at: Vec2, scene: Room) -> Rgb {
+pub fn Picture.color_at(self, at: Vec2, scene: Room) -> Rgb {
   coat = @cells.sample((at + 0.5) / page_size).g
 
   // A steep slope catches no more light than a fiber does, and only in patches, so that a bare dent
