@@ -1,6 +1,7 @@
 // The cards that lie beside the pad.
 import ./drafting
 import ./editor { Editor }
+import ./play/clues { Finding }
 import ./report { Entry, Word }
 import ./rules/desk
 import ./rules/press { Flat }
@@ -32,27 +33,26 @@ view EntryRow(entry: Entry) {
 
 // A word that hasn't been read is a blank of about its length.
 view Transcribed(word: Word) {
-  match word.finding {
-    :read => <span class="read">{word.text}</span>
-    :hidden => <span
+  if blank_label(word.finding) is some(label) {
+    <span
       class="blank"
+      class.damaged={word.finding is :damaged}
+      class.lost={word.finding is :lost}
       role="img"
-      aria-label="unread"
+      aria-label={label}
       style.width="{min(word.text.size, 14)}ch"
     ></span>
-    :damaged => <span
-      class="blank damaged"
-      role="img"
-      aria-label="damaged"
-      style.width="{min(word.text.size, 14)}ch"
-    ></span>
-    :lost => <span
-      class="blank lost"
-      role="img"
-      aria-label="crushed"
-      style.width="{min(word.text.size, 14)}ch"
-    ></span>
+  } else {
+    <span class="read">{word.text}</span>
   }
+}
+
+// What a screen reader hears in place of a word.
+table blank_label(finding: Finding) -> Str? {
+  :read    => none
+  :hidden  => "unread"
+  :damaged => "damaged"
+  :lost    => "crushed"
 }
 
 table bluntness(flat: Flat) -> Str {

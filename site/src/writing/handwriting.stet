@@ -20,29 +20,21 @@ pub data Style {
 // A word or a drawing, with what it says and the strokes that make it, in cells.
 pub data Figure { text: Text, strokes: List<Stroke> }
 
-// One figure for each word. A slash between two words starts a new line.
-pub fn Style.write(self, text: Str) -> List<Figure> {
+// One figure for each word. A slash between two words starts a new line. So does a word that would
+// reach the column `wrap_at`, unless it's the first.
+pub fn Style.write(self, text: Str, wrap_at: F32? = none) -> List<Figure> {
   var figures = List<Figure>(), cursor = Vec2.zero()
   for word in text.words() {
     if word == "/" {
-      cursor = vec2(0, cursor.y - line_height)
-    } else {
-      figures.push(Figure { text: word, strokes: @write_word(word, edit cursor) })
-      cursor.x += word_gap
+      cursor = next_line(cursor)
+      continue
     }
-  }
 
-  figures
-}
-
-// One figure for each word. A word that would reach the column `right` starts a new line, unless
-// it's the first.
-pub fn Style.write_wrapped(self, text: Str, right: F32) -> List<Figure> {
-  var figures = List<Figure>(), cursor = Vec2.zero()
-  for word in text.words() {
     var written = @write_word(word, edit cursor)
-    if not figures.is_empty() and Bounds.around(written).high.x >= right {
-      cursor = vec2(0, cursor.y - line_height)
+    if wrap_at is some(right)
+        and not figures.is_empty()
+        and Bounds.around(written).high.x >= right {
+      cursor = next_line(cursor)
       written = @write_word(word, edit cursor)
     }
 
@@ -52,6 +44,8 @@ pub fn Style.write_wrapped(self, text: Str, right: F32) -> List<Figure> {
 
   figures
 }
+
+fn next_line(cursor: Vec2) -> Vec2 { vec2(0, cursor.y - line_height) }
 
 pub fn can_write(letter: Char) -> Bool { letter == ' ' or alphabet.path_of(letter) is not none }
 

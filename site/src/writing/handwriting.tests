@@ -28,10 +28,11 @@ test "every letter in the alphabet has a path that fits its line" {
 }
 
 test "a word that would reach the right edge starts a new line, under the first" {
-  corners = printed.write_wrapped("LL L LL L", 160).map(figure => Bounds.around(figure.strokes).low)
+  corners =
+    printed.write("LL L LL L", wrap_at: 160).map(figure => Bounds.around(figure.strokes).low)
   expect is_near(corners[1], vec2(100, 212)) and is_near(corners[2], vec2(100, 252))
 
   // The second word ends at 161.6.
-  expect printed.write_wrapped("LL L", 162) == printed.write("LL L")
-  expect printed.write_wrapped("LLLLLL", 160) == printed.write("LLLLLL")
+  expect printed.write("LL L", wrap_at: 162) == printed.write("LL L")
+  expect printed.write("LLLLLL", wrap_at: 160) == printed.write("LLLLLL")
 }

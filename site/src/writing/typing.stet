@@ -45,7 +45,7 @@ pub fn Field.refusal_of(self, text: Str, start: Spot) -> Refusal? {
 
 // A note's words, in the stories' handwriting. `start` is the left end of its first baseline.
 pub fn written(note: Str, start: Spot) -> List<Figure> {
-  Style { start: point_of(start.cell()) }.write_wrapped(note, F32(columns))
+  Style { start: point_of(start.cell()) }.write(note, wrap_at: F32(columns))
 }
 
 fn is_on_page(words: [Figure]) -> Bool {
