@@ -123,10 +123,14 @@ pub fn Desk.shade(edit self, center: Spot, heading: Heading, pressure: Pressure)
   if pressure > safe_pressure { crush(edit @heights, contacts, pressure) }
 }
 
-// What a heavy dab leaves of a fiber: three quarters of its height above a level, which falls from
-// 217 microns at a pressure of 61 to 100 microns at a pressure of 100.
+// The height that a heavy hand presses the paper down to, which falls from 217 microns at a
+// pressure of 61 to 100 microns at a pressure of 100. `crush` works this out for itself, so that a
+// slip in either one fails the proof.
+spec fn crushed_level(pressure: Int) -> Int { 400 - 3 * pressure }
+
+// What a heavy dab leaves of a fiber: three quarters of its height above that level.
 pub spec fn crushed(height: Int, pressure: Int) -> Int {
-  level = 400 - 3 * pressure
+  level = crushed_level(pressure)
   if height <= level { height } else { level + (height - level) * 3 / 4 }
 }
 
@@ -214,42 +218,28 @@ fn crush(edit heights: Heights, contacts: [Contact], pressure: Pressure) {
   }
 }
 
-// Heavy pressure flattens a dent: after 16 dabs, all that's under the flat is level, apart from
-// what was lower still. This is here for its claim, and only a test calls it.
-pub fn Desk.bear_down(edit self, center: Spot, heading: Heading, pressure: Pressure) {
-  require pressure > safe_pressure
-
-  claim every cell in 0..cell_count {
-    if center.is_within(old @flat, cell) {
-      @heights[cell] == min(Int((old @heights)[cell]), 400 - 3 * pressure)
-    }
-  }
-
-  for dab in 0..16 {
-    invariant @flat >= old @flat
-    invariant every cell in 0..cell_count {
-      if center.is_within(old @flat, cell) {
-        min(Int((old @heights)[cell]), 400 - 3 * pressure) <= @heights[cell]
-          and @heights[cell]
-            <= min(Int((old @heights)[cell]), 400 - 3 * pressure + most_excess(dab))
-      }
-    }
-
-    @shade(center, heading, pressure)
-  }
-}
-
-// How far a fiber can still stand above its level, after this many heavy dabs.
-spec fn most_excess(dabs: Int) -> Int {
-  [155, 116, 87, 65, 48, 36, 27, 20, 15, 11, 8, 6, 4, 3, 2, 1].get(dabs) else 0
-}
-
 // ## The finger
 
 pub const finger_radius = 26
 
 // Skin holds about as much graphite as this many cells do.
 pub const finger_cells = 2500
+
+// The finger is promised to darken a hollow this near its middle, whose ridge has this many more
+// units of graphite.
+const fed_radius = 20
+const fed_lead = 80
+
+// The proof of that rests on these, which follow from the sums in `smudge` and `pick_up`. The grip
+// is firmest in the middle at full pressure, 507, so the finger may pick up 43 units from the ridge
+// before the hollow's turn comes. That leaves a lead of 37. At no pressure the hollow is still
+// under a grip of 34, and 37 * 34 is over the 1,000 that `push_downhill` needs to move one unit.
+const firmest_grip = (20 + 100) * finger_radius * finger_radius / 160
+const most_picked_up = full_coat * firmest_grip / 3000
+const least_lead = fed_lead - most_picked_up
+const lightest_fed_grip = 20 * (finger_radius * finger_radius - fed_radius * fed_radius) / 160
+
+expect (firmest_grip, most_picked_up, least_lead, lightest_fed_grip) == (507, 43, 37, 34)
 
 // One dab of a finger that's moving the way of `nudge`.
 pub fn Desk.smudge(edit self, center: Spot, nudge: Nudge, pressure: Pressure) {
@@ -292,7 +282,7 @@ pub fn Desk.smudge(edit self, center: Spot, nudge: Nudge, pressure: Pressure) {
         } else {
           @coats[hollow] == (old @coats)[hollow]
             and @coats[ridge]
-              >= Int((old @coats)[ridge]) - if cells[..at].has(ridge) { 43 } else { 0 }
+              >= Int((old @coats)[ridge]) - if cells[..at].has(ridge) { most_picked_up } else { 0 }
         }
       }
     }
@@ -303,7 +293,7 @@ pub fn Desk.smudge(edit self, center: Spot, nudge: Nudge, pressure: Pressure) {
       }
     }
 
-    // A fingertip is round, so it bears hardest in the middle. This runs up to about 500.
+    // A fingertip is round, so it bears hardest in the middle.
     grip = (20 + pressure) * (finger_radius * finger_radius - center.distance_squared(cell)) / 160
     source = nudge.source(cell)
     if @heights[cell] < @heights[source] {
@@ -316,13 +306,13 @@ pub fn Desk.smudge(edit self, center: Spot, nudge: Nudge, pressure: Pressure) {
 }
 
 // Whether the cell is near the middle of the finger, at the bottom of a slope whose top is darker
-// than it by 80 units. The page's edge is left out, since many cells may draw on one that's there.
+// by `fed_lead`. The page's edge is left out, since many cells may draw on one that's there.
 pub spec fn Desk.is_fed(self, center: Spot, nudge: Nudge, hollow: CellId) -> Bool {
   ridge = nudge.source(hollow)
-  center.is_within(20, hollow)
+  center.is_within(fed_radius, hollow)
     and not grid.is_on_edge(ridge)
     and @heights[hollow] < @heights[ridge]
-    and @coats[ridge] >= @coats[hollow] + 80
+    and @coats[ridge] >= @coats[hollow] + fed_lead
     and every next in 0..cell_count {
       nudge.source(next) != hollow or @heights[next] >= @heights[hollow]
     }
@@ -330,9 +320,9 @@ pub spec fn Desk.is_fed(self, center: Spot, nudge: Nudge, hollow: CellId) -> Boo
 
 // Graphite runs like a thick liquid, so it stops once a hollow is darker by enough for its depth.
 fn Desk.push_downhill(edit self, from: CellId, to: CellId, grip: Int) {
-  claim if grip >= 34
+  claim if grip >= lightest_fed_grip
       and @heights[to] < @heights[from]
-      and (old @coats)[from] >= (old @coats)[to] + 37 {
+      and (old @coats)[from] >= (old @coats)[to] + least_lead {
     @coats[to] > (old @coats)[to]
   }
 
@@ -355,7 +345,7 @@ fn Desk.soil(edit self, cell: CellId, grip: Int) {
 }
 
 fn Desk.pick_up(edit self, cell: CellId, grip: Int) {
-  claim if 0 <= grip <= 507 { @coats[cell] >= (old @coats)[cell] - 43 }
+  claim if 0 <= grip <= firmest_grip { @coats[cell] >= (old @coats)[cell] - most_picked_up }
 
   coat = Int(@coats[cell])
   amount = ((coat - @on_finger / finger_cells) * grip / 3000).clamp(0, coat)
@@ -431,4 +421,39 @@ pub spec fn Desk.has_taken_back(self, before: Desk, earlier: Desk) -> Bool {
     and @on_putty == earlier.on_putty + (earlier.on_pencil - before.on_pencil)
     and (@on_pencil, @flat, @wear) == (before.on_pencil, before.flat, before.wear)
     and @heights == before.heights
+}
+
+// ## Only here for its claim
+//
+// No tool calls this. A claim can only speak of one call, and this one is about many dabs.
+
+// Heavy pressure flattens a dent: after 16 dabs, all that's under the flat is level, apart from
+// what was lower still.
+pub fn Desk.bear_down(edit self, center: Spot, heading: Heading, pressure: Pressure) {
+  require pressure > safe_pressure
+
+  claim every cell in 0..cell_count {
+    if center.is_within(old @flat, cell) {
+      @heights[cell] == min(Int((old @heights)[cell]), crushed_level(pressure))
+    }
+  }
+
+  for dab in 0..16 {
+    invariant @flat >= old @flat
+    invariant every cell in 0..cell_count {
+      if center.is_within(old @flat, cell) {
+        min(Int((old @heights)[cell]), crushed_level(pressure)) <= @heights[cell]
+          and @heights[cell]
+            <= min(Int((old @heights)[cell]), crushed_level(pressure) + most_excess(dab))
+      }
+    }
+
+    @shade(center, heading, pressure)
+  }
+}
+
+// How far a fiber can still stand above its level, after this many heavy dabs. It starts at most
+// 255 - 100 above, and each dab leaves three quarters of that, rounded down.
+spec fn most_excess(dabs: Int) -> Int {
+  [155, 116, 87, 65, 48, 36, 27, 20, 15, 11, 8, 6, 4, 3, 2, 1].get(dabs) else 0
 }
