@@ -54,13 +54,14 @@ dialog dl.shortcuts { display: grid; grid-template-columns: repeat(auto-fit, min
   body { overflow: visible; }
   main { position: relative; grid-template: "stage" min(72vw, 82vh) "toolbar" auto "cards" auto / minmax(0, 1fr); }
   #desk { grid-area: stage; mask-image: linear-gradient(to top, transparent, #000 4%); }
-  #page { width: min(82cqw, 113cqh); margin-left: 0; }
+  .stage { --pad-width: min(82cqw, 113cqh); }
+  #page { width: var(--pad-width); margin-left: 0; }
   .invitation { white-space: nowrap; }
   .toolbar .segmented button { padding-inline: 0.25rem; }
   aside { justify-self: center; width: min(100%, 36rem); padding: 0.2rem 0.8rem 0.8rem; }
 
   /* The canvas takes a swipe or the wheel for the tool, so these let the desk beside the pad scroll. */
-  .stage::before, .stage::after { content: ""; position: absolute; inset-block: 0; width: calc(50% - min(41cqw, 56.5cqh)); pointer-events: auto; }
+  .stage::before, .stage::after { content: ""; position: absolute; inset-block: 0; width: calc(50% - var(--pad-width) / 2); pointer-events: auto; }
   .stage::before { left: 0; }
   .stage::after { right: 0; }
 }

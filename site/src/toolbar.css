@@ -12,6 +12,8 @@
 .pressure input::-webkit-slider-thumb { appearance: none; width: 1.1rem; height: 1.1rem; margin: 0; border: 2px solid #1a120c; border-radius: 50%; background: #e0a52e; box-shadow: none; }
 .pressure input::-moz-range-thumb { border: 2px solid #1a120c; border-radius: 50%; background: #e0a52e; box-shadow: none; }
 
+/* At full size, one row needs about 875px with a touch screen's larger buttons, and the cards beside
+   it take 344px. A narrower window tightens the row, to put off wrapping it. */
 @media (max-width: 1220px) {
   .toolbar { column-gap: 0.4rem; padding-inline: 0.45rem; }
   .pressure { gap: 0.35rem; }
@@ -20,6 +22,8 @@
   .roomy { display: none; }
 }
 
+/* The four tools can't wrap, and with a touch screen they only just fit in 360px. So they're squeezed
+   in an upright window that's any narrower, and in a wide one that leaves about that beside the cards. */
 @media (max-width: 359px), (max-width: 720px) and (orientation: landscape) {
   .toolbar { column-gap: 0; }
   .segmented button { padding-inline: 0.35rem; }
