@@ -1,5 +1,5 @@
-// Every way for the player to leave the page that's on the pad. play/stakes.stet says which of them
-// have to ask first.
+// Takes the player off the page that's on the pad, and puts any question that has to come first.
+// play/stakes.stet says when there is one.
 import router
 import widgets/dialog
 import ./controls
